@@ -1,0 +1,178 @@
+// The headings, and how they nest. Nothing here knows about notes.
+import json { Json }
+
+pub type HeadingId = distinct Int
+pub type Title = Text where not it.is_blank(), "can't be blank"
+pub type Depth = Int where it >= 0
+
+pub data Heading { title: Title, parent: HeadingId?, depth: Depth }
+
+// `order` only says how siblings are sorted, so a mistake in it can't lose a heading.
+pub type Tree {
+  pub readonly headings: Map<HeadingId, Heading> = Map(),
+  order: List<HeadingId> = [],
+  next_id: Int = 1,
+}
+  // Each heading is one deeper than its parent, so none can be inside itself.
+  claim every _, heading in @headings { is_rooted(@headings, heading) }
+  claim every id, _ in @headings { Int(id) < @next_id }
+
+pub Tree is Json
+
+fn is_rooted(headings: Map<HeadingId, Heading>, heading: Heading) -> Bool {
+  parent = heading.parent else return heading.depth == 0
+  headings.get(parent) is some(above) and heading.depth - 1 == above.depth
+}
+
+pub fn Tree.new() -> Tree { Tree {} }
+
+pub fn Tree.has(self, id: HeadingId) -> Bool { @headings.has(id) }
+
+// A place is a heading, or none for the top of the outline.
+pub fn Tree.has_place(self, place: HeadingId?) -> Bool {
+  if place is some(id) { @has(id) } else { true }
+}
+
+pub fn Tree.parent(self, id: HeadingId) -> HeadingId? { (try @headings.get(id)).parent }
+
+pub fn Tree.title(self, id: HeadingId) -> Text { @headings.get(id)?.title else "" }
+
+pub fn Tree.depth(self, id: HeadingId) -> Int { @headings.get(id)?.depth else 0 }
+
+// The definition that the claims go by: `inner` is `outer`, or its parent is within `outer`.
+pub spec fn is_under(tree: Tree, inner: HeadingId, outer: HeadingId) -> Bool {
+  decreases tree.depth(inner)
+  claim if result and inner != outer { tree.depth(inner) > tree.depth(outer) }
+
+  inner == outer or (tree.parent(inner) is some(parent) and is_under(tree, parent, outer))
+}
+
+// Returns the heading and those above it, from the bottom up.
+pub fn Tree.lineage(self, id: HeadingId) -> List<HeadingId> {
+  decreases @depth(id)
+  claim terminates
+  claim every outer: HeadingId { result.has(outer) == is_under(self, id, outer) }
+
+  parent = @parent(id) else return [id]
+  [id] + @lineage(parent)
+}
+
+pub fn Tree.is_within(self, inner: HeadingId, outer: HeadingId) -> Bool {
+  decreases @depth(inner)
+  claim terminates
+  claim result == is_under(self, inner, outer)
+
+  inner == outer or (@parent(inner) is some(parent) and @is_within(parent, outer))
+}
+
+// The heading at the top of this one's branch.
+pub fn Tree.top(self, id: HeadingId) -> HeadingId { @lineage(id).last() else id }
+
+// Such as "Battery › Charging".
+pub fn Tree.path(self, id: HeadingId) -> Text {
+  @lineage(id).reversed().map(step => @title(step)).join(" › ")
+}
+
+pub fn Tree.children(self, place: HeadingId?) -> List<HeadingId> {
+  claim is_permutation(result, @headings.keys().filter(id => @parent(id) == place))
+
+  @headings.keys().filter(id => @parent(id) == place).sorted_by(id => @order.find(id) else 0)
+}
+
+// Every heading below a place, in the order that an outline is read.
+pub fn Tree.below(self, place: HeadingId?) -> List<HeadingId> {
+  @children(place).flat_map(child => [child] + @below(child))
+}
+
+// Adds a heading as the last of its siblings. Returns none if the parent isn't there.
+pub fn Tree.add(edit self, title: Title, parent: HeadingId?) -> HeadingId? {
+  claim (result is none) == not (old self).has_place(parent)
+  claim if result is some(id) {
+    not (old self).has(id) and @has(id) and @parent(id) == parent
+  }
+
+  claim every id, heading in old @headings { @headings.get(id) == heading }
+
+  if not @has_place(parent) { return none }
+  id = HeadingId(@next_id)
+  depth = @depth_under(parent)
+  @next_id += 1
+  @headings[id] = Heading { title, parent, depth }
+  @order.push(id)
+  id
+}
+
+fn Tree.depth_under(self, place: HeadingId?) -> Int {
+  if place is some(parent) { @depth(parent) + 1 } else { 0 }
+}
+
+pub fn Tree.rename(edit self, id: HeadingId, title: Title) {
+  claim every other: HeadingId { @has(other) == (old self).has(other) }
+
+  if edit @headings.get(id) is some(heading) { heading.title = title }
+}
+
+// Moves a heading with all that it holds, to just before a sibling or else last. A move into its
+// own branch is refused.
+pub fn Tree.move(edit self, id: HeadingId, parent: HeadingId?, before: HeadingId?) -> Bool {
+  spec is_inside = parent is some(target) and is_under(old self, target, id)
+  claim result == ((old self).has(id) and (old self).has_place(parent) and not is_inside)
+  claim if result { @parent(id) == parent } else { identical(self, old self) }
+  claim every other: HeadingId { @has(other) == (old self).has(other) }
+  claim every other: HeadingId { other == id or @parent(other) == (old self).parent(other) }
+
+  if not @has(id) or not @has_place(parent) { return false }
+  if parent is some(target) and @is_within(target, id) { return false }
+
+  var moved = @deepened(id, @depth_under(parent) - @depth(id))
+  moved[id].parent = parent
+  @headings = moved
+  @order.retain(other => other != id)
+  @order.insert(@order.find_where(other => some(other) == before) else @order.size, id)
+  true
+}
+
+// Removes a heading. Its children take its place.
+pub fn Tree.remove(edit self, id: HeadingId) {
+  claim every other: HeadingId { @has(other) == (other != id and (old self).has(other)) }
+
+  if not @has(id) { return }
+  children = @children(id)
+  @headings = @without(id)
+  @order.retain(other => not children.has(other))
+  @order = @order.flat_map(other => if other == id { copy children } else { [other] })
+}
+
+// A copy of the headings in which one branch's depths have changed.
+fn Tree.deepened(self, branch: HeadingId, levels: Int) -> Map<HeadingId, Heading> {
+  require @depth(branch) + levels >= 0
+  claim every id: HeadingId { result.has(id) == @has(id) }
+  claim every id, heading in result {
+    heading.parent == @parent(id)
+      and heading.depth == @depth(id) + if is_under(self, id, branch) { levels } else { 0 }
+  }
+
+  var headings = @headings
+  for id, edit heading in headings {
+    if @is_within(id, branch) { heading.depth += levels }
+  }
+
+  headings
+}
+
+fn Tree.without(self, removed: HeadingId) -> Map<HeadingId, Heading> {
+  claim every id: HeadingId { result.has(id) == (id != removed and @has(id)) }
+  claim every id, heading in result {
+    heading.parent == (if @parent(id) == removed { @parent(removed) } else { @parent(id) })
+      and heading.depth == @depth(id) - if is_under(self, id, removed) { 1 } else { 0 }
+  }
+
+  var headings = @headings
+  headings.swap_remove(removed)
+  for id, edit heading in headings {
+    if heading.parent == removed { heading.parent = @parent(removed) }
+    if @is_within(id, removed) { heading.depth -= 1 }
+  }
+
+  headings
+}
