@@ -1,0 +1,119 @@
+// The document: the headings, the notes and where a person has put each one. It has no field for a
+// suggestion, so one that hasn't been accepted can't be saved, counted or learned from.
+import json { Json }
+import ./tree { HeadingId, Title, Tree, is_under }
+
+pub type NoteId = distinct Int
+
+// A note has at most one home. One that's starred is quoted ahead of the others.
+pub data Note { text: Text, home: HeadingId? = none, is_starred: Bool = false }
+
+pub type Outline {
+  pub readonly tree: Tree = Tree(),
+  pub readonly notes: Map<NoteId, Note> = Map(),
+  next_id: Int = 1,
+}
+  // No note is ever lost under a heading that has gone.
+  claim every _, note in @notes { @tree.has_place(note.home) }
+  claim every id, _ in @notes { Int(id) < @next_id }
+  // Nothing rewrites what a customer said.
+  claim every method {
+    every id, note in @notes {
+      if (old @notes).get(id) is some(was) { note.text == was.text }
+    }
+  }
+
+pub Outline is Json
+
+pub fn Outline.new() -> Outline { Outline {} }
+
+pub fn Outline.home(self, id: NoteId) -> HeadingId? { (try @notes.get(id)).home }
+
+pub fn Outline.text(self, id: NoteId) -> Text { @notes.get(id)?.text else "" }
+
+// The notes that are directly under a heading, or with none, those that are still to sort.
+pub fn Outline.notes_at(self, place: HeadingId?) -> List<NoteId> {
+  claim every id: NoteId { result.has(id) == (@notes.has(id) and @home(id) == place) }
+
+  @notes.keys().filter(id => @home(id) == place)
+}
+
+pub fn Outline.add_note(edit self, text: Str) -> ignorable NoteId {
+  claim @notes.get(result) == Note { text } and not (old @notes).has(result)
+  claim every id, note in old @notes { @notes.get(id) == note }
+
+  id = NoteId(@next_id)
+  @next_id += 1
+  @notes[id] = Note { text }
+  id
+}
+
+pub fn Outline.remove_notes(edit self, ids: [NoteId]) { @notes.retain((id, _) => not ids.has(id)) }
+
+pub fn Outline.set_starred(edit self, id: NoteId, is_starred: Bool) {
+  if edit @notes.get(id) is some(note) { note.is_starred = is_starred }
+}
+
+// A move by hand. With no heading, the notes go back to be sorted.
+pub fn Outline.place(edit self, ids: [NoteId], home: HeadingId?) {
+  claim every id, note in old @notes {
+    @notes.get(id)
+      == if ids.has(id) and @tree.has_place(home) { Note { ..note, home } } else { note }
+  }
+
+  if not @tree.has_place(home) { return }
+  for id, edit note in @notes {
+    if ids.has(id) { note.home = home }
+  }
+}
+
+// Accepts suggested homes. They may be out of date, so it's here that a placed note is left alone.
+pub fn Outline.accept(edit self, suggested: Map<NoteId, HeadingId>) {
+  claim every id, note in old @notes {
+    if note.home is not none { @notes.get(id) == note }
+  }
+
+  claim every id, note in old @notes {
+    if note.home is none {
+      @home(id)
+        == if suggested.get(id) is some(home) and @tree.has(home) { some(home) } else { none }
+    }
+  }
+
+  for id, edit note in @notes {
+    if note.home is none and suggested.get(id) is some(home) and @tree.has(home) {
+      note.home = home
+    }
+  }
+}
+
+pub fn Outline.add_heading(edit self, title: Title, parent: HeadingId?) -> HeadingId? {
+  claim identical(@notes, old @notes)
+
+  @tree.add(title, parent)
+}
+
+pub fn Outline.rename_heading(edit self, id: HeadingId, title: Title) { @tree.rename(id, title) }
+
+pub fn Outline.move_heading(edit self, id: HeadingId, parent: HeadingId?, before: HeadingId?) {
+  _ = @tree.move(id, parent, before)
+}
+
+// The heading's notes go up to its parent, or back to be sorted if it was at the top.
+pub fn Outline.remove_heading(edit self, removed: HeadingId) {
+  claim every id, note in old @notes {
+    @notes.get(id)
+      == if note.home == removed {
+        Note { ..note, home: (old @tree).parent(removed) }
+      } else {
+        note
+      }
+  }
+
+  parent = @tree.parent(removed)
+  for _, edit note in @notes {
+    if note.home == removed { note.home = parent }
+  }
+
+  @tree.remove(removed)
+}

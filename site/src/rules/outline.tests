@@ -1,0 +1,48 @@
+fn add_heading(edit outline: Outline, title: Title, parent: HeadingId? = none) -> HeadingId {
+  outline.add_heading(title, parent) else panic("the parent is there")
+}
+
+test "a suggestion that's out of date doesn't move a note that has been placed since" {
+  var outline = Outline()
+  battery = add_heading(edit outline, "Battery")
+  screen = add_heading(edit outline, "Screen")
+  dim = outline.add_note("Dims when the battery is low")
+  flat = outline.add_note("Flat by noon")
+  suggested = Map.of([dim, flat], id => (id, battery))
+
+  outline.place([dim], screen)
+  outline.accept(suggested)
+  expect outline.home(dim) == screen and outline.home(flat) == battery
+}
+
+test "nothing goes under a heading that has been removed" {
+  var outline = Outline()
+  battery = add_heading(edit outline, "Battery")
+  flat = outline.add_note("Flat by noon")
+
+  outline.remove_heading(battery)
+  outline.place([flat], battery)
+  outline.accept(Map.of([flat], id => (id, battery)))
+  expect outline.notes_at(none) == [flat]
+}
+
+test "a removed heading's notes go up a level, and then back to be sorted" {
+  var outline = Outline()
+  battery = add_heading(edit outline, "Battery")
+  drains = add_heading(edit outline, "Drains", parent: battery)
+  flat = outline.add_note("Flat by noon")
+  outline.place([flat], drains)
+
+  outline.remove_heading(drains)
+  expect outline.home(flat) == battery
+  outline.remove_heading(battery)
+  expect outline.notes_at(none) == [flat]
+}
+
+test "an outline reads back as it was saved" {
+  var outline = Outline()
+  flat = outline.add_note("電池が \"すぐ\" 切れる")
+  outline.place([flat], add_heading(edit outline, "電池"))
+  outline.set_starred(flat, true)
+  expect json.try_decode<Outline>(json.encode(outline)) == outline
+}
