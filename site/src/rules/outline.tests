@@ -1,6 +1,4 @@
-fn add_heading(edit outline: Outline, title: Title, parent: HeadingId? = none) -> HeadingId {
-  outline.add_heading(title, parent) else panic("the parent is there")
-}
+import ./helpers { add_heading }
 
 test "a suggestion that's out of date doesn't move a note that has been placed since" {
   var outline = Outline()

@@ -1,0 +1,90 @@
+// Each note is counted once under every heading above it.
+import ./outline { Note, NoteId, Outline }
+import ./tree { HeadingId, Tree, is_under }
+
+// Whether a note is under a heading, directly or further down.
+pub spec fn is_in_branch(tree: Tree, note: Note, heading: HeadingId) -> Bool {
+  note.home is some(home) and is_under(tree, home, heading)
+}
+
+pub spec fn branch_size(outline: Outline, heading: HeadingId) -> Int {
+  outline.notes.values().count(note => is_in_branch(outline.tree, note, heading))
+}
+
+pub fn count(outline: Outline, heading: HeadingId) -> Int {
+  claim result == branch_size(outline, heading)
+
+  outline.notes.count(
+    (_, note) => note.home is some(home) and outline.tree.is_within(home, heading)
+  )
+}
+
+pub fn notes_in_branch(outline: Outline, heading: HeadingId) -> List<NoteId> {
+  claim every id: NoteId {
+    result.has(id)
+      == (outline.notes.get(id) is some(note) and is_in_branch(outline.tree, note, heading))
+  }
+
+  outline.notes.keys()
+    .filter(id => outline.home(id) is some(home) and outline.tree.is_within(home, heading))
+}
+
+// A reader who adds up the report finds no note twice, and none missing. A heading's count is its
+// own notes and its children's counts, and all the notes are the unsorted and the top headings'.
+pub proof fn counts_add_up(outline: Outline, place: HeadingId?) {
+  spec own = outline.notes.values().count(note => note.home == place)
+  spec below = outline.tree.children(place).sum(child => branch_size(outline, child))
+  claim own + below
+    == if place is some(heading) { branch_size(outline, heading) } else { outline.notes.size }
+
+  tree = outline.tree
+  notes = outline.notes.values()
+  children = tree.children(place)
+  prove every note in notes {
+    children.sum(child => Int(is_in_branch(tree, note, child)))
+      == Int(is_below(tree, note.home, place))
+  } by {
+    one_child_holds(tree, note, place)
+  }
+
+  sum_by_rows_or_columns(
+    notes,
+    children,
+    (note, child) => Int(is_in_branch(tree, note, child)),
+    note => Int(is_below(tree, note.home, place)),
+    child => branch_size(outline, child),
+  )
+}
+
+// Whether `home` is a heading that's strictly below `place`.
+spec fn is_below(tree: Tree, home: HeadingId?, place: HeadingId?) -> Bool {
+  inner = home else return false
+  outer = place else return true
+  inner != outer and is_under(tree, inner, outer)
+}
+
+proof fn one_child_holds(tree: Tree, note: Note, place: HeadingId?) {
+  require tree.has_place(note.home)
+  claim tree.children(place).sum(child => Int(is_in_branch(tree, note, child)))
+    == Int(is_below(tree, note.home, place))
+
+  if note.home is some(home) { one_child_is_above(tree, home, place) }
+}
+
+// Going up from a heading, the path passes through just one of a higher place's children.
+proof fn one_child_is_above(tree: Tree, inner: HeadingId, place: HeadingId?) {
+  require tree.has(inner)
+  decreases tree.depth(inner)
+  claim tree.headings.keys().count(id => tree.parent(id) == place and is_under(tree, inner, id))
+    == Int(is_below(tree, inner, place))
+
+  if tree.parent(inner) is some(parent) { one_child_is_above(tree, parent, place) }
+  count_differs_at(
+    tree.headings.keys(),
+    tree.headings.position(inner) else 0,
+    id => tree.parent(id) == place and is_under(tree, inner, id),
+    id => tree.parent(id) == place
+      and tree.parent(inner) is some(parent)
+      and is_under(tree, parent, id),
+  )
+}

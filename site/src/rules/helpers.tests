@@ -1,0 +1,11 @@
+import ./outline { NoteId, Outline }
+import ./tree { HeadingId, Title }
+
+pub fn add_heading(edit outline: Outline, title: Title, parent: HeadingId? = none) -> HeadingId {
+  outline.add_heading(title, parent) else panic("the parent is there")
+}
+
+// Adds notes, and places them by hand.
+pub fn file_under(edit outline: Outline, heading: HeadingId, texts: [Text]) {
+  for text in texts { outline.place([outline.add_note(text)], heading) }
+}
