@@ -75,6 +75,7 @@ pub fn Tree.path(self, id: HeadingId) -> Text {
 
 pub fn Tree.children(self, place: HeadingId?) -> List<HeadingId> {
   claim is_permutation(result, @headings.keys().filter(id => @parent(id) == place))
+  claim every id: HeadingId { result.has(id) == (@has(id) and @parent(id) == place) }
 
   @headings.keys().filter(id => @parent(id) == place).sorted_by(id => @order.find(id) else 0)
 }

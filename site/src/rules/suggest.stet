@@ -1,0 +1,127 @@
+// Learns each heading's vocabulary from the notes that are placed, and suggests homes for the rest.
+import ./corpus { Corpus, Vector, likeness }
+import ./descent { Scores, Verdict }
+import ./outline { NoteId, Outline }
+import ./tree { HeadingId, Tree }
+import ./words { Word }
+
+// All that a heading learns from: its name, and the notes that a person has put directly under it.
+pub data Lesson { heading: HeadingId, name: Text, texts: List<Text> }
+
+pub fn lessons(outline: Outline) -> List<Lesson> {
+  claim every lesson in result {
+    lesson.name == name_to_learn(outline.tree, lesson.heading)
+      and lesson.texts
+        == outline.notes.values().filter(note => note.home == lesson.heading).map(note => note.text)
+  }
+
+  outline.tree.headings.keys().map(heading => Lesson {
+    heading,
+    name: name_to_learn(outline.tree, heading),
+    texts: outline.notes.values().filter(note => note.home == heading).map(note => note.text),
+  })
+}
+
+// A parent's title is taught to its children instead, so it draws a note into the branch without
+// competing with them for it.
+fn name_to_learn(tree: Tree, heading: HeadingId) -> Text {
+  if tree.children(heading).is_empty() { tree.path(heading) } else { "" }
+}
+
+// `examples` lists, for each character sequence, the examples that have it and its weight in each.
+pub type Model {
+  centers: Map<HeadingId, Vector> = Map(),
+  examples: Map<Int, List<(Size, F64)>> = Map(),
+  example_homes: List<HeadingId> = [],
+}
+
+pub fn learn(corpus: Corpus, lessons: [Lesson]) -> Model {
+  var model = Model {}
+  for lesson in lessons {
+    texts = [lesson.name] + lesson.texts
+    model.centers[lesson.heading] = corpus.center(texts)
+    for text in texts {
+      for number, weight in corpus.vector(text) {
+        model.examples.get_or_insert(number, []).push((model.example_homes.size, weight))
+      }
+
+      model.example_homes.push(lesson.heading)
+    }
+  }
+
+  model
+}
+
+// A score is half the likeness to a heading's notes as a whole, and half that to the nearest one.
+// The first is steadier, and the second finds a small subject in a large, mixed heading.
+fn Model.scores(self, vector: Vector) -> Scores {
+  nearest = @nearest(vector)
+  var scores = Scores()
+  for heading, center in @centers {
+    blend = (likeness(vector, center) + (nearest.get(heading) else 0.0)) / 2.0
+    scores[heading] = (blend * 1000.0).to_int_clamped(0, 1000)
+  }
+
+  scores
+}
+
+fn Model.nearest(self, vector: Vector) -> Map<HeadingId, F64> {
+  var sums = List.filled(@example_homes.size, 0.0)
+  for number, weight in vector {
+    for (example, other) in @examples.get(number) else continue { sums[example] += weight * other }
+  }
+
+  var nearest = Map<HeadingId, F64>()
+  for example, sum in sums {
+    if sum == 0.0 { continue }
+    edit best = nearest.get_or_insert(@example_homes[example], 0.0)
+    best = max(best, sum)
+  }
+
+  nearest
+}
+
+// `home` and `rivals` are as in a Verdict. `clues` are the words of the note that led there.
+pub data Suggestion {
+  home: HeadingId?,
+  rivals: List<HeadingId>,
+  is_strong: Bool,
+  clues: List<Word>,
+}
+
+const strong_score = 250
+
+fn Model.judge(self, corpus: Corpus, tree: Tree, text: Str) -> Suggestion {
+  scores = @scores(corpus.vector(text))
+  Verdict { home, rivals } = descent.descend(tree, scores)
+  (best, score) = scores.into_list().max_by(entry => entry.1)
+    else return Suggestion { home, rivals, is_strong: false, clues: [] }
+
+  has_lead = home is not none or not rivals.is_empty()
+  clues = if has_lead { clues_in(corpus, text, @centers[best]) } else { [] }
+  Suggestion { home, rivals, is_strong: home is not none and score >= strong_score, clues }
+}
+
+// The words that did at least a third as much as the most telling one.
+fn clues_in(corpus: Corpus, text: Str, center: Vector) -> List<Word> {
+  shares = corpus.shares(text, center)
+  most = shares.map(share => share.1).max() else 0.0
+  shares.filter(share => share.1 * 3.0 > most).map(share => share.0)
+}
+
+pub fn suggest(outline: Outline, corpus: Corpus) -> Map<NoteId, Suggestion> {
+  // Only the notes that are still to sort get a suggestion.
+  claim every id: NoteId {
+    result.has(id) == (outline.notes.has(id) and outline.home(id) is none)
+  }
+
+  // Each is judged by itself, from the lessons alone, so no suggestion bears on another.
+  claim every id, suggestion in result {
+    suggestion == learn(corpus, lessons(outline)).judge(corpus, outline.tree, outline.text(id))
+  }
+
+  model = learn(corpus, lessons(outline))
+  Map.of(outline.notes_at(none), id => (id, model.judge(corpus, outline.tree, outline.text(id))))
+}
+
+pub fn corpus_of(outline: Outline) -> Corpus { Corpus(outline.notes.map((_, note) => note.text)) }

@@ -1,0 +1,66 @@
+import ../samples/samples { Sample }
+import ./helpers { add_heading, file_under }
+
+fn suggestions(outline: Outline) -> Map<NoteId, Suggestion> { suggest(outline, corpus_of(outline)) }
+
+test "a heading with no notes yet learns from its title" {
+  var outline = Outline()
+  battery = add_heading(edit outline, "Battery")
+  flat = outline.add_note("The battery is flat")
+  dim = outline.add_note("The screen is dim")
+
+  found = suggestions(outline)
+  expect found[flat].home == battery and found[flat].clues.map(word => word.folded) == ["battery"]
+  expect found[dim].home is none and found[dim].clues == []
+}
+
+test "a suggestion teaches nothing until it's accepted" {
+  var outline = Outline()
+  battery = add_heading(edit outline, "Battery")
+  bridge = outline.add_note("Battery swollen")
+  far = outline.add_note("Swollen casing")
+
+  expect suggestions(outline)[bridge].home == battery
+  expect suggestions(outline)[far].home is none
+  outline.accept(Map.of([bridge], id => (id, battery)))
+  expect suggestions(outline)[far].home == battery
+  expect not suggestions(outline).has(bridge)
+
+  // Once the note is taken out again, what it taught is forgotten.
+  outline.place([bridge], none)
+  expect suggestions(outline)[far].home is none
+}
+
+test "a note that suits two children alike stops at their parent" {
+  var outline = Outline()
+  connection = add_heading(edit outline, "接続")
+  bluetooth = add_heading(edit outline, "Bluetooth", parent: connection)
+  wifi = add_heading(edit outline, "Wi-Fi", parent: connection)
+  file_under(edit outline, bluetooth, ["イヤホンの通信が途切れる"])
+  file_under(edit outline, wifi, ["ルーターの通信が途切れる"])
+  vague = outline.add_note("よく通信が途切れる")
+  clear = outline.add_note("ルーターが見つからない")
+
+  found = suggestions(outline)
+  expect found[vague].home == connection and found[vague].rivals.sorted() == [bluetooth, wifi]
+  expect found[clear].home == wifi and found[clear].rivals == []
+}
+
+test "most of a sample's notes get the home that a person chose" (sample: Sample) {
+  outline = sample.outline()
+  answers = Map.of(sample.read().1, remark => (remark.text, remark.answer))
+  var right = 0, astray = 0, strong_and_astray = 0
+  found = suggestions(outline)
+  for id, suggestion in found {
+    answer = answers[outline.text(id)]
+    if suggestion.home == answer { right += 1 }
+    home = suggestion.home else continue
+    if answer is some(chosen) and outline.tree.is_within(chosen, home) { continue }
+    astray += 1
+    if suggestion.is_strong { strong_and_astray += 1 }
+  }
+
+  expect right * 4 >= found.size * 3
+  expect astray * 10 <= found.size
+  expect strong_and_astray == 0
+}
