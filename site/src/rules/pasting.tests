@@ -1,0 +1,19 @@
+expect notes_in(" Flat \r\n\r\n\u{3000}\n電池  切れ\rDim", :lines) == ["Flat", "電池  切れ", "Dim"]
+expect notes_in("Flat\nby noon\n \n\nDim\n", :paragraphs) == ["Flat\nby noon", "Dim"]
+expect notes_in("", :lines) == [] and notes_in("\n", :rows) == []
+
+test "a spreadsheet's notes are in its wordiest column" {
+  pasted = "2027-01-04 09:15\t\"Said \"\"no\"\",\ntwice\"\tAl\n2027-01-05 10:30\tDim\tBo\n"
+  expect guess_layout(pasted) == :rows
+  expect notes_in(pasted, :rows) == ["Said \"no\",\ntwice", "Dim"]
+}
+
+expect notes_in("1\t\"No\" she said\n2\tDim\n3", :rows) == ["\"No\" she said", "Dim"]
+expect guess_layout("\tFlat, dim\nLoud") == :lines
+
+test "a note is never blank, and a line is never reworded" (pasted: Text, layout: Layout) {
+  for note in notes_in(pasted, layout) {
+    expect not note.is_blank()
+    if layout == :lines { expect pasted.contains(note) }
+  }
+}

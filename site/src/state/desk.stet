@@ -1,0 +1,39 @@
+// The work that's saved in the browser, with its Undo. Every change to it goes through `change`.
+import json { Json }
+import storage
+import extra/undo { History }
+import ../rules/outline { Outline }
+
+pub data Work { outline: Outline = Outline() }
+pub Work is Json
+
+var history = History<Work>.new(max_steps: 100)
+
+// Undo would erase what another tab has done, so its changes clear the history.
+live saved = storage.slot("work", Work {}, area: :unsent, on.outside_change: @history.clear())
+
+pub live work = @saved.value
+pub live outline = @work.outline
+pub live is_blank = @outline.notes.is_empty() and @outline.tree.headings.is_empty()
+pub live is_unreadable = @saved.is_unreadable
+pub live can_undo = @history.can_undo()
+pub live can_redo = @history.can_redo()
+
+// Makes one step that can be undone.
+pub fn change(make_change: fn(edit Work)) {
+  var after = copy @work
+  make_change(edit after)
+  if after == @work { return }
+  @history.record(@work)
+  @saved.set(after)
+}
+
+pub fn undo() {
+  var earlier = copy @work
+  if @history.undo(edit earlier) { @saved.set(earlier) }
+}
+
+pub fn redo() {
+  var later = copy @work
+  if @history.redo(edit later) { @saved.set(later) }
+}

@@ -1,0 +1,13 @@
+.top-bar {
+  display: flex;
+  align-items: center;
+  gap: 1.5rem;
+  min-height: 3.4rem;
+  padding: 0 1rem;
+  border-bottom: 1px solid var(--border);
+  background: var(--slip);
+}
+
+.name { display: flex; align-items: center; gap: 0.5rem; font: 600 1.1rem var(--font-heading); }
+.name :global(svg) { width: 1.4rem; height: 1.4rem; color: var(--primary-text); }
+.actions { display: flex; align-items: center; gap: 0.25rem; margin-inline-start: auto; }

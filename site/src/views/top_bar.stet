@@ -1,0 +1,47 @@
+import icons { Icon }
+import widgets/dialog
+import ../state/desk
+import ./paste_form { PasteForm }
+
+pub view TopBar() {
+  var is_pasting = false
+
+  <header class="top-bar">
+    <span class="name">
+      <Icon name={icons.message_square_quote}/><span>"Sorting What Customers Said"</span>
+    </span>
+    <div class="actions">
+      <button
+        class="ghost icon"
+        aria-label="Undo"
+        data-tip="Undo"
+        disabled={not desk.can_undo}
+        on.click={desk.undo()}
+      >
+        <Icon name={icons.undo_2}/>
+      </button>
+      <button
+        class="ghost icon"
+        aria-label="Redo"
+        data-tip="Redo"
+        disabled={not desk.can_redo}
+        on.click={desk.redo()}
+      >
+        <Icon name={icons.redo_2}/>
+      </button>
+      if not desk.is_blank {
+        <button aria-label="Paste notes" on.click={@is_pasting = true}>
+          <Icon name={icons.clipboard_paste}/><span class="wide-only">"Paste notes"</span>
+        </button>
+      }
+    </div>
+    if @is_pasting {
+      <dialog.Dialog class="roomy" aria-label="Paste more notes" on.close={@is_pasting = false}>
+        <h2>"Paste more notes"</h2>
+        <PasteForm on.done={@is_pasting = false}>
+          <button type="button" on.click={@is_pasting = false}>"Cancel"</button>
+        </PasteForm>
+      </dialog.Dialog>
+    }
+  </header>
+}
