@@ -28,7 +28,7 @@ pub view PasteForm(on.done, children: view()) {
   <form on.submit={add()}>
     <textarea
       aria-label="Call notes"
-      placeholder="Battery is flat by lunchtime.\nEarbuds won't pair with her phone.\n充電ランプが点灯しない。"
+      placeholder="Battery is flat by lunchtime.\nEarbuds won't pair with her phone.\nOne note on each line, in any language…"
       autofocus
       value={edit @pasted}
     ></textarea>

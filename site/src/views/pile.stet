@@ -1,4 +1,3 @@
-import icons { Icon }
 import ../rules/words
 import ../state/desk
 
@@ -14,16 +13,13 @@ pub view Pile() {
   <section class="pane pile" aria-label="To sort">
     <header><h2>"To sort " <span class="count">{@unsorted.size}</span></h2></header>
     <div class="tools">
-      <div class="input">
-        <Icon name={icons.search}/>
-        <input
-          id="search"
-          type="search"
-          aria-label="Search"
-          placeholder="Search"
-          value={edit @search}
-        />
-      </div>
+      <input
+        id="search"
+        type="search"
+        aria-label="Search"
+        placeholder="Search"
+        value={edit @search}
+      />
     </div>
     <div class="scroller">
       <ul class="cards">

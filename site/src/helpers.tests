@@ -1,0 +1,47 @@
+import test_tabs { BrowserTab, css, open_tab }
+
+// Opens the page in a wide window, and pastes some notes.
+pub fn open_with(notes: [Text]) -> BrowserTab {
+  tab = open_tab("/")
+  tab.resize(1360, 900)
+  tab.type("Call notes", notes.join("\n"))
+  tab.click("Add {notes.size.with_noun("note", "notes")}")
+  tab
+}
+
+pub fn open_sample() -> BrowserTab {
+  tab = open_tab("/")
+  tab.resize(1360, 900)
+  tab.click("Try a sample month")
+  tab
+}
+
+pub fn heading(title: Str) -> Text { css(".outline .title", text: title) }
+
+pub fn give_name(tab: BrowserTab, title: Str) {
+  tab.type("Name", title)
+  tab.click("Save")
+}
+
+pub fn add_heading(tab: BrowserTab, title: Str, under: Str? = none) {
+  if under is some(parent) {
+    change_heading(tab, parent, "Add a heading under it")
+  } else {
+    tab.click("New heading")
+  }
+
+  give_name(tab, title)
+}
+
+pub fn change_heading(tab: BrowserTab, title: Str, item: Str) {
+  tab.click(heading(title))
+  tab.click("Change this heading")
+  tab.click(item)
+}
+
+// Each row of the outline, such as "Battery 11".
+pub fn counted(tab: BrowserTab) -> List<Text> {
+  sizes = tab.texts(css(".outline .size"))
+  titles = tab.texts(css(".outline .title"))
+  List.filled_by(titles.size, i => "{titles[i]} {sizes[i]}")
+}

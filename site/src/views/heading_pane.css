@@ -1,0 +1,1 @@
+h2 { color: var(--tint); overflow-wrap: anywhere; }

@@ -1,0 +1,51 @@
+import icons { Icon }
+import widgets/menus
+import ../rules/counts
+import ../rules/tree { HeadingId }
+import ../state/desk
+import ../state/headings
+
+// One heading, with the notes in its branch.
+pub view HeadingPane(id: HeadingId) {
+  live held = counts.notes_in_branch(desk.outline, id)
+
+  <section class="pane opened tint-{headings.tint(id)}" aria-label="Open heading">
+    <header>
+      <h2>{headings.tree.path(id)} " " <span class="count">{@held.size}</span></h2>
+      <HeadingMenu id={id}/>
+    </header>
+    <div class="scroller">
+      <ul class="cards placed">
+        for note in @held key note row_height 60 {
+          <li class="slip"><p class="said">{desk.outline.text(note)}</p></li>
+        }
+      </ul>
+      if @held.is_empty() { <p class="empty">"No notes are here yet."</p> }
+    </div>
+  </section>
+}
+
+view HeadingMenu(id: HeadingId) {
+  parent = headings.tree.parent(id)
+
+  <menus.Menu class="ghost icon" aria-label="Change this heading">
+    view label() { <Icon name={icons.ellipsis}/> }
+    <menus.MenuItem on.click={headings.ask_name(:rename(id))}>"Rename"</menus.MenuItem>
+    <menus.MenuItem on.click={headings.ask_name(:add(id, []))}>
+      "Add a heading under it"
+    </menus.MenuItem>
+    <menus.Submenu>
+      view label() { "Move under" }
+      <menus.MenuItem disabled={parent is none} on.click={headings.move(id, none, none)}>
+        "Nothing, at the top"
+      </menus.MenuItem>
+      for other in headings.tree.below(none) key other {
+        if headings.tree.is_within(other, id) or parent == other { continue }
+        <menus.MenuItem on.click={headings.move(id, other, none)}>
+          {headings.tree.path(other)}
+        </menus.MenuItem>
+      }
+    </menus.Submenu>
+    <menus.MenuItem on.click={headings.remove(id)}>"Remove, but keep its notes"</menus.MenuItem>
+  </menus.Menu>
+}

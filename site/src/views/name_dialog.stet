@@ -1,0 +1,54 @@
+import unicode
+import widgets/dialog
+import ../rules/tree { Title }
+import ../state/desk
+import ../state/headings { Naming }
+
+pub view NameDialog(naming: Naming) {
+  var name = if naming is :rename(id) { headings.tree.title(id) } else { "" }
+
+  live title = Title.of(unicode.trim(@name))
+  live is_taken = match naming {
+    :add(parent, _) => headings.is_taken(@name, parent)
+    :rename(id) => headings.is_taken(@name, headings.tree.parent(id), except: id)
+  }
+
+  live caption = match naming {
+    :add(some(parent), _) => "New heading under {headings.tree.title(parent)}"
+    :add(none, _) => "New heading"
+    :rename(_) => "Rename heading"
+  }
+
+  fn close() { headings.ask_name(none) }
+
+  fn save() {
+    chosen = @title else return
+    if @is_taken { return }
+    match naming {
+      :add(parent, notes) => headings.add(chosen, parent, notes)
+      :rename(id) => headings.rename(id, chosen)
+    }
+
+    close()
+  }
+
+  <dialog.Dialog aria-label={@caption} on.close={close()}>
+    <h2>{@caption}</h2>
+    <form on.submit={save()}>
+      if naming is :add(_, notes) and notes.first() is some(first) {
+        <p class="said">
+          <q>{desk.outline.text(first)}</q>
+          if notes.size > 1 { <small class="muted">" and {notes.size - 1} more"</small> }
+        </p>
+      }
+      <label>"Name" <input autofocus autocomplete="off" value={edit @name}/></label>
+      if @is_taken {
+        <p class="danger" role="alert">"A heading beside it has that name."</p>
+      }
+      <footer>
+        <button type="button" on.click={close()}>"Cancel"</button>
+        <button class="primary" disabled={@title is none or @is_taken}>"Save"</button>
+      </footer>
+    </form>
+  </dialog.Dialog>
+}

@@ -1,0 +1,30 @@
+.outline { background: var(--paper); }
+progress { width: 4rem; }
+
+.outline :global([role="tree"]) { border: 0; background: none; font-size: 0.95rem; }
+.outline :global([role="treeitem"]) { min-height: 2.4rem; border-radius: 8px; }
+.outline :global([role="treeitem"] > :has(.heading)) { flex: 1; min-width: 0; }
+
+.heading { display: flex; flex: 1; align-items: center; gap: 0.5rem; min-width: 0; }
+.title { flex: 1; overflow: hidden; text-overflow: ellipsis; white-space: nowrap; }
+.top .title { color: var(--tint); font-weight: 650; }
+.size { min-width: 1.6rem; font-variant-numeric: tabular-nums; font-weight: 600; text-align: end; }
+
+.bar { display: flex; flex: none; width: 5.5rem; height: 0.55rem; }
+.bar span { border-radius: 2px; background: var(--tint); transition: width 0.3s; }
+.heading:not(.top) .bar { opacity: 0.65; }
+
+.new-heading {
+  display: flex;
+  align-items: center;
+  justify-content: center;
+  gap: 0.4rem;
+  width: 100%;
+  min-height: 3.5rem;
+  margin-top: 0.75rem;
+  border: 1.5px dashed var(--input);
+  border-radius: 10px;
+  color: var(--muted-foreground);
+}
+
+.new-heading:hover { color: var(--foreground); }

@@ -1,0 +1,79 @@
+import icons { Icon }
+import extra/tree_view
+import extra/tree_view/movable
+import extra/viewers/trees
+import ../rules/tree { HeadingId }
+import ../state/desk
+import ../state/headings
+
+// The tree widget knows a heading by a text.
+fn key_of(id: HeadingId) -> Text { "{Int(id)}" }
+
+fn id_of(key: Str?) -> HeadingId? { HeadingId(try (try key).to_int()) }
+
+pub view OutlinePane() {
+  // Keeping the closed branches, and not the open ones, means that a new branch starts open.
+  var closed = List<HeadingId>()
+
+  live ids = headings.tree.below(none)
+  live branches = @ids.filter(id => not headings.tree.children(id).is_empty())
+  live content = trees.from_records(
+    @ids,
+    id => trees.Item { id: key_of(id), label: headings.tree.title(id) },
+    id => headings.tree.parent(id).map(parent => key_of(parent)),
+  )
+  live rows = tree_view.tree(
+    @content,
+    selected: headings.opened.map(id => key_of(id)),
+    open: @branches.filter(id => not @closed.has(id)).map(id => key_of(id)),
+    selects_branches: true,
+    on.select: headings.open(id_of(value)),
+    on.open: @closed = @branches.filter(id => not value.has(key_of(id))),
+  )
+
+  fn move(step: movable.Move) {
+    headings.move(id_of(step.id) else return, id_of(step.parent), id_of(step.before))
+  }
+
+  <section class="pane outline" aria-label="Outline">
+    <header><h2>"Outline"</h2><Progress/></header>
+    <div class="scroller">
+      if @ids.is_empty() {
+        <p class="empty">"No headings yet. Start with whatever you've heard most this month."</p>
+      } else {
+        <movable.Movable tree={@rows} label="Headings" into_leaves on.move={move(value)}>
+          view text(row) {
+            if id_of(row.id) is some(id) { <HeadingRow id={id}/> }
+          }
+        </movable.Movable>
+      }
+      <button class="plain new-heading" on.click={headings.ask_name(:add(none, []))}>
+        <Icon name={icons.plus}/>"New heading"
+      </button>
+    </div>
+  </section>
+}
+
+view Progress() {
+  total = desk.outline.notes.size
+  sorted = total - desk.outline.notes_at(none).size
+
+  <span class="count sorted">"{sorted} of {total} sorted"</span>
+  <progress aria-label="Notes sorted" value={sorted} max={max(total, 1)}></progress>
+}
+
+live widest = max(headings.sizes.values().max() else 0, 1)
+
+view HeadingRow(id: HeadingId) {
+  size = headings.sizes.get(id) else return
+
+  <span
+    class="heading tint-{headings.tint(id)}"
+    class.top={headings.tree.depth(id) == 0}
+    data-heading={Int(id)}
+  >
+    <span class="title">{headings.tree.title(id)}</span>
+    <span class="bar"><span style.width="{size * 100 / @widest}%"></span></span>
+    <span class="size">{size}</span>
+  </span>
+}

@@ -1,0 +1,28 @@
+import extra/panes { Pane, Panes }
+import ../state/headings
+import ./heading_pane { HeadingPane }
+import ./name_dialog { NameDialog }
+import ./outline_pane { OutlinePane }
+import ./pile { Pile }
+
+const layout = [
+  Pane { label: "To sort", least: 300 },
+  Pane { label: "Outline", size: 400, least: 290 },
+  Pane { label: "Details", least: 300 },
+]
+
+// The outline is in the middle, so that notes can be dragged to it from either side.
+pub view Workspace() {
+  <main>
+    <Panes panes={layout}>
+      view pane(index) {
+        match index {
+          0 => <Pile/>
+          1 => <OutlinePane/>
+          else => if headings.opened is some(id) { <HeadingPane key={id} id={id}/> }
+        }
+      }
+    </Panes>
+    if headings.naming is some(naming) { <NameDialog naming={naming}/> }
+  </main>
+}
