@@ -18,6 +18,10 @@ pub fn open_sample() -> BrowserTab {
 
 pub fn heading(title: Str) -> Text { css(".outline .title", text: title) }
 
+pub fn note(text: Str) -> Text { css(".pile .said", text: text) }
+
+pub fn placed(text: Str) -> Text { css(".placed .said", text: text) }
+
 pub fn give_name(tab: BrowserTab, title: Str) {
   tab.type("Name", title)
   tab.click("Save")

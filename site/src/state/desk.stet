@@ -3,6 +3,7 @@ import json { Json }
 import storage
 import extra/undo { History }
 import ../rules/outline { Outline }
+import ./notes
 
 pub data Work { outline: Outline = Outline() }
 pub Work is Json
@@ -30,10 +31,16 @@ pub fn change(make_change: fn(edit Work)) {
 
 pub fn undo() {
   var earlier = copy @work
-  if @history.undo(edit earlier) { @saved.set(earlier) }
+  if @history.undo(edit earlier) { restore(earlier) }
 }
 
 pub fn redo() {
   var later = copy @work
-  if @history.redo(edit later) { @saved.set(later) }
+  if @history.redo(edit later) { restore(later) }
+}
+
+// Another version may use the selected ids for other notes.
+fn restore(version: Work) {
+  notes.clear_selection()
+  @saved.set(version)
 }

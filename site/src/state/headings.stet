@@ -5,6 +5,7 @@ import ../rules/counts
 import ../rules/outline { NoteId }
 import ../rules/tree { HeadingId, Title }
 import ./desk
+import ./notes
 
 // What a name is being asked for. A new heading may come with the notes that will start it.
 pub type Naming = add(parent: HeadingId?, notes: List<NoteId>) | rename(HeadingId)
@@ -34,13 +35,14 @@ pub fn is_taken(name: Str, parent: HeadingId?, except: HeadingId? = none) -> Boo
   })
 }
 
-pub fn add(title: Title, parent: HeadingId?, notes: [NoteId]) {
+pub fn add(title: Title, parent: HeadingId?, first_notes: [NoteId]) {
   var added: HeadingId? = none
   desk.change(work => {
     added = work.outline.add_heading(title, parent)
-    if added is not none { work.outline.place(notes, added) }
+    if added is not none { work.outline.place(first_notes, added) }
   })
 
+  notes.deselect(first_notes)
   open(added)
 }
 

@@ -4,6 +4,7 @@ import ../rules/counts
 import ../rules/tree { HeadingId }
 import ../state/desk
 import ../state/headings
+import ./card { Card }
 
 // One heading, with the notes in its branch.
 pub view HeadingPane(id: HeadingId) {
@@ -11,16 +12,24 @@ pub view HeadingPane(id: HeadingId) {
 
   <section class="pane opened tint-{headings.tint(id)}" aria-label="Open heading">
     <header>
-      <h2>{headings.tree.path(id)} " " <span class="count">{@held.size}</span></h2>
+      <h2 data-heading={Int(id)}>
+        {headings.tree.path(id)} " " <span class="count">{@held.size}</span>
+      </h2>
       <HeadingMenu id={id}/>
     </header>
     <div class="scroller">
       <ul class="cards placed">
         for note in @held key note row_height 60 {
-          <li class="slip"><p class="said">{desk.outline.text(note)}</p></li>
+          <Card id={note}>
+            if desk.outline.home(note) is some(home) and home != id {
+              <small class="muted">{headings.tree.title(home)}</small>
+            }
+          </Card>
         }
       </ul>
-      if @held.is_empty() { <p class="empty">"No notes are here yet."</p> }
+      if @held.is_empty() {
+        <p class="empty">"Drag notes here, and the page will learn what belongs."</p>
+      }
     </div>
   </section>
 }

@@ -15,6 +15,8 @@ progress { width: 4rem; }
 .heading:not(.top) .bar { opacity: 0.65; }
 
 .new-heading {
+  position: sticky;
+  bottom: 0;
   display: flex;
   align-items: center;
   justify-content: center;
@@ -24,7 +26,16 @@ progress { width: 4rem; }
   margin-top: 0.75rem;
   border: 1.5px dashed var(--input);
   border-radius: 10px;
+  background: var(--paper);
   color: var(--muted-foreground);
 }
 
 .new-heading:hover { color: var(--foreground); }
+
+/* Where the notes that are being dragged would land. */
+.new-heading.aimed,
+.outline :global([role="treeitem"]:has(.aimed)) {
+  outline: 2px solid var(--primary);
+  outline-offset: -2px;
+  background: var(--slip);
+}

@@ -3,6 +3,7 @@ import extra/tree_view
 import extra/tree_view/movable
 import extra/viewers/trees
 import ../rules/tree { HeadingId }
+import ../state/carrying { Target }
 import ../state/desk
 import ../state/headings
 
@@ -39,7 +40,7 @@ pub view OutlinePane() {
     <header><h2>"Outline"</h2><Progress/></header>
     <div class="scroller">
       if @ids.is_empty() {
-        <p class="empty">"No headings yet. Start with whatever you've heard most this month."</p>
+        <p class="empty">"No headings yet. Drag a note to the box below to start the first."</p>
       } else {
         <movable.Movable tree={@rows} label="Headings" into_leaves on.move={move(value)}>
           view text(row) {
@@ -47,8 +48,13 @@ pub view OutlinePane() {
           }
         </movable.Movable>
       }
-      <button class="plain new-heading" on.click={headings.ask_name(:add(none, []))}>
-        <Icon name={icons.plus}/>"New heading"
+      <button
+        class="plain new-heading"
+        class.aimed={carrying.target == Target.new_heading}
+        on.click={headings.ask_name(:add(none, []))}
+      >
+        <Icon name={icons.plus}/>
+        if carrying.is_carrying { "Drop here to start a heading" } else { "New heading" }
       </button>
     </div>
   </section>
@@ -70,6 +76,7 @@ view HeadingRow(id: HeadingId) {
   <span
     class="heading tint-{headings.tint(id)}"
     class.top={headings.tree.depth(id) == 0}
+    class.aimed={carrying.target == Target.heading(id)}
     data-heading={Int(id)}
   >
     <span class="title">{headings.tree.title(id)}</span>

@@ -1,5 +1,7 @@
 import ../rules/words
 import ../state/desk
+import ../state/notes
+import ./card { Card }
 
 // The notes that are still to sort.
 pub view Pile() {
@@ -11,7 +13,14 @@ pub view Pile() {
     @unsorted.filter(id => @sought == "" or words.fold(desk.outline.text(id)).contains(@sought))
 
   <section class="pane pile" aria-label="To sort">
-    <header><h2>"To sort " <span class="count">{@unsorted.size}</span></h2></header>
+    <header>
+      <h2>"To sort " <span class="count">{@unsorted.size}</span></h2>
+      if not @shown.is_empty() {
+        <button class="ghost small" on.click={notes.select(@shown)}>
+          "Select {if @shown.size == @unsorted.size { "all" } else { "these" }}"
+        </button>
+      }
+    </header>
     <div class="tools">
       <input
         id="search"
@@ -24,7 +33,7 @@ pub view Pile() {
     <div class="scroller">
       <ul class="cards">
         for id in @shown key id row_height 84 {
-          <li class="slip"><p class="said">{desk.outline.text(id)}</p></li>
+          <Card id={id}/>
         }
       </ul>
       if @unsorted.is_empty() {

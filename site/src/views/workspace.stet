@@ -1,6 +1,9 @@
 import extra/panes { Pane, Panes }
 import ../state/headings
+import ../state/notes
+import ./card { Carried, SelectionBar }
 import ./heading_pane { HeadingPane }
+import ./move_dialog { MoveDialog }
 import ./name_dialog { NameDialog }
 import ./outline_pane { OutlinePane }
 import ./pile { Pile }
@@ -23,6 +26,9 @@ pub view Workspace() {
         }
       }
     </Panes>
+    <SelectionBar/>
+    <Carried/>
+    if notes.moving is some(ids) { <MoveDialog ids={ids}/> }
     if headings.naming is some(naming) { <NameDialog naming={naming}/> }
   </main>
 }

@@ -1,0 +1,102 @@
+import test_tabs { BrowserTab, css }
+import ./helpers { add_heading, counted, give_name, heading, note, open_with, placed }
+
+with test_tabs
+
+fn open_three() -> BrowserTab {
+  tab = open_with(["Flat", "Swollen", "Dim"])
+  add_heading(tab, "Battery")
+  add_heading(tab, "Drains", under: "Battery")
+  tab
+}
+
+fn hold_over(tab: BrowserTab, from: Str, to: Str) {
+  tab.point_at(from, 8.0, 8.0)
+  tab.pointer_down()
+  tab.point_at(to, 8.0, 8.0)
+}
+
+test "a note is dragged under a heading, to another, and back to the pile" {
+  tab = open_three()
+  tab.drag(note("Flat"), heading("Drains"))
+  expect counted(tab) == ["Battery 1", "Drains 1"]
+  tab.drag(placed("Flat"), heading("Battery"))
+  expect counted(tab) == ["Battery 1", "Drains 0"]
+  tab.click(heading("Battery"))
+  tab.drag(note("Swollen"), css(".opened h2"))
+  tab.drag(placed("Flat"), note("Dim"))
+  expect tab.texts(css(".pile .said")) == ["Flat", "Dim"]
+  expect tab.texts(css(".placed .said")) == ["Swollen"] and tab.count(css(".selection")) == 0
+}
+
+test "a selection is dragged together, and undone together" {
+  tab = open_three()
+  tab.click(note("Flat"))
+  tab.click("Select: Swollen")
+  expect tab.is_visible("2 selected")
+  tab.drag(note("Swollen"), heading("Drains"))
+  expect counted(tab) == ["Battery 2", "Drains 2"] and not tab.is_visible("2 selected")
+  tab.click("Undo")
+  expect counted(tab) == ["Battery 0", "Drains 0"]
+}
+
+test "a note that isn't selected is dragged alone" {
+  tab = open_three()
+  tab.click("Select: Dim")
+  tab.drag(note("Flat"), heading("Drains"))
+  expect counted(tab) == ["Battery 1", "Drains 1"] and tab.is_visible("1 selected")
+}
+
+test "a drag that's canceled, or dropped on nothing, moves nothing" {
+  tab = open_three()
+  hold_over(tab, note("Flat"), heading("Drains"))
+  expect tab.texts(css(".carried")) == ["Flat"] and tab.texts(css(".aimed .title")) == ["Drains"]
+  tab.press("escape")
+  tab.pointer_up()
+  tab.drag(note("Flat"), css(".top-bar .name"))
+  expect counted(tab) == ["Battery 0", "Drains 0"] and tab.count(css(".carried")) == 0
+}
+
+test "a heading that another tab removes in mid-drag takes no note" {
+  tab = open_three()
+  hold_over(tab, note("Flat"), heading("Drains"))
+  saved = tab.stored(:unsent, "work") else panic("the work is saved")
+  tab.store(:unsent, "work", saved.replace(`,[2,{"title":"Drains","parent":1,"depth":1}]`, ""))
+  tab.pointer_up()
+  expect counted(tab) == ["Battery 0"] and tab.texts(css(".pile h2")) == ["To sort 3"]
+}
+
+test "a drop on New heading asks for a name, and Cancel leaves the note where it was" {
+  tab = open_with(["Flat", "Dim"])
+  tab.drag(note("Dim"), css(".new-heading"))
+  tab.click("Cancel")
+  expect counted(tab) == []
+  tab.drag(note("Flat"), css(".new-heading"))
+  give_name(tab, "Battery")
+  expect counted(tab) == ["Battery 1"] and tab.texts(css(".placed .said")) == ["Flat"]
+}
+
+test "notes are moved by typing, to a heading that's there or a new one" {
+  tab = open_three()
+  tab.click("Move: Flat")
+  tab.type("Heading", "dra")
+  tab.press("enter")
+  tab.click("Select all")
+  tab.click("Move to…")
+  tab.type("Heading", "Other")
+  tab.press("enter")
+  expect counted(tab) == ["Battery 1", "Drains 1", "Other 2"]
+  expect tab.is_visible("Every note has a home.")
+  tab.click("Move: Dim")
+  tab.click("Back to be sorted")
+  expect tab.texts(css(".pile .said")) == ["Dim"]
+}
+
+test "only the notes that a search found are selected and deleted" {
+  tab = open_three()
+  tab.type("Search", "l")
+  tab.click("Select these")
+  tab.click("Delete")
+  tab.type("Search", "")
+  expect tab.texts(css(".pile .said")) == ["Dim"] and tab.is_visible("0 of 1 sorted")
+}

@@ -1,0 +1,69 @@
+import icons { Icon }
+import ../rules/outline { NoteId }
+import ../state/carrying
+import ../state/desk
+import ../state/notes
+
+// A note that can be selected and dragged. Its children go under its text.
+pub view Card(id: NoteId, children: view()) {
+  live text = desk.outline.text(id)
+  live is_selected = notes.selected.has(id)
+  live is_held = carrying.held.has(id)
+
+  <li
+    class="slip note"
+    class.selected={@is_selected}
+    class.held={@is_held}
+    on.pointerdown={carrying.press(id, event)}
+    on.touchmove={if carrying.is_carrying { event.prevent_default() }}
+  >
+    <input
+      type="checkbox"
+      aria-label="Select: {@text}"
+      checked={@is_selected}
+      on.change={notes.toggle(id)}
+    />
+    <div class="body">
+      <p class="said" on.click={notes.toggle(id)}>{@text}</p>
+      children()
+    </div>
+    <button
+      class="ghost icon small"
+      aria-label="Move: {@text}"
+      data-tip="Move to…"
+      on.click={notes.ask_where(notes.with_selection(id))}
+    >
+      <Icon name={icons.folder_input}/>
+    </button>
+  </li>
+}
+
+// What follows the pointer during a drag.
+pub view Carried() {
+  first = carrying.held.first() else return
+
+  <div
+    class="slip carried"
+    aria-hidden="true"
+    style.left="{carrying.pointer.x}px"
+    style.top="{carrying.pointer.y}px"
+  >
+    <p class="said">{desk.outline.text(first)}</p>
+    if carrying.held.size > 1 {
+      <span class="badge primary">"+{carrying.held.size - 1}"</span>
+    }
+  </div>
+}
+
+pub view SelectionBar() {
+  if notes.selected.is_empty() { return }
+
+  <div class="selection row" role="group" aria-label="Selected notes">
+    <strong>"{notes.selected.size} selected"</strong>
+    <button class="primary" on.click={notes.ask_where(notes.selected)}>"Move to…"</button>
+    <button class="ghost" on.click={notes.delete(notes.selected)}>"Delete"</button>
+    <button class="ghost icon" aria-label="Select none" on.click={notes.clear_selection()}>
+      <Icon name={icons.x}/>
+    </button>
+  </div>
+}

@@ -1,0 +1,68 @@
+import unicode
+import widgets/combobox
+import widgets/dialog
+import ../rules/outline { NoteId }
+import ../rules/tree { HeadingId, Title }
+import ../rules/words
+import ../state/desk
+import ../state/headings
+import ../state/notes
+
+type Choice = heading(HeadingId) | new_heading(Title) | pile
+
+// Moves notes without dragging, to a heading that's found or made by typing.
+pub view MoveDialog(ids: List<NoteId>) {
+  var typed = ""
+
+  live caption = "Move {ids.size.with_noun("note", "notes")} to"
+  live choices = choices_for(unicode.trim(@typed), ids)
+
+  fn pick(choice: Choice) {
+    match choice {
+      :heading(id) => notes.place(ids, id)
+      :new_heading(title) => headings.add(title, none, ids)
+      :pile => notes.place(ids, none)
+    }
+
+    notes.ask_where(none)
+  }
+
+  <dialog.Dialog aria-label={@caption} on.close={notes.ask_where(none)}>
+    <h2>{@caption}</h2>
+    <combobox.Combobox
+      aria-label="Heading"
+      placeholder="Find a heading, or name a new one"
+      autofocus
+      mode={:always_open}
+      text={@typed}
+      options={@choices}
+      on.input={@typed = value}
+      on.pick={pick(value)}
+    >
+      view row(choice) {
+        match choice {
+          :heading(id) => "{headings.tree.path(id)}"
+          :new_heading(title) => "New heading: {title}"
+          :pile => "Back to be sorted"
+        }
+      }
+    </combobox.Combobox>
+  </dialog.Dialog>
+}
+
+fn choices_for(typed: Str, ids: [NoteId]) -> List<Choice> {
+  sought = words.fold(typed)
+  matching =
+    headings.tree.below(none).filter(id => words.fold(headings.tree.path(id)).contains(sought))
+
+  // A heading whose own title matches comes before one that only has it in its path.
+  var choices = matching
+    .sorted_by(id => not words.fold(headings.tree.title(id)).contains(sought))
+    .map(id => Choice.heading(id))
+  if Title.of(typed) is some(title) and not headings.is_taken(title, none) {
+    choices.push(:new_heading(title))
+  }
+
+  if typed == "" and ids.any(id => desk.outline.home(id) is not none) { choices.push(:pile) }
+  choices
+}
