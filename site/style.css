@@ -37,6 +37,19 @@ dialog.roomy { width: 42rem; }
 .pane > header h2 { margin: 0 auto 0 0; font-size: 1.25rem; }
 .pane .tools { display: grid; grid-template-columns: minmax(0, 1fr); gap: 0.5rem; padding: 0 1rem 0.6rem; }
 .scroller { flex: 1; min-height: 0; padding: 0.15rem 1rem 4rem; overflow: auto; }
+.scroller:focus { outline: none; }
+
+.pane h3 {
+  display: flex;
+  align-items: center;
+  justify-content: space-between;
+  margin: 1.4rem 0 0.5rem;
+  color: var(--muted-foreground);
+  font-size: 0.82rem;
+  font-weight: 600;
+}
+
+.pane h3:first-child { margin-top: 0; }
 .count { color: var(--muted-foreground); font: 500 0.9rem var(--font-sans); font-variant-numeric: tabular-nums; }
 
 /* A slip of paper, with what a customer said on it. */

@@ -91,6 +91,19 @@ pub data Suggestion {
 
 const strong_score = 250
 
+pub table Kind | label: Str {
+  strong       | "Strong"
+  weak         | "Weak"
+  close_call   | "Close call"
+  no_match     | "No match"
+}
+
+pub fn Suggestion.kind(self) -> Kind {
+  if not @rivals.is_empty() { return :close_call }
+  if @home is none { return :no_match }
+  if @is_strong { :strong } else { :weak }
+}
+
 fn Model.judge(self, corpus: Corpus, tree: Tree, text: Str) -> Suggestion {
   scores = @scores(corpus.vector(text))
   Verdict { home, rivals } = descent.descend(tree, scores)

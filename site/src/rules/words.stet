@@ -113,3 +113,18 @@ fn windows(letters: [Char], length: Size, weight: F64) -> List<Sequence> {
     Sequence { text: letters[start..start + length].map(c => "{c}").join(""), weight }
   })
 }
+
+// A stretch of a note, which may be one to highlight.
+pub data Stretch { text: Text, is_marked: Bool }
+
+// Cuts a text into stretches, to mark some of its own words, which have to be in order.
+pub fn highlight(text: Str, marked: [Word]) -> List<Stretch> {
+  var stretches = List<Stretch>(), at = 0
+  for word in marked {
+    stretches.push(Stretch { text: text[at..word.from], is_marked: false })
+    stretches.push(Stretch { text: text[word.from..word.to], is_marked: true })
+    at = word.to
+  }
+
+  stretches + [Stretch { text: text[at..], is_marked: false }]
+}

@@ -25,3 +25,8 @@ test "words are in order, and lie inside the text" (text: Text) {
     end = word.to
   }
 }
+
+test "highlighting leaves the text as it was" (text: Text) {
+  stretches = highlight(text, split(text).filter(word => word.from % 2 == 0))
+  expect stretches.map(stretch => stretch.text).join("") == text
+}

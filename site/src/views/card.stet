@@ -1,17 +1,18 @@
 import icons { Icon }
 import ../rules/outline { NoteId }
+import ../rules/words { Word }
 import ../state/carrying
 import ../state/desk
 import ../state/notes
 
 // A note that can be selected and dragged. Its children go under its text.
-pub view Card(id: NoteId, children: view()) {
+pub view Card(id: NoteId, clues: [Word] = [], tint: Int? = none, children: view()) {
   live text = desk.outline.text(id)
   live is_selected = notes.selected.has(id)
   live is_held = carrying.held.has(id)
 
   <li
-    class="slip note"
+    class="slip note tint-{tint else 7}"
     class.selected={@is_selected}
     class.held={@is_held}
     on.pointerdown={carrying.press(id, event)}
@@ -24,7 +25,7 @@ pub view Card(id: NoteId, children: view()) {
       on.change={notes.toggle(id)}
     />
     <div class="body">
-      <p class="said" on.click={notes.toggle(id)}>{@text}</p>
+      <p class="said" on.click={notes.toggle(id)}><Marked text={@text} marked={clues}/></p>
       children()
     </div>
     <button
@@ -36,6 +37,12 @@ pub view Card(id: NoteId, children: view()) {
       <Icon name={icons.folder_input}/>
     </button>
   </li>
+}
+
+pub view Marked(text: Str, marked: [Word]) {
+  for i, stretch in words.highlight(text, marked) key i {
+    if stretch.is_marked { <mark>{stretch.text}</mark> } else { {stretch.text} }
+  }
 }
 
 // What follows the pointer during a drag.

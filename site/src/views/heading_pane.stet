@@ -1,10 +1,13 @@
 import icons { Icon }
 import widgets/menus
 import ../rules/counts
+import ../rules/outline { NoteId }
 import ../rules/tree { HeadingId }
 import ../state/desk
 import ../state/headings
+import ../state/learning
 import ./card { Card }
+import ./suggested_card { SuggestedCard }
 
 // One heading, with the notes in its branch.
 pub view HeadingPane(id: HeadingId) {
@@ -17,21 +20,39 @@ pub view HeadingPane(id: HeadingId) {
       </h2>
       <HeadingMenu id={id}/>
     </header>
-    <div class="scroller">
+    <div class="scroller" tabindex="-1">
+      <h3>"Placed here"</h3>
       <ul class="cards placed">
-        for note in @held key note row_height 60 {
-          <Card id={note}>
-            if desk.outline.home(note) is some(home) and home != id {
-              <small class="muted">{headings.tree.title(home)}</small>
-            }
-          </Card>
-        }
+        for note in @held key note row_height 50 { <PlacedCard id={note} shown_under={id}/> }
       </ul>
       if @held.is_empty() {
         <p class="empty">"Drag notes here, and the page will learn what belongs."</p>
       }
+      <Waiting ids={learning.waiting.get(id) else []}/>
     </div>
   </section>
+}
+
+view PlacedCard(id: NoteId, shown_under: HeadingId) {
+  home = desk.outline.home(id) else return
+
+  <Card id={id}>
+    if home != shown_under { <small class="muted">{headings.tree.title(home)}</small> }
+  </Card>
+}
+
+view Waiting(ids: List<NoteId>) {
+  if ids.is_empty() { return }
+
+  <h3>
+    "Suggested, and not counted yet"
+    <button class="small" on.click={if event.click_count < 2 { learning.accept_all(ids) }}>
+      "Accept {ids.size}"
+    </button>
+  </h3>
+  <ul class="cards waiting">
+    for id in ids key id row_height 84 { <SuggestedCard id={id}/> }
+  </ul>
 }
 
 view HeadingMenu(id: HeadingId) {

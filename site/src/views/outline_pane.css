@@ -9,9 +9,12 @@ progress { width: 4rem; }
 .title { flex: 1; overflow: hidden; text-overflow: ellipsis; white-space: nowrap; }
 .top .title { color: var(--tint); font-weight: 650; }
 .size { min-width: 1.6rem; font-variant-numeric: tabular-nums; font-weight: 600; text-align: end; }
+.more { min-width: 1.7rem; color: var(--muted-foreground); font-size: 0.8rem; }
 
 .bar { display: flex; flex: none; width: 5.5rem; height: 0.55rem; }
-.bar span { border-radius: 2px; background: var(--tint); transition: width 0.3s; }
+.bar span { transition: width 0.3s; }
+.solid { background: var(--tint); }
+.hatched { background: repeating-linear-gradient(120deg, var(--tint) 0 1px, transparent 1px 4px); }
 .heading:not(.top) .bar { opacity: 0.65; }
 
 .new-heading {

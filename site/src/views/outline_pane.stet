@@ -6,6 +6,7 @@ import ../rules/tree { HeadingId }
 import ../state/carrying { Target }
 import ../state/desk
 import ../state/headings
+import ../state/learning
 
 // The tree widget knows a heading by a text.
 fn key_of(id: HeadingId) -> Text { "{Int(id)}" }
@@ -68,10 +69,13 @@ view Progress() {
   <progress aria-label="Notes sorted" value={sorted} max={max(total, 1)}></progress>
 }
 
-live widest = max(headings.sizes.values().max() else 0, 1)
+fn waiting_count(id: HeadingId) -> Int { learning.waiting.get(id)?.size else 0 }
+
+live widest = max(headings.sizes.map((id, size) => size + waiting_count(id)).max() else 0, 1)
 
 view HeadingRow(id: HeadingId) {
   size = headings.sizes.get(id) else return
+  waiting = waiting_count(id)
 
   <span
     class="heading tint-{headings.tint(id)}"
@@ -80,7 +84,13 @@ view HeadingRow(id: HeadingId) {
     data-heading={Int(id)}
   >
     <span class="title">{headings.tree.title(id)}</span>
-    <span class="bar"><span style.width="{size * 100 / @widest}%"></span></span>
+    <span class="bar">
+      <span class="solid" style.width="{size * 100 / @widest}%"></span>
+      <span class="hatched" style.width="{waiting * 100 / @widest}%"></span>
+    </span>
     <span class="size">{size}</span>
+    <span class="more" data-tip="Suggested, and not counted yet">
+      if waiting > 0 { "+{waiting}" }
+    </span>
   </span>
 }

@@ -1,0 +1,41 @@
+// What the page has learned. All of it is worked out afresh from the outline, and none is kept.
+import widgets/toasts
+import ../rules/corpus { Corpus }
+import ../rules/outline { NoteId }
+import ../rules/suggest { Kind }
+import ../rules/tree { HeadingId }
+import ./desk
+import ./headings
+import ./notes
+
+// Moving a note doesn't change these, so it doesn't rebuild the corpus either.
+live texts = desk.outline.notes.map((_, note) => note.text)
+
+pub live corpus = Corpus(@texts)
+pub live suggestions = suggest.suggest(desk.outline, @corpus)
+
+// For each heading, the notes that are suggested for somewhere in its branch.
+pub live waiting = Map.of(headings.tree.headings.keys(), id => (id, suggested_for(id)))
+
+fn suggested_for(branch: HeadingId) -> List<NoteId> {
+  @suggestions.filter_map((id, suggestion) => {
+    if headings.tree.is_within(try suggestion.home, branch) { some(id) } else { none }
+  })
+}
+
+pub fn kind(id: NoteId) -> Kind { @suggestions.get(id)?.kind() else :no_match }
+
+// Puts one note under a heading that was offered for it.
+pub fn accept_one(id: NoteId, home: HeadingId) { accept(Map.of_pairs([(id, home)])) }
+
+// Accepts the homes as they were shown, all at once, so that none of them alters another.
+pub fn accept_all(ids: [NoteId]) {
+  homes = Map.of_pairs(ids.filter_map(id => (id, try (try @suggestions.get(id)).home)))
+  accept(homes)
+  toasts.show("Accepted {homes.size.with_noun("suggestion", "suggestions")}.")
+}
+
+fn accept(homes: Map<NoteId, HeadingId>) {
+  desk.change(work => work.outline.accept(homes))
+  notes.deselect(homes.keys())
+}

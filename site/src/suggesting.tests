@@ -1,0 +1,72 @@
+import test_tabs { BrowserTab, css }
+import ./helpers { add_heading, counted, heading, note, open_sample, open_with, placed }
+
+with test_tabs
+
+fn offers(tab: BrowserTab) -> List<Text> { tab.texts(css(".pile .offers .tag")) }
+
+test "a suggestion is shown with its clues, but isn't counted or learned from until it's accepted" {
+  tab = open_with(["Battery swollen", "Swollen casing", "Dim"])
+  add_heading(tab, "Battery")
+  expect offers(tab) == ["Battery"] and tab.texts(css(".pile mark")) == ["Battery"]
+  expect counted(tab) == ["Battery 0"] and tab.texts(css(".more")) == ["+1"]
+
+  tab.click(css(".pile .tag"))
+  expect counted(tab) == ["Battery 1"]
+  expect tab.texts(css(".waiting .said")) == ["Swollen casing"]
+  expect tab.texts(css(".pile mark")) == ["Swollen"]
+}
+
+test "a note that's placed by hand stays there, whatever it resembles" {
+  tab = open_with(["Battery flat", "Battery flat again", "Battery swollen"])
+  add_heading(tab, "Battery")
+  add_heading(tab, "Safety")
+  tab.drag(note("Battery flat"), heading("Battery"))
+  tab.drag(note("Battery swollen"), heading("Safety"))
+  tab.click("Accept 1 strong")
+  expect counted(tab) == ["Battery 2", "Safety 1"]
+  expect tab.texts(css(".placed .said")) == ["Battery swollen"]
+}
+
+test "a close call offers the parent, and each child" {
+  tab = open_with(["イヤホンの通信が途切れる", "ルーターの通信が途切れる", "よく通信が途切れる"])
+  add_heading(tab, "接続")
+  add_heading(tab, "無線", under: "接続")
+  add_heading(tab, "回線", under: "接続")
+  tab.drag(note("イヤホンの通信が途切れる"), heading("無線"))
+  tab.drag(note("ルーターの通信が途切れる"), heading("回線"))
+  expect offers(tab)[0] == "接続" and offers(tab)[1..].sorted() == ["回線", "無線"]
+  expect tab.is_visible("too close to call:") and tab.texts(css(".more")).first() == "+1"
+  tab.click("Put under 回線: よく通信が途切れる")
+  expect counted(tab) == ["接続 3", "無線 1", "回線 2"]
+}
+
+test "accepting the strong suggestions takes only those that are shown" {
+  tab = open_sample()
+  tab.type("Search", "refund")
+  expect tab.texts(css(".segmented .count")) == ["2", "0", "0", "0"]
+  tab.click("Accept 2 strong")
+  expect counted(tab)[8..] == ["Orders 10", "Late delivery 4", "Refunds 6"]
+  expect tab.is_visible("49 of 110 sorted")
+}
+
+test "the pile can show just the notes that match nothing" {
+  tab = open_with(["Battery flat", "Dim"])
+  add_heading(tab, "Battery")
+  tab.click(css(".segmented button", text: "No match 1"))
+  expect tab.texts(css(".pile .said")) == ["Dim"]
+}
+
+test "a heading's suggestions are accepted together, and a double click goes no further" {
+  tab = open_with(["Battery flat", "Battery swollen", "Swollen casing"])
+  add_heading(tab, "Battery")
+  tab.double_click("Accept 2")
+  expect counted(tab) == ["Battery 2"] and tab.texts(css(".waiting .said")) == ["Swollen casing"]
+}
+
+test "a double click on an offer doesn't accept the next note too" {
+  tab = open_with(["Battery flat", "Battery hot"])
+  add_heading(tab, "Battery")
+  tab.double_click(css(".pile [aria-label='Put under Battery: Battery flat']"))
+  expect counted(tab) == ["Battery 1"] and tab.is_visible(placed("Battery flat"))
+}
