@@ -70,3 +70,12 @@ test "a double click on an offer doesn't accept the next note too" {
   tab.double_click(css(".pile [aria-label='Put under Battery: Battery flat']"))
   expect counted(tab) == ["Battery 1"] and tab.is_visible(placed("Battery flat"))
 }
+
+test "notes that start a heading offer its name, and give it a vocabulary" {
+  tab = open_with(["Forgot her password", "Password reset fails", "No password reset email"])
+  tab.click("Select all")
+  tab.drag(note("Forgot her password"), css(".new-heading"))
+  expect tab.value("Name") == "Password"
+  tab.click("Save")
+  expect tab.texts(css(".vocabulary li")) == ["password ×3", "reset ×2"]
+}

@@ -2,6 +2,7 @@
 import widgets/toasts
 import ../rules/corpus { Corpus }
 import ../rules/outline { NoteId }
+import ../rules/phrases { PhraseBook }
 import ../rules/suggest { Kind }
 import ../rules/tree { HeadingId }
 import ./desk
@@ -12,6 +13,7 @@ import ./notes
 live texts = desk.outline.notes.map((_, note) => note.text)
 
 pub live corpus = Corpus(@texts)
+pub live book = PhraseBook(@texts)
 pub live suggestions = suggest.suggest(desk.outline, @corpus)
 
 // For each heading, the notes that are suggested for somewhere in its branch.
@@ -21,6 +23,13 @@ fn suggested_for(branch: HeadingId) -> List<NoteId> {
   @suggestions.filter_map((id, suggestion) => {
     if headings.tree.is_within(try suggestion.home, branch) { some(id) } else { none }
   })
+}
+
+// The phrases that set some notes apart from the other placed notes.
+pub fn vocabulary(ids: [NoteId], most: Size) -> List<phrases.Tally> {
+  chosen = Set.of(ids)
+  others = desk.outline.notes.filter((id, note) => note.home is not none and not chosen.has(id))
+  @book.telling(ids.map(id => desk.outline.text(id)), others.map((_, note) => note.text), most)
 }
 
 pub fn kind(id: NoteId) -> Kind { @suggestions.get(id)?.kind() else :no_match }

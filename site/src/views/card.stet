@@ -1,4 +1,5 @@
 import icons { Icon }
+import page
 import ../rules/outline { NoteId }
 import ../rules/words { Word }
 import ../state/carrying
@@ -7,6 +8,8 @@ import ../state/notes
 
 // A note that can be selected and dragged. Its children go under its text.
 pub view Card(id: NoteId, clues: [Word] = [], tint: Int? = none, children: view()) {
+  var uid = page.uuid()
+
   live text = desk.outline.text(id)
   live is_selected = notes.selected.has(id)
   live is_held = carrying.held.has(id)
@@ -19,13 +22,14 @@ pub view Card(id: NoteId, clues: [Word] = [], tint: Int? = none, children: view(
     on.touchmove={if carrying.is_carrying { event.prevent_default() }}
   >
     <input
+      id="tick-{@uid}"
       type="checkbox"
       aria-label="Select: {@text}"
       checked={@is_selected}
       on.change={notes.toggle(id)}
     />
     <div class="body">
-      <p class="said" on.click={notes.toggle(id)}><Marked text={@text} marked={clues}/></p>
+      <label class="said" for="tick-{@uid}"><Marked text={@text} marked={clues}/></label>
       children()
     </div>
     <button

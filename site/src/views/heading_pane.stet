@@ -12,6 +12,7 @@ import ./suggested_card { SuggestedCard }
 // One heading, with the notes in its branch.
 pub view HeadingPane(id: HeadingId) {
   live held = counts.notes_in_branch(desk.outline, id)
+  live vocabulary = learning.vocabulary(@held, 8)
 
   <section class="pane opened tint-{headings.tint(id)}" aria-label="Open heading">
     <header>
@@ -21,6 +22,14 @@ pub view HeadingPane(id: HeadingId) {
       <HeadingMenu id={id}/>
     </header>
     <div class="scroller" tabindex="-1">
+      if not @vocabulary.is_empty() {
+        <h3>"What these notes say, and others don't"</h3>
+        <ul class="vocabulary">
+          for tally in @vocabulary key tally.phrase.key {
+            <li class="tag">"{tally.phrase.label} " <small>"×{tally.uses}"</small></li>
+          }
+        </ul>
+      }
       <h3>"Placed here"</h3>
       <ul class="cards placed">
         for note in @held key note row_height 50 { <PlacedCard id={note} shown_under={id}/> }

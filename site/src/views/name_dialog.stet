@@ -1,11 +1,23 @@
 import unicode
 import widgets/dialog
+import ../rules/phrases
 import ../rules/tree { Title }
 import ../state/desk
 import ../state/headings { Naming }
+import ../state/learning
+
+// Several notes that share a phrase name their heading. One note alone says too little.
+fn first_name(naming: Naming) -> Text {
+  match naming {
+    :rename(id) => headings.tree.title(id)
+    :add(_, notes) if notes.size > 1 =>
+      phrases.as_title(learning.vocabulary(notes, 1).first()?.phrase.label else "")
+    :add(_, _) => ""
+  }
+}
 
 pub view NameDialog(naming: Naming) {
-  var name = if naming is :rename(id) { headings.tree.title(id) } else { "" }
+  var name = first_name(naming)
 
   live title = Title.of(unicode.trim(@name))
   live is_taken = match naming {

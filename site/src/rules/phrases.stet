@@ -1,0 +1,159 @@
+// Character sequences find what's alike, but nobody could read them. Phrases put it into words.
+import unicode
+import ./words { Word }
+
+// `key` is the same for "Cracked glass" and "cracks glass", and `label` is as someone wrote it.
+pub data Phrase { key: Text, label: Text, is_pair: Bool = false }
+
+// How many of some texts have a phrase.
+pub data Tally { phrase: Phrase, uses: Int }
+
+data Entry { key: Text, phrases: List<Phrase> }
+
+// The phrases of each of some texts, which are only worked out once.
+pub type PhraseBook { entries: Map<Text, Entry> }
+
+pub fn PhraseBook.new(texts: [Text]) -> PhraseBook {
+  PhraseBook {
+    entries: Map.of(texts, text => (text, Entry { key: key_of(text), phrases: phrases_in(text) })),
+  }
+}
+
+// One text's key contains another's if it has the same words in a row. A Japanese word can match
+// inside a longer one, but "app" doesn't match "happens".
+pub fn key_of(text: Str) -> Text {
+  pieces = words.split(text)
+  List
+    .filled_by(pieces.size, i => {
+      "{if i > 0 and pieces[i].gap == :punctuation { "|" } else { "" }}{word_key(pieces[i])}"
+    })
+    .join("")
+}
+
+fn word_key(word: Word) -> Text {
+  if word.script != :spaced { return word.folded }
+  " {without_ending(without_ending(word.folded, ["ing", "ed", "es", "s"]), ["er", "e"])} "
+}
+
+fn without_ending(word: Str, endings: [Str]) -> Text {
+  ending = endings.first_where(it => word.ends_with(it) and word.size - it.size >= 3) else ""
+  word[..word.size - ending.size]
+}
+
+pub fn PhraseBook.mentions(self, text: Str, key: Str) -> Bool {
+  key != "" and (@entries.get(text)?.key else key_of(text)).contains(key)
+}
+
+// The words of a text that are part of a phrase, to highlight.
+pub fn words_of(text: Str, phrase: Str) -> List<Word> {
+  sought = words.split(phrase).map(word_key)
+  words.split(text).filter(word => sought.any(key => word_key(word).contains(key)))
+}
+
+pub fn phrases_in(text: Str) -> List<Phrase> {
+  pieces = words.split(text)
+  var found = Map<Text, Phrase>()
+  for i, word in pieces {
+    if label_at(text, pieces, i) is some(label) {
+      found[key_of(label)] = Phrase { key: key_of(label), label }
+    }
+
+    if pieces.get(i + 1) is some(next)
+        and next.gap != :punctuation
+        and is_topic(word)
+        and is_topic(next) {
+      pair = text[word.from..next.to]
+      found[key_of(pair)] = Phrase { key: key_of(pair), label: pair, is_pair: true }
+    }
+  }
+
+  found.values()
+}
+
+// These help to compare notes, but wouldn't name a subject.
+const vague_words: List<Text> = [
+  "day", "days", "week", "weeks", "month", "months", "hour", "hours", "minute", "minutes", "second",
+  "seconds", "time", "times", "four", "five", "ten", "left", "right", "fine", "work", "works",
+  "working",
+]
+
+fn is_topic(word: Word) -> Bool {
+  if vague_words.has(word.folded) { return false }
+  letters = word.folded.chars.list().count(c => unicode.is_letter(c))
+  not word.is_filler()
+    and word.script != :hiragana
+    and letters >= if word.script == :spaced { 3 } else { 2 }
+}
+
+const particles = "がをにはのでともへやか"
+const verb_endings = "くぐむぶつ"
+
+fn label_at(text: Str, pieces: [Word], index: Size) -> Text? {
+  word = pieces[index]
+  if is_topic(word) { return text[word.from..word.to] }
+  if word.is_filler() { return none }
+
+  // A lone kanji needs the kana after it to be read as a word, as in 割れ.
+  if word.script == :kanji and pieces.get(index + 1) is some(next) {
+    kana = "{try next.folded.chars.next()}"
+    is_stem = next.script == :hiragana and next.gap == :nothing and not particles.contains(kana)
+    return if is_stem { "{word.folded}{kana}" } else { none }
+  }
+
+  // A run of hiragana is mostly grammar, but it may end with a verb such as ちらつく.
+  letters = word.folded.chars.list().map(c => "{c}")
+  if word.script != :hiragana or letters.size < 4 { return none }
+  if verb_endings.contains(letters[letters.size - 1]) {
+    letters[letters.size - 4..].join("")
+  } else {
+    none
+  }
+}
+
+pub fn PhraseBook.tally(self, texts: [Text]) -> Map<Text, Tally> {
+  var tallies = Map<Text, Tally>()
+  for text in texts {
+    for phrase in @entries.get(text)?.phrases else phrases_in(text) {
+      edit tally = tallies.get_or_insert(phrase.key, Tally { phrase, uses: 0 })
+      tally.uses += 1
+      if is_plainer(phrase.label, tally.phrase.label) { tally.phrase = phrase }
+    }
+  }
+
+  tallies
+}
+
+// The shortest spelling is best, and then one in lower case, which sorts later.
+fn is_plainer(label: Str, other: Str) -> Bool {
+  label.size < other.size or (label.size == other.size and label > other)
+}
+
+// The phrases that are common in `group` and rare in `others`, with the most telling first.
+pub fn PhraseBook.telling(self, group: [Text], others: [Text], most: Size) -> List<Tally> {
+  elsewhere = @tally(others)
+  ranked = @tally(group)
+    .values()
+    .filter(
+      it => it.uses >= min(2, group.size) and it.uses > (elsewhere.get(it.phrase.key)?.uses else 0)
+    )
+    .sorted_by(it => {
+      all_uses = it.uses + (elsewhere.get(it.phrase.key)?.uses else 0)
+      (-100 * it.uses * it.uses / all_uses, -it.phrase.key.size)
+    })
+
+  var chosen = List<Tally>()
+  for tally in ranked {
+    if chosen.size == most { break }
+    if not chosen.any(it => overlap(it.phrase.key, tally.phrase.key)) { chosen.push(tally) }
+  }
+
+  chosen
+}
+
+pub fn overlap(a: Str, b: Str) -> Bool { a.contains(b) or b.contains(a) }
+
+// A label with a capital letter, to offer as a heading's title.
+pub fn as_title(label: Str) -> Text {
+  first = unicode.first_graphemes(label, 1)
+  "{unicode.upper(first)}{label[first.size..]}"
+}

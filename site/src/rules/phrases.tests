@@ -1,0 +1,25 @@
+fn labels(text: Str) -> List<Text> { phrases_in(text).map(phrase => phrase.label) }
+
+fn mentions(text: Str, phrase: Str) -> Bool { PhraseBook([text]).mentions(text, key_of(phrase)) }
+
+expect labels("The USB port is loose, 100%") == ["USB", "USB port", "port", "loose"]
+
+expect labels("充電ケーブルが割れて画面がちらつく")
+  == ["充電", "充電ケーブル", "ケーブル", "割れ", "画面", "ちらつく"]
+
+expect mentions("Since the Firmware Updates", "firmware update")
+expect mentions("自動アップデート後に", "アップデート") and mentions("満充電まで", "充電")
+expect not mentions("It happens", "app") and not mentions("Was cold. Weather", "cold weather")
+expect not mentions("Anything", "!!")
+
+test "a group's vocabulary is what it says often and the others don't" {
+  group: List<Text> = ["Cracked glass on tablet", "A crack in the tablet", "Cracks by the hinge"]
+  others: List<Text> = ["Tablet is slow", "Tablet is hot"]
+  found = PhraseBook(group + others).telling(group, others, 5)
+  expect found.map(tally => (tally.phrase.label, tally.uses)) == [("crack", 3)]
+}
+
+test "any text has phrases that can be worked out" (text: Text) {
+  expect phrases_in(text).all(phrase => phrase.key == key_of(phrase.label))
+  expect words_of(text, text) == words.split(text)
+}
