@@ -93,6 +93,23 @@ pub fn Outline.add_heading(edit self, title: Title, parent: HeadingId?) -> Headi
   @tree.add(title, parent)
 }
 
+// Makes a new heading under `parent` for some of its own notes, once a person has gone over them.
+pub fn Outline.split_off(edit self, parent: HeadingId, title: Title, ids: [NoteId]) {
+  // No note leaves the branch that it was put in, and none but those chosen moves at all.
+  claim every id, note in old @notes {
+    if ids.has(id) and note.home == parent {
+      @home(id) is some(home) and @tree.parent(home) == parent
+    } else {
+      @notes.get(id) == note
+    }
+  }
+
+  child = @tree.add(title, parent) else return
+  for id, edit note in @notes {
+    if ids.has(id) and note.home == parent { note.home = child }
+  }
+}
+
 pub fn Outline.rename_heading(edit self, id: HeadingId, title: Title) { @tree.rename(id, title) }
 
 pub fn Outline.move_heading(edit self, id: HeadingId, parent: HeadingId?, before: HeadingId?) {

@@ -44,3 +44,16 @@ test "an outline reads back as it was saved" {
   outline.set_starred(flat, true)
   expect json.try_decode<Outline>(json.encode(outline)) == outline
 }
+
+test "a split leaves a note that has since been moved elsewhere" {
+  var outline = Outline()
+  screen = add_heading(edit outline, "Screen")
+  safety = add_heading(edit outline, "Safety")
+  crack = outline.add_note("Cracked")
+  shard = outline.add_note("Cut by cracked glass")
+  outline.place([crack], screen)
+  outline.place([shard], safety)
+
+  outline.split_off(screen, "Cracks", [crack, shard])
+  expect outline.home(crack) == outline.tree.children(screen)[0] and outline.home(shard) == safety
+}

@@ -1,0 +1,47 @@
+// Proposes new headings for one whose notes are about several things. A proposal changes nothing.
+import ./clusters
+import ./corpus { Corpus }
+import ./outline { NoteId, Outline }
+import ./phrases { PhraseBook }
+import ./tree { HeadingId }
+
+const least_notes = 3
+const most_parts = 5
+
+pub data Part { name: Text, notes: List<NoteId> }
+
+// Returns two parts or more, or else none.
+pub fn propose(
+  outline: Outline,
+  corpus: Corpus,
+  book: PhraseBook,
+  heading: HeadingId,
+) -> List<Part> {
+  ids = outline.notes_at(heading)
+  if ids.size < 2 * least_notes { return [] }
+
+  // A part isn't named for the heading that it's in, a heading that's there, or another part.
+  tree = outline.tree
+  var taken =
+    (tree.lineage(heading) + tree.children(heading)).map(id => phrases.key_of(tree.title(id)))
+  var parts = List<Part>()
+  texts = ids.map(id => outline.text(id))
+  for group in clusters.find(corpus, texts, least_notes) {
+    if parts.size == most_parts or group.size * 12 < ids.size { break }
+    name = name_for(book, texts, group, taken) else continue
+    taken.push(name.key)
+    parts.push(Part { name: phrases.as_title(name.label), notes: group.map(at => ids[at]) })
+  }
+
+  if parts.size >= 2 { parts } else { [] }
+}
+
+// A group is only worth proposing if there's a phrase that at least half of it uses.
+fn name_for(book: PhraseBook, texts: [Text], group: [Size], taken: [Text]) -> phrases.Phrase? {
+  members = Set.of(group)
+  rest = List.filled_by(texts.size, at => Size(at)).filter(at => not members.has(at))
+  candidates = book.telling(group.map(at => texts[at]), rest.map(at => texts[at]), 4)
+  (try candidates.first_where(
+    it => it.uses * 2 >= group.size and not taken.has(it.phrase.key)
+  )).phrase
+}
