@@ -20,7 +20,9 @@ pub fn find(corpus: Corpus, texts: [Text], least_size: Size) -> List<List<Size>>
     if seeds.has(at) { continue }
     scores = centers.map(center => likeness(corpus.vector(text), center))
     best = scores.max() else break
-    if best > 2.0 * least_likeness and scores.find(best) is some(nearest) { groups[nearest].push(at) }
+    if best > 2.0 * least_likeness and scores.find(best) is some(nearest) {
+      groups[nearest].push(at)
+    }
   }
 
   groups.map(group => group.sorted()).sorted_by(group => -group.size)

@@ -5,8 +5,10 @@ import ../rules/outline { NoteId }
 import ../rules/tree { HeadingId }
 import ../state/desk
 import ../state/headings
+import ../state/ideas
 import ../state/learning
 import ./card { Card }
+import ./ideas_pane { SplitIdea }
 import ./suggested_card { SuggestedCard }
 
 // One heading, with the notes in its branch.
@@ -20,8 +22,14 @@ pub view HeadingPane(id: HeadingId) {
         {headings.tree.path(id)} " " <span class="count">{@held.size}</span>
       </h2>
       <HeadingMenu id={id}/>
+      <button class="small" aria-label="Back to ideas" on.click={headings.open(none)}>
+        <Icon name={icons.lightbulb}/>"Ideas " <span class="count">{ideas.count}</span>
+      </button>
     </header>
     <div class="scroller" tabindex="-1">
+      if ideas.proposed_splits.first_where(it => it.heading == id) is some(split) {
+        <SplitIdea split={split}/>
+      }
       if not @vocabulary.is_empty() {
         <h3>"What these notes say, and others don't"</h3>
         <ul class="vocabulary">

@@ -1,0 +1,29 @@
+// Proposals about the outline as a whole. They come from the placed notes alone.
+import widgets/toasts
+import ../rules/outline { NoteId }
+import ../rules/splits { Part }
+import ../rules/tree { HeadingId, Title }
+import ./desk
+import ./headings
+import ./learning
+
+pub data Split { key heading: HeadingId, parts: List<Part> }
+
+// The split that's being gone over. It's a copy, so it holds still meanwhile.
+pub var reviewing: Split? = none
+
+pub live proposed_splits = headings.tree.below(none).filter_map(heading => {
+  parts = splits.propose(desk.outline, learning.corpus, learning.book, heading)
+  if parts.is_empty() { none } else { some(Split { heading, parts }) }
+})
+
+pub live count = @proposed_splits.size
+
+pub fn review(split: Split?) { @reviewing = split }
+
+pub fn split(heading: HeadingId, parts: [(Title, List<NoteId>)]) {
+  desk.change(work => for (title, ids) in parts { work.outline.split_off(heading, title, ids) })
+  toasts.show(
+    "Added {parts.size.with_noun("heading", "headings")} under {headings.tree.title(heading)}."
+  )
+}
