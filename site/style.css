@@ -79,3 +79,9 @@ mark {
   font-weight: 500;
   overflow-wrap: anywhere;
 }
+
+/* A proposal, such as a split or a theme. */
+.idea { display: grid; gap: 0.55rem; margin-bottom: 0.5rem; padding: 0.75rem 0.85rem; }
+.idea header { display: flex; align-items: center; gap: 0.5rem; }
+.idea header > svg { flex: none; color: var(--tint); }
+.idea header p { flex: 1; min-width: 0; margin: 0; overflow-wrap: anywhere; }

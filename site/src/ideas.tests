@@ -30,3 +30,32 @@ test "a split's parts need names of their own" {
   expect tab.is_disabled("Move 12 notes")
   expect tab.texts(role(:alert)).has("Headings that are side by side need different names.")
 }
+
+test "a scattered theme is shown by branch, and following it moves nothing" {
+  tab = open_sample()
+  before = counted(tab)
+  expect tab.texts(css(".theme header p")) == [
+    "“firmware update” is in 6 sorted notes across 4 branches",
+    "“cold weather” is in 3 sorted notes across 3 branches",
+  ]
+  expect tab.texts(css(".strands li"))[..4] == ["Battery 2", "Connection 2", "Screen 1", "Sound 1"]
+  expect tab.texts(css(".ideas h2")) == ["Ideas 3"]
+  tab.click("Report on firmware update")
+  expect counted(tab) == before and tab.count(css(".theme")) == 2
+  expect tab.attribute("Report on firmware update", "aria-pressed") == "true"
+}
+
+test "a phrase of one's own is followed once, however it's spelled" {
+  tab = open_sample()
+  tab.type("A theme of your own", "?!")
+  expect tab.is_disabled("Follow")
+  for phrase in ["Earbud", "earbuds "] {
+    tab.type("A theme of your own", phrase)
+    tab.click("Follow")
+  }
+
+  expect tab.texts(css(".theme header p")).has("“earbuds” is in 3 sorted notes across 3 branches")
+  expect tab.count(css(".theme")) == 3
+  tab.click("Report on earbuds")
+  expect tab.count(css(".theme")) == 2
+}

@@ -5,7 +5,8 @@ import extra/undo { History }
 import ../rules/outline { Outline }
 import ./notes
 
-pub data Work { outline: Outline = Outline() }
+// `themes` are the phrases that the report follows across the branches.
+pub data Work { outline: Outline = Outline(), themes: List<Text> = [] }
 pub Work is Json
 
 var history = History<Work>.new(max_steps: 100)

@@ -1,7 +1,9 @@
 // Proposals about the outline as a whole. They come from the placed notes alone.
 import widgets/toasts
 import ../rules/outline { NoteId }
+import ../rules/phrases
 import ../rules/splits { Part }
+import ../rules/themes
 import ../rules/tree { HeadingId, Title }
 import ./desk
 import ./headings
@@ -17,7 +19,23 @@ pub live proposed_splits = headings.tree.below(none).filter_map(heading => {
   if parts.is_empty() { none } else { some(Split { heading, parts }) }
 })
 
-pub live count = @proposed_splits.size
+pub live proposed_themes = themes.propose(desk.outline, learning.book, desk.work.themes)
+
+pub live followed_themes =
+  desk.work.themes.map(phrase => themes.trace(desk.outline, learning.book, phrase))
+
+// They're in order of size, so following one doesn't move it from under the pointer.
+pub live all_themes =
+  (@followed_themes + @proposed_themes).sorted_by(theme => (-theme.notes().size, theme.phrase))
+
+pub live count = @proposed_splits.size + @proposed_themes.size
+
+pub fn set_followed(phrase: Str, is_followed: Bool) {
+  desk.change(work => {
+    work.themes.retain(other => phrases.key_of(other) != phrases.key_of(phrase))
+    if is_followed { work.themes.push(phrase) }
+  })
+}
 
 pub fn review(split: Split?) { @reviewing = split }
 

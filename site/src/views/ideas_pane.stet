@@ -1,6 +1,10 @@
 import icons { Icon }
+import unicode
+import ../rules/phrases
+import ../state/desk
 import ../state/headings
 import ../state/ideas { Split }
+import ./theme_idea { ThemeIdea }
 
 pub view IdeasPane() {
   <section class="pane ideas" aria-label="Ideas">
@@ -11,8 +15,42 @@ pub view IdeasPane() {
       if ideas.proposed_splits.is_empty() {
         <p class="muted">"When a heading's notes fall into clear groups, it will show here."</p>
       }
+      <h3>"Themes that run across branches"</h3>
+      for theme in ideas.all_themes {
+        <ThemeIdea theme={theme} is_followed={desk.work.themes.has(theme.phrase)}/>
+      }
+      if ideas.all_themes.is_empty() {
+        <p class="muted">
+          "When a phrase keeps turning up in different branches, it will show here."
+        </p>
+      }
+      <OwnTheme/>
+      <p class="muted hint">
+        "Click a heading in the outline to see its notes, and the words it has learned."
+      </p>
     </div>
   </section>
+}
+
+view OwnTheme() {
+  var phrase = ""
+
+  live has_words = phrases.key_of(@phrase) != ""
+
+  fn follow() {
+    if not @has_words { return }
+    ideas.set_followed(unicode.trim(@phrase), true)
+    @phrase = ""
+  }
+
+  <form on.submit={follow()}>
+    <input
+      aria-label="A theme of your own"
+      placeholder="A phrase of your own"
+      value={edit @phrase}
+    />
+    <button disabled={not @has_words}>"Follow"</button>
+  </form>
 }
 
 pub view SplitIdea(split: Split) {

@@ -1,0 +1,27 @@
+import ../samples/samples { Sample }
+
+fn book_of(outline: Outline) -> PhraseBook { PhraseBook(outline.notes.map((_, note) => note.text)) }
+
+fn proposed(sample: Sample, followed: [Text]) -> List<Text> {
+  outline = sample.outline()
+  propose(outline, book_of(outline), followed).map(theme => "{theme.phrase} {theme.notes().size}")
+}
+
+test "the samples' scattered themes are found, and no branch's own words are" {
+  expect proposed(:english, []) == ["firmware update 6", "cold weather 3"]
+  expect proposed(:japanese, []) == ["アップデート 4"]
+}
+
+test "a theme that's followed isn't proposed again, in whole or in part" {
+  expect proposed(:english, ["Firmware updates"]) == ["cold weather 3"]
+}
+
+test "a theme is traced through the placed notes, by top branch" {
+  outline = Sample.english.outline()
+  theme = trace(outline, book_of(outline), "firmware update")
+  expect theme.strands.map(it => "{outline.tree.title(it.top)} {it.notes.size}")
+    == ["Battery 2", "Connection 2", "Screen 1", "Sound 1"]
+
+  // Only notes that are still to sort mention this.
+  expect trace(outline, book_of(outline), "password").strands == []
+}
