@@ -1,0 +1,68 @@
+import ./helpers { add_heading, file_under }
+
+fn month() -> Outline {
+  var outline = Outline()
+  sound = add_heading(edit outline, "Sound")
+  battery = add_heading(edit outline, "Battery")
+  _ = add_heading(edit outline, "Empty", parent: battery)
+  drains = add_heading(edit outline, "Drains", parent: battery)
+  file_under(edit outline, sound, ["Hiss", "Hiss"])
+  file_under(edit outline, battery, ["Swollen"])
+  file_under(edit outline, drains, [
+    "Flat by noon",
+    "Drains overnight",
+    "Drains overnight, fast",
+    "Drains fast",
+  ])
+  outline.add_note("Battery drains, but isn't sorted")
+  outline
+}
+
+fn report(outline: Outline, options: Options) -> List<Line> {
+  lines(outline, Corpus(outline.notes.map((_, note) => note.text)), options)
+}
+
+fn rows(lines: [Line]) -> List<Text> {
+  lines.map(it => "{it.number} {it.title} {it.count}/{it.own}")
+}
+
+test "headings are numbered by size, or as they're arranged" {
+  expect rows(report(month(), Options {}))
+    == ["1 Battery 5/1", "1.1 Drains 4/4", "1.2 Empty 0/0", "2 Sound 2/2"]
+  expect rows(report(month(), Options { is_largest_first: false }))
+    == ["1 Sound 2/2", "2 Battery 5/1", "2.1 Empty 0/0", "2.2 Drains 4/4"]
+  expect rows(report(month(), Options { has_subheadings: false }))
+    == ["1 Battery 5/5", "2 Sound 2/2"]
+}
+
+test "the most typical note is quoted, then a different one, and none twice" {
+  expect report(month(), Options {}).map(line => line.quotes)
+    == [["Swollen"], ["Drains overnight, fast", "Flat by noon"], [], ["Hiss"]]
+}
+
+test "a starred note is quoted first, but only in its own branch" {
+  var outline = month()
+  for id, note in copy outline.notes {
+    if note.text == "Flat by noon" or note.home is none { outline.set_starred(id, true) }
+  }
+
+  expect report(outline, Options { quotes_each: 1, has_subheadings: false })
+      .map(line => line.quotes)
+    == [["Flat by noon"], ["Hiss"]]
+}
+
+test "every heading of any outline has just one line" (parents: List<u8>, is_largest_first: Bool) {
+  var outline = Outline(), ids = List<HeadingId>()
+  for parent in parents[..min(parents.size, 12)] {
+    ids.push(
+      add_heading(edit outline, "A", parent: ids.get(Int(parent) % (ids.size + 1)).map(id => id))
+    )
+  }
+
+  expect report(outline, Options { is_largest_first }).map(line => line.heading).sorted() == ids
+}
+
+expect [(0, 0), (1, 3), (2, 3), (1, 8), (3, 3)].map(((a, b)) => percent(a, b))
+  == ["0%", "33%", "67%", "13%", "100%"]
+
+expect percent(1, 300) == "<1%" and percent(299, 300) == ">99%"
