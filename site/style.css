@@ -23,10 +23,13 @@
 .tint-6 { --tint: light-dark(#0c6f7d, #72d2df); }
 .tint-7 { --tint: light-dark(#55607a, #b3bdd6); }
 
-body { margin: 0; background: var(--desk); }
+body { margin: 0; }
 
 @media screen {
+  body { background: var(--desk); }
   .app { display: grid; grid-template: auto minmax(0, 1fr) / minmax(0, 1fr); height: 100dvh; }
+  .screen, .workspace { height: 100%; margin: 0; padding: 0; }
+  .screen { overflow: auto; }
 }
 
 dialog.roomy { width: 42rem; }

@@ -5,7 +5,10 @@ import ./outline { Note }
 // Starred notes come first. After those, each is the most typical of the notes that don't repeat
 // what has been quoted.
 pub fn choose(corpus: Corpus, notes: [Note], most: Size) -> List<Text> {
-  claim every quote in result { any note in notes { note.text == quote } }
+  claim every quote in result {
+    any note in notes { note.text == quote }
+  }
+
   claim result.size <= most
   claim if most > 0 and not notes.is_empty() { not result.is_empty() }
 
@@ -13,7 +16,8 @@ pub fn choose(corpus: Corpus, notes: [Note], most: Size) -> List<Text> {
   var chosen = List<Text>()
   while chosen.size < most {
     fresh = notes.filter(note => not chosen.has(note.text))
-    best = fresh.max_by(note => (note.is_starred, merit(corpus, note.text, center, chosen))) else break
+    best =
+      fresh.max_by(note => (note.is_starred, merit(corpus, note.text, center, chosen))) else break
     chosen.push(best.text)
   }
 

@@ -3,10 +3,17 @@ import json { Json }
 import storage
 import extra/undo { History }
 import ../rules/outline { Outline }
+import ../rules/report { Options }
 import ./notes
 
 // `themes` are the phrases that the report follows across the branches.
-pub data Work { outline: Outline = Outline(), themes: List<Text> = [] }
+pub data Work {
+  outline: Outline = Outline(),
+  themes: List<Text> = [],
+  title: Text = "",
+  options: Options = Options {},
+}
+
 pub Work is Json
 
 var history = History<Work>.new(max_steps: 100)

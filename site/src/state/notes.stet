@@ -35,6 +35,10 @@ pub fn place(ids: [NoteId], home: HeadingId?) {
   deselect(ids)
 }
 
+pub fn set_starred(id: NoteId, is_starred: Bool) {
+  desk.change(work => work.outline.set_starred(id, is_starred))
+}
+
 pub fn delete(ids: [NoteId]) {
   desk.change(work => work.outline.remove_notes(ids))
   deselect(ids)

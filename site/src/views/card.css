@@ -14,6 +14,9 @@
 .note.held { border-style: dashed; opacity: 0.4; }
 .note > input { flex: none; margin: 0.25rem 0 0; }
 .note > button { flex: none; margin-block: -0.15rem; color: var(--muted-foreground); }
+.star { margin-inline-end: -0.6rem; }
+.note > .star[aria-pressed="true"] { background: none; color: light-dark(#a87400, #f0c040); }
+.star[aria-pressed="true"] :global(svg) { fill: currentColor; }
 .note .said { display: block; cursor: inherit; }
 .body { display: grid; flex: 1; gap: 0.35rem; min-width: 0; }
 

@@ -12,6 +12,7 @@ pub view Card(id: NoteId, clues: [Word] = [], tint: Int? = none, children: view(
 
   live text = desk.outline.text(id)
   live is_selected = notes.selected.has(id)
+  live is_starred = desk.outline.notes.get(id)?.is_starred else false
   live is_held = carrying.held.has(id)
 
   <li
@@ -32,6 +33,17 @@ pub view Card(id: NoteId, clues: [Word] = [], tint: Int? = none, children: view(
       <label class="said" for="tick-{@uid}"><Marked text={@text} marked={clues}/></label>
       children()
     </div>
+    if desk.outline.home(id) is not none {
+      <button
+        class="ghost icon small star"
+        aria-label="Quote: {@text}"
+        aria-pressed={@is_starred}
+        data-tip="Quote this first in the report"
+        on.click={notes.set_starred(id, not @is_starred)}
+      >
+        <Icon name={icons.star}/>
+      </button>
+    }
     <button
       class="ghost icon small"
       aria-label="Move: {@text}"

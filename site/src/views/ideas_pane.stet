@@ -60,7 +60,11 @@ pub view SplitIdea(split: Split) {
     <header>
       <Icon name={icons.split}/>
       <p><strong>{title}</strong> " seems to be about {split.parts.size} things"</p>
-      <button class="small" aria-label="Review the split of {title}" on.click={ideas.review(split)}>
+      <button
+        class="small"
+        aria-label="Review the split of {title}"
+        on.click={ideas.review(copy split)}
+      >
         "Review"
       </button>
     </header>

@@ -1,6 +1,8 @@
 import icons { Icon }
 import widgets/dialog
+import widgets/tabs
 import ../state/desk
+import ../state/screens { Screen }
 import ./paste_form { PasteForm }
 
 pub view TopBar() {
@@ -10,6 +12,17 @@ pub view TopBar() {
     <span class="name">
       <Icon name={icons.message_square_quote}/><span>"Sorting What Customers Said"</span>
     </span>
+    if not desk.is_blank {
+      <tabs.Tabs
+        id="screens"
+        aria-label="Screens"
+        items={Screen.all}
+        selected={screens.current}
+        on.select={screens.show(value)}
+      >
+        view label(screen) { {screen.label} }
+      </tabs.Tabs>
+    }
     <div class="actions">
       <button
         class="ghost icon"

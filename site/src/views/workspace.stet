@@ -19,7 +19,7 @@ const layout = [
 
 // The outline is in the middle, so that notes can be dragged to it from either side.
 pub view Workspace() {
-  <main>
+  <div class="workspace">
     <Panes panes={layout}>
       view pane(index) {
         match index {
@@ -38,5 +38,5 @@ pub view Workspace() {
     if ideas.reviewing is some(split) { <SplitDialog key={split.heading} split={split}/> }
     if notes.moving is some(ids) { <MoveDialog ids={ids}/> }
     if headings.naming is some(naming) { <NameDialog naming={naming}/> }
-  </main>
+  </div>
 }

@@ -1,0 +1,91 @@
+import csv
+import test_tabs { BrowserTab, css }
+import ./helpers { add_heading, heading, note, open_sample, open_with }
+
+with test_tabs
+
+const odd_note = "Hiss  <b>&amp; \"pop\" *"
+
+// One note is left unsorted, though it has a suggestion.
+fn open_month() -> BrowserTab {
+  tab = open_with([odd_note, "Swollen", "Flat by noon", "Flat overnight", "=Battery flat"])
+  add_heading(tab, "Sound")
+  add_heading(tab, "Battery")
+  add_heading(tab, "Drains", under: "Battery")
+  tab.drag(css(".pile li:nth-child(1 of .note) .said"), heading("Sound"))
+  tab.drag(note("Swollen"), heading("Battery"))
+  tab.drag(note("Flat by noon"), heading("Drains"))
+  tab.drag(note("Flat overnight"), heading("Drains"))
+  tab.click("Quote: Flat overnight")
+  tab.click("Report")
+  tab
+}
+
+test "the report counts only what's placed, and quotes it exactly" {
+  tab = open_month()
+  expect tab.is_visible("4 of 5 notes sorted. The counts and shares leave out the rest.")
+  expect tab.texts(css(".caption")) == ["1 Battery", "1.1 Drains", "2 Sound"]
+  expect tab.texts(css(".tally")) == ["3", "2", "1"]
+  expect tab.texts(css(".share")) == ["75%", "50%", "25%"]
+  expect tab.attribute(css(".line:first-of-type .bar span"), "style") == "width: 75%;"
+  expect tab.texts(css(".own")) == ["1 of these under no subheading"]
+  expect tab.texts(css("blockquote"))[..3] == ["Swollen", "Flat overnight", "Flat by noon"]
+
+  tab.type("Title", "January")
+  tab.click("Copy as text")
+  expected = """
+    January
+    4 of 5 notes sorted. The counts and shares leave out the rest.
+
+    1 Battery: 3 (75%)
+        “Swollen”
+        1.1 Drains: 2 (50%)
+            “Flat overnight”
+            “Flat by noon”
+
+    2 Sound: 1 (25%)
+        “{odd_note}”
+
+    """
+  expect tab.copied() == expected
+}
+
+test "the report's options change it, and are kept" {
+  tab = open_month()
+  tab.click("Show subheadings")
+  tab.click("Largest first")
+  tab.type("Quotations for each heading", "1")
+  tab.reload()
+  tab.click("Report")
+  expect tab.texts(css(".caption")) == ["1 Sound", "2 Battery"]
+  expect tab.count(css("blockquote")) == 2 and tab.texts(css("blockquote"))[1] == "Flat overnight"
+}
+
+test "the spreadsheet has every note, with no suggestion for a heading" {
+  tab = open_month()
+  tab.click("Download the notes")
+  rows = csv.rows(tab.downloads()[0].text(), ',')
+  expect rows.map(row => row[1])
+    == ["Heading", "Sound", "Battery", "Battery › Drains", "Battery › Drains", ""]
+  expect rows[1][0] == odd_note and not rows[5][0].starts_with("=")
+}
+
+test "a theme that's followed is reported apart from the counts" {
+  tab = open_sample()
+  tab.click("Report on firmware update")
+  tab.click("Report")
+  expect tab.texts(css(".top .tally")) == ["12", "11", "10", "8", "6"]
+  expect tab.texts(css(".thread p")) == ["firmware update 6 notes"]
+  tab.click("Download the report")
+  expect tab.downloads()[0]
+    .text()
+    .ends_with("firmware update: 6 notes (Battery 2, Connection 2, Screen 1, Sound 1)\n")
+}
+
+test "a report with nothing sorted says what to do" {
+  tab = open_with(["Flat"])
+  add_heading(tab, "Battery")
+  tab.click("Report")
+  expect tab.is_visible("Put some notes under headings, and the report will write itself.")
+  expect tab.texts(css(".share")) == ["0%"]
+}

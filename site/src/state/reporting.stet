@@ -1,0 +1,37 @@
+// The report as it stands, and the ways to take it away.
+import browser
+import unicode
+import widgets/toasts
+import ../rules/exports
+import ../rules/report { Options }
+import ./desk
+import ./ideas
+import ./learning
+
+pub const usual_title = "What customers said"
+
+pub live options = desk.work.options
+pub live title = if desk.work.title.is_blank() { Text(usual_title) } else { desk.work.title }
+pub live lines = report.lines(desk.outline, learning.corpus, @options)
+
+live text = exports.as_text(@title, desk.outline, @lines, ideas.followed_themes)
+
+pub fn set_title(title: Str) { desk.change(work => work.title = unicode.trim(title)) }
+
+pub fn set_options(options: Options) { desk.change(work => work.options = options) }
+
+pub action copy_text() {
+  skip if running
+
+  if await Clipboard.write(@text) {
+    toasts.show("Copied the report.", kind: :success)
+  } else {
+    toasts.show("This browser wouldn't copy it. Download it instead.", kind: :error)
+  }
+}
+
+pub fn download_text() { Files.download(File([@text], "report.txt")) }
+
+pub fn download_notes() {
+  Files.download(File([exports.as_csv(desk.outline)], "notes.csv"))
+}

@@ -1,0 +1,113 @@
+import icons { Icon }
+import ../rules/exports
+import ../rules/report { Line, Options, QuoteCount }
+import ../state/desk
+import ../state/headings
+import ../state/ideas
+import ../state/reporting
+import ./theme_idea { Strands }
+
+pub view ReportScreen() {
+  <div class="report-screen"><Controls/><Sheet/></div>
+}
+
+view Controls() {
+  options = reporting.options
+
+  fn set_quotes(count: Int) {
+    reporting.set_options(Options {
+      ..reporting.options,
+      quotes_each: QuoteCount.of(count) else return,
+    })
+  }
+
+  <aside class="stack" aria-label="Report options">
+    <label>
+      "Title"
+      <input
+        placeholder={reporting.usual_title}
+        value={desk.work.title}
+        on.change={reporting.set_title(value)}
+      />
+    </label>
+    <label>
+      "Quotations for each heading"
+      <select value={Int(options.quotes_each)} on.change={set_quotes(value)}>
+        for count in 0..=5 { <option value={count}>{count}</option> }
+      </select>
+    </label>
+    <label>
+      <input
+        type="checkbox"
+        checked={options.is_largest_first}
+        on.change={reporting.set_options(Options {
+          ..reporting.options,
+          is_largest_first: checked,
+        })}
+      />
+      "Largest first"
+    </label>
+    <label>
+      <input
+        type="checkbox"
+        checked={options.has_subheadings}
+        on.change={reporting.set_options(Options { ..reporting.options, has_subheadings: checked })}
+      />
+      "Show subheadings"
+    </label>
+    <div class="exports">
+      <button class="primary" on.click={reporting.copy_text()}>
+        <Icon name={icons.clipboard}/>"Copy as text"
+      </button>
+      <button on.click={Window.print()}><Icon name={icons.printer}/>"Print"</button>
+      <button on.click={reporting.download_text()}>
+        <Icon name={icons.file_text}/>"Download the report"
+      </button>
+      <button on.click={reporting.download_notes()}>
+        <Icon name={icons.sheet}/>"Download the notes"
+      </button>
+    </div>
+    <small class="muted">"To choose a quotation yourself, star its note while sorting."</small>
+  </aside>
+}
+
+view Sheet() {
+  live whole = exports.sorted_count(desk.outline)
+
+  <article class="paper">
+    <h1>{reporting.title}</h1>
+    <p class="summary">{exports.summary(desk.outline)}</p>
+    if @whole == 0 {
+      <p class="empty">"Put some notes under headings, and the report will write itself."</p>
+    }
+    for line in reporting.lines { <ReportLine line={line} whole={@whole}/> }
+    if not ideas.followed_themes.is_empty() {
+      <h2 class="across">"Across the branches " <small>"already counted above"</small></h2>
+      for theme in ideas.followed_themes {
+        <section class="thread">
+          <p><strong>{theme.phrase}</strong> " " {theme.notes().size.with_noun("note", "notes")}</p>
+          <Strands theme={theme}/>
+        </section>
+      }
+    }
+  </article>
+}
+
+view ReportLine(line: Line, whole: Int) {
+  <section
+    class="line tint-{headings.tint(line.heading)}"
+    class.top={line.depth == 0}
+    style.margin-inline-start="{min(line.depth, 5) * 24}px"
+  >
+    <header>
+      <div class="caption" role="heading" aria-level={line.depth + 2}>
+        <span class="numeral">{line.number}</span> " " {line.title}
+      </div>
+      <span class="bar"><span style.width="{line.count * 100 / max(whole, 1)}%"></span></span>
+      <b class="tally">{line.count}</b>
+      <span class="share">{report.percent(line.count, whole)}</span>
+    </header>
+    if 0 < line.own < line.count { <p class="own">"{line.own} of these under no subheading"</p> }
+    for i, quote in line.quotes key i { <blockquote class="said">{quote}</blockquote> }
+  </section>
+}
