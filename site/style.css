@@ -33,6 +33,8 @@ body { margin: 0; }
 }
 
 dialog.roomy { width: 42rem; }
+.floating-panel.work-menu { --popover-width: 14rem; padding: 0.3rem; }
+.work-menu button { justify-content: start; width: 100%; margin: 0; }
 
 /* A pane has a header, and a part that scrolls. */
 .pane { display: flex; flex-direction: column; height: 100%; min-width: 0; }

@@ -57,7 +57,9 @@ pub view Pile() {
       <ul class="cards">
         for id in @shown key id row_height 84 { <SuggestedCard id={id}/> }
       </ul>
-      if @unsorted.is_empty() {
+      if desk.outline.notes.is_empty() {
+        <p class="empty">"Paste this month's notes to begin."</p>
+      } else if @unsorted.is_empty() {
         <p class="empty">"Every note has a home."</p>
       } else if @shown.is_empty() {
         <p class="empty">"No note to sort matches."</p>

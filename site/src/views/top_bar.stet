@@ -4,6 +4,7 @@ import widgets/tabs
 import ../state/desk
 import ../state/screens { Screen }
 import ./paste_form { PasteForm }
+import ./work_menu { WorkMenu }
 
 pub view TopBar() {
   var is_pasting = false
@@ -47,6 +48,7 @@ pub view TopBar() {
           <Icon name={icons.clipboard_paste}/><span class="wide-only">"Paste notes"</span>
         </button>
       }
+      <WorkMenu/>
     </div>
     if @is_pasting {
       <dialog.Dialog class="roomy" aria-label="Paste more notes" on.close={@is_pasting = false}>

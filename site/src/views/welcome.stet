@@ -1,8 +1,11 @@
 import ../samples/samples { Sample }
 import ../state/desk
+import ../state/keeping
 import ./paste_form { PasteForm }
 
-fn open_sample(sample: Sample) { desk.change(work => work.outline = sample.outline()) }
+fn open_sample(sample: Sample) {
+  keeping.replace_work(desk.Work { outline: sample.outline() })
+}
 
 pub view Welcome() {
   <main class="welcome">

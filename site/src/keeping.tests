@@ -1,0 +1,66 @@
+import test_tabs { BrowserTab, css, open_tab }
+import ./helpers { counted, open_sample }
+
+with test_tabs
+
+fn open_copy(tab: BrowserTab, text: Str) {
+  tab.add_file("copy.json", "application/json", text.bytes)
+  tab.click("More")
+  tab.type(css("input[type=file]"), "copy.json")
+}
+
+test "a saved copy brings back the work in another browser" {
+  tab = open_sample()
+  tab.click("More")
+  tab.click("Save a copy")
+
+  other = open_tab("/", browser: "home")
+  other.resize(1360, 900)
+  open_copy(other, tab.downloads()[0].text())
+  expect counted(other) == counted(tab) and other.is_visible("47 of 110 sorted")
+}
+
+test "a file that isn't a sound copy is refused" {
+  text = each("", "\{}", "[1]")
+  tab = open_sample()
+  open_copy(tab, text)
+  expect tab.is_visible("That file isn't a copy that this page saved.")
+  expect tab.is_visible("47 of 110 sorted")
+}
+
+test "a copy with a note under a missing heading is refused" {
+  tab = open_sample()
+  open_copy(
+    tab,
+    `{"what_customers_said":{"outline":{"notes":[[1,{"text":"A","home":7}]],"next_id":2}}}`,
+  )
+  expect tab.is_visible("That file isn't a copy that this page saved.")
+}
+
+test "a copy only replaces the work if that's confirmed" {
+  tab = open_sample()
+  backup = `{"what_customers_said":{"outline":{"notes":[[1,{"text":"A"}]],"next_id":2}}}`
+  open_copy(tab, backup)
+  tab.click("Cancel")
+  expect tab.is_visible("47 of 110 sorted")
+  open_copy(tab, backup)
+  tab.click("Open")
+  expect tab.is_visible("0 of 1 sorted")
+}
+
+test "the next month keeps the headings, and starting over keeps nothing until Undo" {
+  tab = open_sample()
+  tab.click("More")
+  tab.click("Start the next month")
+  tab.click("Clear the notes")
+  expect counted(tab)[..2] == ["Battery 0", "Drains quickly 0"]
+  expect tab.is_visible("Paste this month's notes to begin.")
+
+  tab.click("More")
+  tab.click("Start over")
+  tab.click("Erase")
+  expect tab.is_visible("Try a sample month")
+  tab.click("Undo")
+  tab.click("Undo")
+  expect tab.is_visible("47 of 110 sorted")
+}
