@@ -28,7 +28,7 @@ body { margin: 0; }
 @media screen {
   body { background: var(--desk); }
   .app { display: grid; grid-template: auto minmax(0, 1fr) / minmax(0, 1fr); height: 100dvh; }
-  .screen, .workspace { height: 100%; margin: 0; padding: 0; }
+  .screen { height: 100%; margin: 0; padding: 0; }
   .screen { overflow: auto; }
 }
 

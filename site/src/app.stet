@@ -2,16 +2,17 @@ import widgets/dialog
 import widgets/tabs
 import widgets/toasts
 import widgets/tooltips
-import ./state/carrying
+import ./state/commands
 import ./state/desk
 import ./state/screens
+import ./views/help_dialog { HelpDialog }
 import ./views/report_screen { ReportScreen }
 import ./views/top_bar { TopBar }
 import ./views/welcome { Welcome }
 import ./views/workspace { Workspace }
 
 view Page() {
-  <div class="app" on.keydown.escape={carrying.cancel()}>
+  <div class="app" on.keydown={commands.press(event)}>
     <TopBar/>
     if desk.is_blank {
       <Welcome/>
@@ -22,6 +23,7 @@ view Page() {
         </tabs.Panel>
       </main>
     }
+    if commands.shows_help { <HelpDialog/> }
     <dialog.ConfirmDialog/>
     <toasts.ToastList/>
     <tooltips.Tooltips/>

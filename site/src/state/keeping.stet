@@ -17,6 +17,7 @@ pub fn replace_work(work: Work) {
   notes.clear_selection()
   headings.open(none)
   screens.show(:sort)
+  screens.show_side(:pile)
 }
 
 pub fn download_backup() {

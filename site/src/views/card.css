@@ -49,3 +49,8 @@
   background: var(--slip);
   box-shadow: var(--lifted);
 }
+
+/* A narrow window has its tabs along the bottom. */
+@media (width < 960px) {
+  .selection { bottom: 3.75rem; }
+}

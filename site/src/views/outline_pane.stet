@@ -7,6 +7,7 @@ import ../state/carrying { Target }
 import ../state/desk
 import ../state/headings
 import ../state/learning
+import ../state/screens
 
 // The tree widget knows a heading by a text.
 fn key_of(id: HeadingId) -> Text { "{Int(id)}" }
@@ -29,9 +30,14 @@ pub view OutlinePane() {
     selected: headings.opened.map(id => key_of(id)),
     open: @branches.filter(id => not @closed.has(id)).map(id => key_of(id)),
     selects_branches: true,
-    on.select: headings.open(id_of(value)),
+    on.select: open(value),
     on.open: @closed = @branches.filter(id => not value.has(key_of(id))),
   )
+
+  fn open(chosen: Str) {
+    headings.open(id_of(chosen))
+    screens.show_side(:details)
+  }
 
   fn move(step: movable.Move) {
     headings.move(id_of(step.id) else return, id_of(step.parent), id_of(step.before))

@@ -1,7 +1,7 @@
 .top-bar {
   display: flex;
   align-items: center;
-  gap: 1.5rem;
+  gap: min(1.5rem, 2vw);
   min-height: 3.4rem;
   padding: 0 1rem;
   border-bottom: 1px solid var(--border);

@@ -11,7 +11,8 @@ pub view TopBar() {
 
   <header class="top-bar">
     <span class="name">
-      <Icon name={icons.message_square_quote}/><span>"Sorting What Customers Said"</span>
+      <Icon name={icons.message_square_quote}/>
+      <span class="wide-only">"Sorting What Customers Said"</span>
     </span>
     if not desk.is_blank {
       <tabs.Tabs

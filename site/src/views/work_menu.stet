@@ -1,6 +1,7 @@
 import icons { Icon }
 import uploads
 import widgets/menus
+import ../state/commands
 import ../state/desk
 import ../state/keeping
 
@@ -48,6 +49,15 @@ pub view WorkMenu() {
       }
     >
       <Icon name={icons.eraser}/>"Start over"
+    </button>
+    <button
+      class="ghost"
+      on.click={
+        menus.close_popover()
+        commands.set_help(true)
+      }
+    >
+      <Icon name={icons.keyboard}/>"Help and shortcuts"
     </button>
   </menus.Popover>
 }
