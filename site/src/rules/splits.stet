@@ -2,7 +2,7 @@
 import ./clusters
 import ./corpus { Corpus }
 import ./outline { NoteId, Outline }
-import ./phrases { PhraseBook }
+import ./phrases { Phrase, PhraseBook }
 import ./tree { HeadingId }
 
 const least_notes = 3
@@ -36,12 +36,21 @@ pub fn propose(
   if parts.size >= 2 { parts } else { [] }
 }
 
-// A group is only worth proposing if there's a phrase that at least half of it uses.
-fn name_for(book: PhraseBook, texts: [Text], group: [Size], taken: [Text]) -> phrases.Phrase? {
+// A group is only worth proposing if there's a phrase that most of it uses, and the rest seldom do.
+fn name_for(book: PhraseBook, texts: [Text], group: [Size], taken: [Text]) -> Phrase? {
   members = Set.of(group)
-  rest = List.filled_by(texts.size, at => Size(at)).filter(at => not members.has(at))
-  candidates = book.telling(group.map(at => texts[at]), rest.map(at => texts[at]), 4)
-  (try candidates.first_where(
-    it => it.uses * 2 >= group.size and not taken.has(it.phrase.key)
-  )).phrase
+  rest = List
+    .filled_by(texts.size, at => Size(at))
+    .filter(at => not members.has(at))
+    .map(at => texts[at])
+  for tally in book.telling(group.map(at => texts[at]), rest, 4) {
+    sought = tally.phrase.key
+    is_common = tally.uses * 3 >= group.size * 2
+    is_rare_elsewhere = rest.count(text => book.mentions(text, sought)) * 4 <= tally.uses
+    if is_common and is_rare_elsewhere and not taken.any(title => title.contains(sought)) {
+      return tally.phrase
+    }
+  }
+
+  none
 }

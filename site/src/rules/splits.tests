@@ -45,3 +45,13 @@ test "no text is in two groups" (texts: List<Text>) {
   positions = clusters.find(Corpus(texts), texts + texts, 2).flat_map(group => copy group)
   expect Set.of(positions).size == positions.size
 }
+
+test "once a sample is all sorted, a heading about one thing still isn't split" {
+  var (outline, remarks) = Sample.english.read()
+  for remark in remarks {
+    outline.place([outline.add_note(remark.text)], remark.answer)
+  }
+
+  expect proposals(outline).all(part => part.starts_with("Screen: ") or part.starts_with("Sound: "))
+  expect proposals(outline).count(part => part.starts_with("Screen: ")) == 3
+}
