@@ -56,11 +56,13 @@ test "Undo takes back a step, but never another tab's work" {
   tab.click("Redo")
   expect tab.texts(css(".pile h2")) == ["To sort 63"]
 
+  tab.click("Select all")
   other = open_tab("/")
   other.click("Paste notes")
   other.type("Call notes", "One more")
   other.click("Add 1 note")
   expect tab.texts(css(".pile h2")) == ["To sort 64"] and tab.is_disabled("Undo")
+  expect tab.count(css(".selection")) == 0
 }
 
 test "work goes on when the browser's storage is full" {

@@ -18,8 +18,7 @@ pub Work is Json
 
 var history = History<Work>.new(max_steps: 100)
 
-// Undo would erase what another tab has done, so its changes clear the history.
-live saved = storage.slot("work", Work {}, area: :unsent, on.outside_change: @history.clear())
+live saved = storage.slot("work", Work {}, area: :unsent, on.outside_change: start_afresh())
 
 pub live work = @saved.value
 pub live outline = @work.outline
@@ -45,6 +44,12 @@ pub fn undo() {
 pub fn redo() {
   var later = copy @work
   if @history.redo(edit later) { restore(later) }
+}
+
+// Undo would erase what another tab has done, so its changes clear the history.
+fn start_afresh() {
+  @history.clear()
+  notes.clear_selection()
 }
 
 // Another version may use the selected ids for other notes.
