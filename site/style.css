@@ -38,9 +38,25 @@ dialog.roomy { width: 42rem; }
 
 /* A pane has a header, and a part that scrolls. */
 .pane { display: flex; flex-direction: column; height: 100%; min-width: 0; }
-.pane > header { display: flex; flex: none; align-items: center; gap: 0.5rem; min-height: 3.4rem; padding: 0 1rem; }
+
+.pane > header {
+  display: flex;
+  flex: none;
+  align-items: center;
+  gap: 0.5rem;
+  min-height: 3.4rem;
+  padding: 0.5rem 1rem;
+}
+
 .pane > header h2 { margin: 0 auto 0 0; font-size: 1.25rem; }
-.pane .tools { display: grid; grid-template-columns: minmax(0, 1fr); gap: 0.5rem; padding: 0 1rem 0.6rem; }
+
+.pane .tools {
+  display: grid;
+  grid-template-columns: minmax(0, 1fr);
+  gap: 0.5rem;
+  padding: 0 1rem 0.6rem;
+}
+
 .scroller { flex: 1; min-height: 0; padding: 0.15rem 1rem 4rem; overflow: auto; }
 .scroller:focus { outline: none; }
 
@@ -55,12 +71,29 @@ dialog.roomy { width: 42rem; }
 }
 
 .pane h3:first-child { margin-top: 0; }
-.count { color: var(--muted-foreground); font: 500 0.9rem var(--font-sans); font-variant-numeric: tabular-nums; }
+
+.count {
+  color: var(--muted-foreground);
+  font: 500 0.9rem var(--font-sans);
+  font-variant-numeric: tabular-nums;
+}
 
 /* A slip of paper, with what a customer said on it. */
 .cards { margin: 0; padding: 0; list-style: none; }
-.slip { border: 1px solid var(--border); border-radius: 8px; background: var(--slip); box-shadow: 0 1px 2px #0000000d; }
-.said { margin: 0; font: 1.04rem/1.4 var(--font-quote); overflow-wrap: anywhere; white-space: pre-wrap; }
+
+.slip {
+  border: 1px solid var(--border);
+  border-radius: 8px;
+  background: var(--slip);
+  box-shadow: 0 1px 2px #0000000d;
+}
+
+.said {
+  margin: 0;
+  font: 1.04rem/1.4 var(--font-quote);
+  overflow-wrap: anywhere;
+  white-space: pre-wrap;
+}
 
 mark {
   padding: 0;

@@ -55,6 +55,12 @@ test "a phone shows one pane at a time, and each fits" {
   expect tab.texts(css(".opened h2")) == ["Orders › Refunds 5"]
 }
 
+test "a long name doesn't spill out of a note" {
+  tab = open_with(["Battery flat"])
+  add_heading(tab, "Battery problems of every kind that we have heard about this month or last")
+  expect tab.count(css(".pile .tag")) == 1 and not tab.overflows_horizontally(css(".pile .note"))
+}
+
 test "nothing that's done at random makes the page panic" {
   set_time_limit(120s)
   open_sample().run_random_steps(60)

@@ -89,3 +89,12 @@ test "a report with nothing sorted says what to do" {
   expect tab.is_visible("Put some notes under headings, and the report will write itself.")
   expect tab.texts(css(".share")) == ["0%"]
 }
+
+test "a printout has the report and none of the controls" {
+  tab = open_month()
+  expect tab.is_visible("Undo") and tab.is_visible("Copy as text")
+  tab.set_printing(true)
+  expect tab.is_visible(css(".paper"))
+    and not tab.is_visible("Undo")
+    and not tab.is_visible("Copy as text")
+}

@@ -1,9 +1,12 @@
-import ./outline { NoteId, Outline }
+import ./corpus { Corpus }
+import ./outline { Outline }
 import ./tree { HeadingId, Title }
 
 pub fn add_heading(edit outline: Outline, title: Title, parent: HeadingId? = none) -> HeadingId {
   outline.add_heading(title, parent) else panic("the parent is there")
 }
+
+pub fn corpus_of(outline: Outline) -> Corpus { Corpus(outline.notes.map((_, note) => note.text)) }
 
 // Adds notes, and places them by hand.
 pub fn file_under(edit outline: Outline, heading: HeadingId, texts: [Text]) {

@@ -1,4 +1,4 @@
-import ./helpers { add_heading, file_under }
+import ./helpers { add_heading, corpus_of, file_under }
 
 fn month() -> Outline {
   var outline = Outline()
@@ -19,7 +19,7 @@ fn month() -> Outline {
 }
 
 fn report(outline: Outline, options: Options) -> List<Line> {
-  lines(outline, Corpus(outline.notes.map((_, note) => note.text)), options)
+  lines(outline, corpus_of(outline), options)
 }
 
 fn rows(lines: [Line]) -> List<Text> {

@@ -136,5 +136,3 @@ pub fn suggest(outline: Outline, corpus: Corpus) -> Map<NoteId, Suggestion> {
   model = learn(corpus, lessons(outline))
   Map.of(outline.notes_at(none), id => (id, model.judge(corpus, outline.tree, outline.text(id))))
 }
-
-pub fn corpus_of(outline: Outline) -> Corpus { Corpus(outline.notes.map((_, note) => note.text)) }

@@ -1,5 +1,5 @@
 import ../samples/samples { Sample }
-import ./helpers { add_heading, file_under }
+import ./helpers { add_heading, corpus_of, file_under }
 
 fn suggestions(outline: Outline) -> Map<NoteId, Suggestion> { suggest(outline, corpus_of(outline)) }
 

@@ -18,7 +18,7 @@
 .note > .star[aria-pressed="true"] { background: none; color: light-dark(#a87400, #f0c040); }
 .star[aria-pressed="true"] :global(svg) { fill: currentColor; }
 .note .said { display: block; cursor: inherit; }
-.body { display: grid; flex: 1; gap: 0.35rem; min-width: 0; }
+.body { display: grid; flex: 1; grid-template-columns: minmax(0, 1fr); gap: 0.35rem; min-width: 0; }
 
 .carried {
   position: fixed;

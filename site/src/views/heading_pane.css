@@ -1,4 +1,13 @@
 h2 { color: var(--tint); overflow-wrap: anywhere; }
-.vocabulary { display: flex; flex-wrap: wrap; gap: 0.3rem; margin: 0; padding: 0; list-style: none; }
+
+.vocabulary {
+  display: flex;
+  flex-wrap: wrap;
+  gap: 0.3rem;
+  margin: 0;
+  padding: 0;
+  list-style: none;
+}
+
 .vocabulary li { margin: 0; border-radius: 4px; font: 1rem var(--font-quote); }
 .vocabulary small { color: inherit; font: 0.72rem var(--font-sans); }

@@ -31,7 +31,7 @@ pub view HeadingPane(id: HeadingId) {
         <SplitIdea split={split}/>
       }
       if not @vocabulary.is_empty() {
-        <h3>"What these notes say, and others don't"</h3>
+        <h3>"Words that set these notes apart"</h3>
         <ul class="vocabulary">
           for tally in @vocabulary key tally.phrase.key {
             <li class="tag">"{tally.phrase.label} " <small>"×{tally.uses}"</small></li>

@@ -30,6 +30,7 @@ pub view MoveDialog(ids: List<NoteId>) {
   <dialog.Dialog aria-label={@caption} on.close={notes.ask_where(none)}>
     <h2>{@caption}</h2>
     <combobox.Combobox
+      class="finder"
       aria-label="Heading"
       placeholder="Find a heading, or name a new one"
       autofocus

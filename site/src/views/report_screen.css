@@ -1,9 +1,23 @@
-.report-screen { display: grid; grid-template-columns: 15rem minmax(0, 50rem); align-items: start; justify-content: center; gap: 2rem; padding: 2rem 1rem; }
+.report-screen {
+  display: grid;
+  grid-template-columns: 15rem minmax(0, 50rem);
+  align-items: start;
+  justify-content: center;
+  gap: 2rem;
+  padding: 2rem 1rem;
+}
+
 aside { position: sticky; top: 2rem; }
 .exports { display: grid; gap: 0.4rem; margin-top: 0.75rem; }
 .exports button { justify-content: start; }
 
-.paper { padding: clamp(1.1rem, 4vw, 3.25rem); border-radius: 4px; background: var(--slip); box-shadow: var(--lifted); }
+.paper {
+  padding: clamp(1.1rem, 4vw, 3.25rem);
+  border-radius: 4px;
+  background: var(--slip);
+  box-shadow: var(--lifted);
+}
+
 h1 { margin: 0; font: 500 2.2rem/1.15 var(--font-quote); overflow-wrap: anywhere; }
 .summary { margin: 0.4rem 0 0; color: var(--muted-foreground); }
 
@@ -18,10 +32,24 @@ h1 { margin: 0; font: 500 2.2rem/1.15 var(--font-quote); overflow-wrap: anywhere
 .share, .own { color: var(--muted-foreground); font-size: 0.85rem; }
 .own { margin: 0.2rem 0 0; }
 
-.bar { display: flex; flex: none; width: min(12rem, 18vw); height: 0.55rem; background: color-mix(in srgb, var(--tint) 9%, transparent); print-color-adjust: exact; }
+.bar {
+  display: flex;
+  flex: none;
+  width: min(12rem, 18vw);
+  height: 0.55rem;
+  background: color-mix(in srgb, var(--tint) 9%, transparent);
+  print-color-adjust: exact;
+}
+
 .bar span { background: var(--tint); }
 
-blockquote { margin: 0.35rem 0 0; padding: 0 0 0 0.8rem; border-inline-start: 2px solid color-mix(in srgb, var(--tint) 40%, transparent); color: inherit; }
+.line blockquote {
+  margin: 0.35rem 0 0;
+  padding: 0 0 0 0.8rem;
+  border-inline-start: 2px solid color-mix(in srgb, var(--tint) 40%, transparent);
+  color: inherit;
+}
+
 blockquote::before { content: "“"; }
 blockquote::after { content: "”"; }
 

@@ -29,8 +29,8 @@ pub view SplitDialog(split: Split) {
     ideas.review(none)
   }
 
-  <dialog.Dialog class="roomy" aria-label="Split {@parent}" on.close={ideas.review(none)}>
-    <h2>"Split {@parent}"</h2>
+  <dialog.Dialog class="roomy" aria-label="Split “{@parent}”" on.close={ideas.review(none)}>
+    <h2>"Split “{@parent}”"</h2>
     <p class="muted">
       "Ticked notes move to a new heading under {@parent}. The rest stay where you put them."
     </p>

@@ -1,4 +1,11 @@
-.strands { display: flex; flex-wrap: wrap; gap: 0.4rem 3px; margin: 0; padding: 0; list-style: none; }
+.strands {
+  display: flex;
+  flex-wrap: wrap;
+  gap: 0.4rem 3px;
+  margin: 0;
+  padding: 0;
+  list-style: none;
+}
 
 .strands li {
   flex-basis: 0;

@@ -24,7 +24,7 @@ h1 em { display: block; color: var(--primary-text); }
 }
 
 .start h2 { margin: 0; font-size: 1.3rem; }
-.start small { margin-inline-end: auto; }
+.start small { align-self: center; margin-inline-end: auto; }
 .samples { padding-top: 1rem; border-top: 1px solid var(--border); }
 
 .illustration { display: grid; justify-items: start; gap: 0.6rem; }

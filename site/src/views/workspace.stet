@@ -15,7 +15,7 @@ import ./split_dialog { SplitDialog }
 
 const layout = [
   Pane { label: "To sort", least: 300 },
-  Pane { label: "Outline", size: 400, least: 290 },
+  Pane { label: "Outline", size: 380, least: 290 },
   Pane { label: "Details", least: 300 },
 ]
 

@@ -1,0 +1,1 @@
+.finder { width: 100%; max-width: none; }
