@@ -59,3 +59,9 @@ test "a phrase of one's own is followed once, however it's spelled" {
   tab.click("Report on earbuds")
   expect tab.count(css(".theme")) == 2
 }
+
+test "a split still has all its parts once the strong suggestions are accepted" {
+  tab = open_sample()
+  tab.click("Accept 37 strong")
+  expect tab.texts(css(".split-idea li"))[..3] == ["Flicker 5", "Touch 5", "Glass 5"]
+}

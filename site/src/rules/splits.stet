@@ -6,6 +6,7 @@ import ./phrases { Phrase, PhraseBook }
 import ./tree { HeadingId }
 
 const least_notes = 3
+const least_core = 5
 const most_parts = 5
 
 pub data Part { name: Text, notes: List<NoteId> }
@@ -28,16 +29,17 @@ pub fn propose(
   texts = ids.map(id => outline.text(id))
   for group in clusters.find(corpus, texts, least_notes) {
     if parts.size == most_parts or group.size * 12 < ids.size { break }
-    name = name_for(book, texts, group, taken) else continue
+    (name, members) = named(book, texts, group, taken) else continue
     taken.push(name.key)
-    parts.push(Part { name: phrases.as_title(name.label), notes: group.map(at => ids[at]) })
+    parts.push(Part { name: phrases.as_title(name.label), notes: members.map(at => ids[at]) })
   }
 
   if parts.size >= 2 { parts } else { [] }
 }
 
-// A group is only worth proposing if there's a phrase that most of it uses, and the rest seldom do.
-fn name_for(book: PhraseBook, texts: [Text], group: [Size], taken: [Text]) -> Phrase? {
+// A group is only worth proposing if it has a phrase that the other notes seldom use. Returns that,
+// and the members that it speaks for.
+fn named(book: PhraseBook, texts: [Text], group: [Size], taken: [Text]) -> (Phrase, List<Size>)? {
   members = Set.of(group)
   rest = List
     .filled_by(texts.size, at => Size(at))
@@ -45,10 +47,13 @@ fn name_for(book: PhraseBook, texts: [Text], group: [Size], taken: [Text]) -> Ph
     .map(at => texts[at])
   for tally in book.telling(group.map(at => texts[at]), rest, 4) {
     sought = tally.phrase.key
-    is_common = tally.uses * 3 >= group.size * 2
-    is_rare_elsewhere = rest.count(text => book.mentions(text, sought)) * 4 <= tally.uses
-    if is_common and is_rare_elsewhere and not taken.any(title => title.contains(sought)) {
-      return tally.phrase
+    if taken.any(title => title.contains(sought)) { continue }
+    if rest.count(text => book.mentions(text, sought)) * 4 > tally.uses { continue }
+    if tally.uses * 3 >= group.size * 2 { return (tally.phrase, copy group) }
+
+    // The group is loose, but enough of it shares the phrase to make a part without the others.
+    if tally.uses >= max(least_core, group.size / 3) {
+      return (tally.phrase, group.filter(at => book.mentions(texts[at], sought)))
     }
   }
 
