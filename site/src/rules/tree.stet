@@ -161,19 +161,20 @@ fn Tree.deepened(self, branch: HeadingId, levels: Int) -> Map<HeadingId, Heading
   headings
 }
 
+// A copy of the headings in which one is gone, and all that was below it is a level higher.
 fn Tree.without(self, removed: HeadingId) -> Map<HeadingId, Heading> {
   claim every id: HeadingId { result.has(id) == (id != removed and @has(id)) }
-  claim every id, heading in result {
-    heading.parent == (if @parent(id) == removed { @parent(removed) } else { @parent(id) })
-      and heading.depth == @depth(id) - if is_under(self, id, removed) { 1 } else { 0 }
-  }
+  claim every id, heading in result { heading == @raised(id, removed) }
 
-  var headings = @headings
-  headings.swap_remove(removed)
-  for id, edit heading in headings {
-    if heading.parent == removed { heading.parent = @parent(removed) }
-    if @is_within(id, removed) { heading.depth -= 1 }
-  }
+  Map.of(@headings.keys().filter(id => id != removed), id => (id, @raised(id, removed)))
+}
 
-  headings
+fn Tree.raised(self, id: HeadingId, removed: HeadingId) -> Heading {
+  require @has(id) and id != removed
+
+  Heading {
+    title: @headings[id].title,
+    parent: if @parent(id) == removed { @parent(removed) } else { @parent(id) },
+    depth: @depth(id) - if @is_within(id, removed) { 1 } else { 0 },
+  }
 }
