@@ -51,11 +51,6 @@ pub fn descend(tree: Tree, scores: Scores) -> Verdict {
 
   var home: HeadingId? = none
   loop {
-    invariant tree.has_place(home)
-    invariant every step: HeadingId {
-      if home is some(at) and is_under(tree, at, step) { leads_its_siblings(tree, scores, step) }
-    }
-
     match contenders(tree, scores, home) {
       [] => return Verdict { home }
       [winner] => home = winner

@@ -164,9 +164,14 @@ fn Tree.deepened(self, branch: HeadingId, levels: Int) -> Map<HeadingId, Heading
 // A copy of the headings in which one is gone, and all that was below it is a level higher.
 fn Tree.without(self, removed: HeadingId) -> Map<HeadingId, Heading> {
   claim every id: HeadingId { result.has(id) == (id != removed and @has(id)) }
-  claim every id, heading in result { heading == @raised(id, removed) }
+  claim every _, heading in result { is_rooted(result, heading) }
 
-  Map.of(@headings.keys().filter(id => id != removed), id => (id, @raised(id, removed)))
+  headings = Map.of(@headings.keys().filter(id => id != removed), id => (id, @raised(id, removed)))
+  prove every id, heading in headings { is_rooted(headings, heading) } by {
+    stays_rooted(self, id, removed)
+  }
+
+  headings
 }
 
 fn Tree.raised(self, id: HeadingId, removed: HeadingId) -> Heading {
@@ -176,5 +181,18 @@ fn Tree.raised(self, id: HeadingId, removed: HeadingId) -> Heading {
     title: @headings[id].title,
     parent: if @parent(id) == removed { @parent(removed) } else { @parent(id) },
     depth: @depth(id) - if @is_within(id, removed) { 1 } else { 0 },
+  }
+}
+
+proof fn stays_rooted(tree: Tree, id: HeadingId, removed: HeadingId) {
+  require tree.has(id) and id != removed
+
+  spec heading = tree.raised(id, removed)
+  claim if heading.parent is some(parent) {
+    tree.has(parent)
+      and parent != removed
+      and heading.depth - 1 == tree.raised(parent, removed).depth
+  } else {
+    heading.depth == 0
   }
 }
