@@ -65,3 +65,20 @@ test "a split still has all its parts once the strong suggestions are accepted" 
   tab.click("Accept 37 strong")
   expect tab.texts(css(".split-idea li"))[..3] == ["Flicker 5", "Touch 5", "Glass 5"]
 }
+
+test "a theme's band is to scale, and its notes can be read with their homes" {
+  tab = open_sample()
+  firmware = ".theme:has([aria-label='Report on firmware update'])"
+  expect tab.attribute(css("{firmware} .strands li:first-child"), "style") == "flex-grow: 2;"
+  expect tab.attribute(css("{firmware} .strands li:last-child"), "style") == "flex-grow: 1;"
+  tab.click(css("{firmware} summary"))
+  expect tab.texts(css("{firmware} .mention small")).sorted() == [
+    "Battery › Drains quickly",
+    "Battery › Drains quickly",
+    "Connection › Bluetooth",
+    "Connection › Wi-Fi",
+    "Screen",
+    "Sound",
+  ]
+  expect tab.count(css("{firmware} mark")) == 12
+}

@@ -100,3 +100,15 @@ test "only the notes that a search found are selected and deleted" {
   tab.type("Search", "")
   expect tab.texts(css(".pile .said")) == ["Dim"] and tab.is_visible("0 of 1 sorted")
 }
+
+test "a note that's pasted after an Undo doesn't inherit the undone note's tick" {
+  tab = open_with(["Flat"])
+  for text in ["Dim", "Loud"] {
+    tab.click("Paste notes")
+    tab.type("Call notes", text)
+    tab.click("Add 1 note")
+    expect not tab.is_checked("Select: {text}")
+    tab.click("Select: {text}")
+    tab.click("Undo")
+  }
+}

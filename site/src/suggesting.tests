@@ -79,3 +79,17 @@ test "notes that start a heading offer its name, and give it a vocabulary" {
   tab.click("Save")
   expect tab.texts(css(".vocabulary li")) == ["password ×3", "reset ×2"]
 }
+
+test "a branch's bar shows its placed and its suggested notes to one scale" {
+  tab = open_with(["Drains fast", "Drains overnight", "Drains idle", "Drains warm", "Dim"])
+  add_heading(tab, "Battery")
+  add_heading(tab, "Drains", under: "Battery")
+  add_heading(tab, "Screen")
+  tab.drag(note("Drains fast"), heading("Drains"))
+  tab.drag(note("Dim"), heading("Screen"))
+  expect counted(tab) == ["Battery 1", "Drains 1", "Screen 1"]
+  expect tab.texts(css(".more"))[..2] == ["+3", "+3"]
+  expect tab.attribute(css("[data-heading='1'] .solid"), "style") == "width: 25%;"
+  expect tab.attribute(css("[data-heading='1'] .hatched"), "style") == "width: 75%;"
+  expect tab.attribute(css("[data-heading='3'] .hatched"), "style") == "width: 0%;"
+}
