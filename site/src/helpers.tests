@@ -1,4 +1,7 @@
+import json
 import test_tabs { BrowserTab, css, open_tab }
+import ./rules/outline { Outline }
+import ./state/desk { Work }
 
 // Opens the page in a wide window, and pastes some notes.
 pub fn open_with(notes: [Text]) -> BrowserTab {
@@ -14,6 +17,14 @@ pub fn open_sample() -> BrowserTab {
   tab.resize(1360, 900)
   tab.click("Try a sample month")
   tab
+}
+
+// Changes the saved outline as another tab would, while this one is asleep and doesn't hear of it.
+pub fn change_unheard(tab: BrowserTab, change: fn(edit Outline)) {
+  saved = tab.stored(:unsent, "work") else panic("the work is saved")
+  var work = json.try_decode<Work>(saved) else panic("the saved work can be read")
+  change(edit work.outline)
+  tab.store(:unsent, "work", json.encode(work), is_heard: false)
 }
 
 pub fn heading(title: Str) -> Text { css(".outline .title", text: title) }

@@ -29,6 +29,7 @@ pub live can_redo = @history.can_redo()
 
 // Makes one step that can be undone.
 pub fn change(make_change: fn(edit Work)) {
+  catch_up()
   var after = copy @work
   make_change(edit after)
   if after == @work { return }
@@ -37,14 +38,19 @@ pub fn change(make_change: fn(edit Work)) {
 }
 
 pub fn undo() {
+  catch_up()
   var earlier = copy @work
   if @history.undo(edit earlier) { restore(earlier) }
 }
 
 pub fn redo() {
+  catch_up()
   var later = copy @work
   if @history.redo(edit later) { restore(later) }
 }
+
+// A tab that was asleep may have missed another's changes, and would save its old work over them.
+fn catch_up() { @saved.read_again() }
 
 // Undo would erase what another tab has done, so its changes clear the history.
 fn start_afresh() {

@@ -1,0 +1,77 @@
+// Several tabs that share one month's work.
+import test_tabs { BrowserTab, css, open_tab }
+import ./helpers {
+  add_heading, change_unheard, counted, heading, note, open_sample, open_with, placed,
+}
+import ./rules/outline { NoteId }
+import ./rules/tree { HeadingId }
+
+with test_tabs
+
+// Both notes are suggested for Battery.
+fn open_two() -> BrowserTab {
+  tab = open_with(["Battery swollen", "Battery flat"])
+  add_heading(tab, "Safety")
+  add_heading(tab, "Battery")
+  tab
+}
+
+fn file_swollen_under_safety(tab: BrowserTab) {
+  change_unheard(tab, outline => outline.place([NoteId(1)], HeadingId(1)))
+}
+
+test "a suggestion in a tab that was asleep doesn't move a note that another tab has placed" {
+  (button, battery) = each(
+    (css(".pile [aria-label='Put under Battery: Battery swollen']"), "Battery 0"),
+    ("Accept 2 strong", "Battery 1"),
+    ("Accept 2", "Battery 1"),
+  )
+  tab = open_two()
+  file_swollen_under_safety(tab)
+  tab.click(button)
+  expect counted(tab) == ["Safety 1", battery]
+  tab.reload()
+  expect counted(tab) == ["Safety 1", battery]
+}
+
+test "Undo and Redo in a tab that was asleep don't erase what another tab has done" {
+  button = each("Undo", "Redo")
+  tab = open_two()
+  add_heading(tab, "Spare")
+  tab.click("Undo")
+  file_swollen_under_safety(tab)
+  tab.click(button)
+  expect counted(tab) == ["Safety 1", "Battery 0"]
+  expect tab.is_disabled("Undo") and tab.is_disabled("Redo")
+}
+
+test "a step in a tab that was asleep is undone without the other tab's" {
+  tab = open_two()
+  file_swollen_under_safety(tab)
+  tab.drag(note("Battery flat"), heading("Battery"))
+  expect counted(tab) == ["Safety 1", "Battery 1"]
+  tab.click("Undo")
+  expect counted(tab) == ["Safety 1", "Battery 0"] and tab.is_disabled("Undo")
+}
+
+test "a split that's being gone over leaves a note that another tab moves meanwhile" {
+  tab = open_sample()
+  tab.click("Review the split of Screen")
+  other = open_tab("/")
+  other.resize(1360, 900)
+  other.click(heading("Screen"))
+  other.drag(placed("Ghost touches open apps and type by themselves."), heading("Sound"))
+  tab.click("Move 12 notes")
+  expect counted(tab)[6..11] == ["Screen 11", "Flicker 4", "Touch 3", "Crack 4", "Sound 7"]
+  expect counted(other) == counted(tab)
+}
+
+test "steps that couldn't be saved aren't lost when the tab looks for another's changes" {
+  tab = open_two()
+  tab.set_storage_full(true)
+  tab.drag(note("Battery swollen"), heading("Safety"))
+  tab.drag(note("Battery flat"), heading("Battery"))
+  expect counted(tab) == ["Safety 1", "Battery 1"]
+  tab.click("Undo")
+  expect counted(tab) == ["Safety 1", "Battery 0"]
+}
