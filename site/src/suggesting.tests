@@ -1,5 +1,9 @@
 import test_tabs { BrowserTab, css }
-import ./helpers { add_heading, counted, heading, note, open_sample, open_with, placed }
+import ./helpers {
+  add_heading, change_unheard, counted, heading, note, open_sample, open_with, placed,
+}
+import ./rules/outline { NoteId }
+import ./rules/tree { HeadingId }
 
 with test_tabs
 
@@ -64,11 +68,44 @@ test "a heading's suggestions are accepted together, and a double click goes no 
   expect counted(tab) == ["Battery 2"] and tab.texts(css(".waiting .said")) == ["Swollen casing"]
 }
 
+// Stet itself drops a double click's second half if it lands on another button, as it does here.
 test "a double click on an offer doesn't accept the next note too" {
   tab = open_with(["Battery flat", "Battery hot"])
   add_heading(tab, "Battery")
   tab.double_click(css(".pile [aria-label='Put under Battery: Battery flat']"))
   expect counted(tab) == ["Battery 1"] and tab.is_visible(placed("Battery flat"))
+}
+
+// In these three, the same button stays under the pointer and comes to offer something else, so
+// only the button's own guard stops the second half.
+test "a double click on an offer doesn't accept the home that takes its place" {
+  tab = open_with(["Battery drains"])
+  add_heading(tab, "Battery")
+  add_heading(tab, "Drains", under: "Battery")
+  expect offers(tab) == ["Battery › Drains"]
+  change_unheard(tab, outline => outline.remove_heading(HeadingId(2)))
+  tab.point_at(css(".pile .tag"), 20.0, 8.0)
+  tab.double_click(css(".pile .tag"))
+  expect counted(tab) == ["Battery 0"] and offers(tab) == ["Battery"]
+}
+
+test "a double click on the strong suggestions doesn't accept those that they lead to" {
+  tab = open_with(["Battery swollen", "Swollen"])
+  add_heading(tab, "Battery")
+  tab.double_click("Accept 1 strong")
+  expect counted(tab) == ["Battery 1"] and tab.is_visible("Accept 1 strong")
+}
+
+test "a double click on a heading's suggestions doesn't accept those that take their place" {
+  tab = open_with(["Battery flat"])
+  add_heading(tab, "Battery")
+  change_unheard(tab, outline => {
+    outline.remove_notes([NoteId(1)])
+    outline.add_note("Battery hot")
+  })
+
+  tab.double_click("Accept 1")
+  expect counted(tab) == ["Battery 0"] and tab.texts(css(".waiting .said")) == ["Battery hot"]
 }
 
 test "notes that start a heading offer its name, and give it a vocabulary" {

@@ -38,7 +38,7 @@ view Offer(id: NoteId, home: HeadingId, label: Str, is_main: Bool) {
     class.rival={not is_main}
     aria-label="Put under {label}: {desk.outline.text(id)}"
     on.click={
-      // The next note slides under the pointer, so a double click would accept that one unseen.
+      // Another offer may take this one's place, and a double click would accept that one unseen.
       if event.click_count < 2 { learning.accept_one(id, home) }
     }
   >
