@@ -22,6 +22,32 @@ pub type Outline {
       if (old @notes).get(id) is some(was) { note.text == was.text }
     }
   }
+  // A placed note stays where it is. In this claim and those below, each exception is something
+  // that a person asks for, and has a claim of its own that says just what it changes.
+  claim every method except [place, split_off, remove_heading] {
+    every id, note in @notes {
+      if (old @notes).get(id) is some(was) and was.home is not none { note.home == was.home }
+    }
+  }
+  // No note gets a home unasked.
+  claim every method except [place, accept] {
+    every id, note in @notes {
+      if (old @notes).get(id)?.home is none { note.home is none }
+    }
+  }
+  // No note appears, goes or is starred unasked.
+  claim every method except [add_note, remove_notes] {
+    every id: NoteId { @notes.has(id) == (old @notes).has(id) }
+  }
+  claim every method except [set_starred] {
+    every id, note in @notes {
+      if (old @notes).get(id) is some(was) { note.is_starred == was.is_starred }
+    }
+  }
+  // A note would also change branches if its heading did.
+  claim every method except [move_heading, remove_heading] {
+    every id, heading in old @tree.headings { @tree.has(id) and @tree.parent(id) == heading.parent }
+  }
 
 pub Outline is Json
 
@@ -40,7 +66,7 @@ pub fn Outline.notes_at(self, place: HeadingId?) -> List<NoteId> {
 
 pub fn Outline.add_note(edit self, text: Str) -> ignorable NoteId {
   claim @notes.get(result) == Note { text } and not (old @notes).has(result)
-  claim every id, note in old @notes { @notes.get(id) == note }
+  claim every id: NoteId { id == result or @notes.get(id) == (old @notes).get(id) }
 
   id = NoteId(@next_id)
   @next_id += 1
@@ -48,9 +74,19 @@ pub fn Outline.add_note(edit self, text: Str) -> ignorable NoteId {
   id
 }
 
-pub fn Outline.remove_notes(edit self, ids: [NoteId]) { @notes.retain((id, _) => not ids.has(id)) }
+pub fn Outline.remove_notes(edit self, ids: [NoteId]) {
+  claim every id: NoteId {
+    @notes.get(id) == if ids.has(id) { none } else { (old @notes).get(id) }
+  }
+
+  @notes.retain((id, _) => not ids.has(id))
+}
 
 pub fn Outline.set_starred(edit self, id: NoteId, is_starred: Bool) {
+  claim every other, note in old @notes {
+    @notes.get(other) == if other == id { Note { ..note, is_starred } } else { note }
+  }
+
   if edit @notes.get(id) is some(note) { note.is_starred = is_starred }
 }
 
@@ -89,6 +125,10 @@ pub fn Outline.accept(edit self, suggested: Map<NoteId, HeadingId>) {
 
 pub fn Outline.add_heading(edit self, title: Title, parent: HeadingId?) -> HeadingId? {
   claim identical(@notes, old @notes)
+  claim (result is none) == not (old @tree).has_place(parent)
+  claim if result is some(id) {
+    not (old @tree).has(id) and @tree.parent(id) == parent and @tree.title(id) == title
+  }
 
   @tree.add(title, parent)
 }
@@ -98,7 +138,10 @@ pub fn Outline.split_off(edit self, parent: HeadingId, title: Title, ids: [NoteI
   // No note leaves the branch that it was put in, and none but those chosen moves at all.
   claim every id, note in old @notes {
     if ids.has(id) and note.home == parent {
-      @home(id) is some(home) and @tree.parent(home) == parent
+      @home(id) is some(home)
+        and not (old @tree).has(home)
+        and @tree.parent(home) == parent
+        and @tree.title(home) == title
     } else {
       @notes.get(id) == note
     }
@@ -110,9 +153,24 @@ pub fn Outline.split_off(edit self, parent: HeadingId, title: Title, ids: [NoteI
   }
 }
 
-pub fn Outline.rename_heading(edit self, id: HeadingId, title: Title) { @tree.rename(id, title) }
+pub fn Outline.rename_heading(edit self, id: HeadingId, title: Title) {
+  claim identical(@notes, old @notes)
+  claim every other, heading in old @tree.headings {
+    @tree.title(other) == if other == id { title } else { heading.title }
+  }
+
+  @tree.rename(id, title)
+}
 
 pub fn Outline.move_heading(edit self, id: HeadingId, parent: HeadingId?, before: HeadingId?) {
+  spec is_possible = (old @tree).has_place(parent)
+    and not (parent is some(target) and is_under(old @tree, target, id))
+  claim identical(@notes, old @notes)
+  claim every other, heading in old @tree.headings {
+    @tree.has(other)
+      and @tree.parent(other) == if other == id and is_possible { parent } else { heading.parent }
+  }
+
   _ = @tree.move(id, parent, before)
 }
 
@@ -125,6 +183,15 @@ pub fn Outline.remove_heading(edit self, removed: HeadingId) {
       } else {
         note
       }
+  }
+
+  claim not @tree.has(removed)
+  claim every id, heading in old @tree.headings {
+    if id != removed {
+      @tree.has(id)
+        and @tree.parent(id)
+          == if heading.parent == removed { (old @tree).parent(removed) } else { heading.parent }
+    }
   }
 
   parent = @tree.parent(removed)

@@ -16,6 +16,11 @@ pub type Tree {
   // Each heading is one deeper than its parent, so none can be inside itself.
   claim every _, heading in @headings { is_rooted(@headings, heading) }
   claim every id, _ in @headings { Int(id) < @next_id }
+  claim every pub method except [rename] {
+    every id, heading in @headings {
+      if (old @headings).get(id) is some(was) { heading.title == was.title }
+    }
+  }
 
 pub Tree is Json
 
@@ -89,7 +94,7 @@ pub fn Tree.below(self, place: HeadingId?) -> List<HeadingId> {
 pub fn Tree.add(edit self, title: Title, parent: HeadingId?) -> HeadingId? {
   claim (result is none) == not (old self).has_place(parent)
   claim if result is some(id) {
-    not (old self).has(id) and @has(id) and @parent(id) == parent
+    not (old self).has(id) and @has(id) and @parent(id) == parent and @title(id) == title
   }
 
   claim every id, heading in old @headings { @headings.get(id) == heading }
@@ -109,6 +114,9 @@ fn Tree.depth_under(self, place: HeadingId?) -> Int {
 
 pub fn Tree.rename(edit self, id: HeadingId, title: Title) {
   claim every other: HeadingId { @has(other) == (old self).has(other) }
+  claim every other, heading in old @headings {
+    @headings.get(other) == if other == id { Heading { ..heading, title } } else { heading }
+  }
 
   if edit @headings.get(id) is some(heading) { heading.title = title }
 }
@@ -136,6 +144,9 @@ pub fn Tree.move(edit self, id: HeadingId, parent: HeadingId?, before: HeadingId
 // Removes a heading. Its children take its place.
 pub fn Tree.remove(edit self, id: HeadingId) {
   claim every other: HeadingId { @has(other) == (other != id and (old self).has(other)) }
+  claim every other, heading in @headings {
+    heading.parent == (old self).parent(if (old self).parent(other) == id { id } else { other })
+  }
 
   if not @has(id) { return }
   children = @children(id)
@@ -149,7 +160,8 @@ fn Tree.deepened(self, branch: HeadingId, levels: Int) -> Map<HeadingId, Heading
   require @depth(branch) + levels >= 0
   claim every id: HeadingId { result.has(id) == @has(id) }
   claim every id, heading in result {
-    heading.parent == @parent(id)
+    heading.title == @title(id)
+      and heading.parent == @parent(id)
       and heading.depth == @depth(id) + if is_under(self, id, branch) { levels } else { 0 }
   }
 
@@ -165,6 +177,10 @@ fn Tree.deepened(self, branch: HeadingId, levels: Int) -> Map<HeadingId, Heading
 fn Tree.without(self, removed: HeadingId) -> Map<HeadingId, Heading> {
   claim every id: HeadingId { result.has(id) == (id != removed and @has(id)) }
   claim every _, heading in result { is_rooted(result, heading) }
+  claim every id, heading in result {
+    heading.title == @title(id)
+      and heading.parent == @parent(if @parent(id) == removed { removed } else { id })
+  }
 
   headings = Map.of(@headings.keys().filter(id => id != removed), id => (id, @raised(id, removed)))
   prove every id, heading in headings { is_rooted(headings, heading) } by {
