@@ -12,6 +12,15 @@ pub fn open_with(notes: [Text]) -> BrowserTab {
   tab
 }
 
+// Opens the page on work that was saved earlier.
+pub fn open_saved(work: Work) -> BrowserTab {
+  tab = open_tab("/")
+  tab.resize(1360, 900)
+  tab.store(:unsent, "work", json.encode(work))
+  tab.reload()
+  tab
+}
+
 pub fn open_sample() -> BrowserTab {
   tab = open_tab("/")
   tab.resize(1360, 900)

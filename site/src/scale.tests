@@ -1,6 +1,5 @@
-import json
-import test_tabs { css, open_tab }
-import ./helpers { counted, heading }
+import test_tabs { css }
+import ./helpers { counted, heading, open_saved }
 import ./samples/samples { Sample }
 import ./state/desk { Work }
 
@@ -21,10 +20,7 @@ fn busy_month() -> Work {
 
 test "a month of over a thousand notes is sorted and reported" with test_tabs {
   set_time_limit(120s)
-  tab = open_tab("/")
-  tab.resize(1360, 900)
-  tab.store(:unsent, "work", json.encode(busy_month()))
-  tab.reload()
+  tab = open_saved(busy_month())
   expect tab.is_visible("470 of 1100 sorted") and tab.count(css(".pile .note")) < 100
 
   for _ in 0..10 {

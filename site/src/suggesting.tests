@@ -1,9 +1,11 @@
 import test_tabs { BrowserTab, css }
 import ./helpers {
-  add_heading, change_unheard, counted, heading, note, open_sample, open_with, placed,
+  add_heading, change_unheard, counted, heading, note, open_sample, open_saved, open_with, placed,
 }
-import ./rules/outline { NoteId }
+import ./rules/helpers as building
+import ./rules/outline { NoteId, Outline }
 import ./rules/tree { HeadingId }
+import ./state/desk { Work }
 
 with test_tabs
 
@@ -43,6 +45,28 @@ test "a close call offers the parent, and each child" {
   expect tab.is_visible("too close to call:") and tab.texts(css(".more")).first() == "+1"
   tab.click("Put under 回線: よく通信が途切れる")
   expect counted(tab) == ["接続 3", "無線 1", "回線 2"]
+}
+
+test "a close call deep in the outline is accepted as its parent, and never as a strong match" {
+  (levels, button) =
+    each((1, css(".pile .tag:not(.rival)")), (2, "Accept 1"), (3, css(".pile .tag:not(.rival)")))
+  var outline = Outline()
+  above = building.add_chain(edit outline, levels)
+  link = building.add_heading(edit outline, "Link", parent: above)
+  for name in ["Earbuds", "Router"] {
+    child = building.add_heading(edit outline, name, parent: link)
+    building.file_under(edit outline, child, ["{name} keeps disconnecting"])
+  }
+
+  outline.add_note("Keeps disconnecting")
+  tab = open_saved(Work { outline })
+  expect offers(tab)[0] == "{"Other › ".repeat(levels)}Link"
+  expect offers(tab)[1..].sorted() == ["Earbuds", "Router"]
+  expect tab.texts(css(".segmented .count")) == ["0", "0", "1", "0"]
+  expect tab.count(css(".pile header .primary")) == 0
+  tab.click(heading("Link"))
+  tab.click(button)
+  expect counted(tab) == List.filled(levels, Text("Other 3")) + ["Link 3", "Earbuds 1", "Router 1"]
 }
 
 test "accepting the strong suggestions takes only those that are shown" {

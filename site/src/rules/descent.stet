@@ -39,15 +39,48 @@ spec fn leads_its_siblings(tree: Tree, scores: Scores, id: HeadingId) -> Bool {
   }
 }
 
-pub fn descend(tree: Tree, scores: Scores) -> Verdict {
-  claim tree.has_place(result.home)
+// Whether a heading's branch matches by more than chance, and better than its parent's own notes.
+spec fn draws(tree: Tree, scores: Scores, id: HeadingId) -> Bool {
+  strength(tree, scores, id) >= least_score
+    and not (tree.parent(id) is some(parent)
+      and (scores.get(parent) else 0) >= strength(tree, scores, id))
+}
 
-  // It never goes past a close call, at any level.
-  claim every step: HeadingId {
-    if result.home is some(home) and is_under(tree, home, step) {
-      leads_its_siblings(tree, scores, step)
+// Each step down to `home` was a clear one, so the way there passes no close call.
+pub spec fn is_clearly_reached(tree: Tree, scores: Scores, home: HeadingId?) -> Bool {
+  tree.has_place(home) and every step: HeadingId {
+    if home is some(inner) and is_under(tree, inner, step) {
+      draws(tree, scores, step) and leads_its_siblings(tree, scores, step)
     }
   }
+}
+
+// No sibling clearly leads this heading.
+spec fn is_in_the_running(tree: Tree, scores: Scores, id: HeadingId) -> Bool {
+  every other in tree.children(tree.parent(id)) {
+    3 * strength(tree, scores, other) <= 4 * strength(tree, scores, id)
+  }
+}
+
+// If any child of `place` draws the note, `ids` are all those in the running. Otherwise it's empty.
+spec fn are_contenders(tree: Tree, scores: Scores, place: HeadingId?, ids: [HeadingId]) -> Bool {
+  children = tree.children(place)
+  if every child in children { not draws(tree, scores, child) } { return ids.is_empty() }
+  every id: HeadingId {
+    ids.has(id) == (children.has(id) and is_in_the_running(tree, scores, id))
+  }
+}
+
+// There's no clear step down from `place`, and the rivals are the children that are too close.
+pub spec fn stops_at(tree: Tree, scores: Scores, place: HeadingId?, rivals: [HeadingId]) -> Bool {
+  are_contenders(tree, scores, place, rivals) and every child in tree.children(place) {
+    not (draws(tree, scores, child) and leads_its_siblings(tree, scores, child))
+  }
+}
+
+pub fn descend(tree: Tree, scores: Scores) -> Verdict {
+  claim is_clearly_reached(tree, scores, result.home)
+  claim stops_at(tree, scores, result.home, result.rivals)
 
   var home: HeadingId? = none
   loop {
@@ -63,7 +96,11 @@ pub fn descend(tree: Tree, scores: Scores) -> Verdict {
 // itself is the better match, or if nothing matches.
 fn contenders(tree: Tree, scores: Scores, place: HeadingId?) -> List<HeadingId> {
   claim every id in result { tree.has(id) and tree.parent(id) == place }
-  claim if result is [winner] { leads_its_siblings(tree, scores, winner) }
+  claim if result is [winner] {
+    draws(tree, scores, winner) and leads_its_siblings(tree, scores, winner)
+  } else {
+    stops_at(tree, scores, place, result)
+  }
 
   children = tree.children(place)
   leader = children.max_by(child => strength(tree, scores, child)) else return []
@@ -74,5 +111,26 @@ fn contenders(tree: Tree, scores: Scores, place: HeadingId?) -> List<HeadingId> 
   close = children.filter(
     child => child != leader and not is_clear_lead(best, strength(tree, scores, child))
   )
-  [leader] + close.sorted_by(child => -strength(tree, scores, child))
+  found = [leader] + close.sorted_by(child => -strength(tree, scores, child))
+  prove draws(tree, scores, leader)
+  prove every id: HeadingId { found.has(id) == (id == leader or close.has(id)) }
+  prove every id in children {
+    is_in_the_running(tree, scores, id) == (3 * best <= 4 * strength(tree, scores, id))
+  }
+
+  prove are_contenders(tree, scores, place, found)
+  if close.first() is some(rival) {
+    prove every child in children { not leads_its_siblings(tree, scores, child) } by {
+      prove tree.headings.has(leader) and tree.headings.has(rival)
+      cases child == leader
+    }
+  } else {
+    prove every child in children {
+      child == leader or 3 * best > 4 * strength(tree, scores, child)
+    }
+
+    prove leads_its_siblings(tree, scores, leader)
+  }
+
+  found
 }

@@ -6,6 +6,13 @@ pub fn add_heading(edit outline: Outline, title: Title, parent: HeadingId? = non
   outline.add_heading(title, parent) else panic("the parent is there")
 }
 
+// Adds headings that are each inside the one before, and returns the innermost.
+pub fn add_chain(edit outline: Outline, levels: Int) -> HeadingId? {
+  var innermost: HeadingId? = none
+  for _ in 0..levels { innermost = add_heading(edit outline, "Other", parent: innermost) }
+  innermost
+}
+
 pub fn corpus_of(outline: Outline) -> Corpus { Corpus(outline.notes.map((_, note) => note.text)) }
 
 // Adds notes, and places them by hand.

@@ -1,6 +1,6 @@
 // Learns each heading's vocabulary from the notes that are placed, and suggests homes for the rest.
 import ./corpus { Corpus, Vector, likeness }
-import ./descent { Scores, Verdict }
+import ./descent { Scores, Verdict, is_clearly_reached, stops_at }
 import ./outline { NoteId, Outline }
 import ./tree { HeadingId, Tree }
 import ./words { Word }
@@ -99,12 +99,33 @@ pub table Kind | label: Str {
 }
 
 pub fn Suggestion.kind(self) -> Kind {
+  // So accepting the strong suggestions never settles a close call.
+  claim (result == :close_call) == not @rivals.is_empty()
+  claim (result == :strong) == (@is_strong and @home is not none and @rivals.is_empty())
+
   if not @rivals.is_empty() { return :close_call }
   if @home is none { return :no_match }
   if @is_strong { :strong } else { :weak }
 }
 
+// A suggestion goes down for as long as the way is clear, and stops at the first close call.
+spec fn follows_scores(
+  model: Model,
+  corpus: Corpus,
+  tree: Tree,
+  text: Str,
+  suggestion: Suggestion,
+) -> Bool {
+  opaque
+
+  scores = model.scores(corpus.vector(text))
+  is_clearly_reached(tree, scores, suggestion.home)
+    and stops_at(tree, scores, suggestion.home, suggestion.rivals)
+}
+
 fn Model.judge(self, corpus: Corpus, tree: Tree, text: Str) -> Suggestion {
+  claim follows_scores(self, corpus, tree, text, result)
+
   scores = @scores(corpus.vector(text))
   Verdict { home, rivals } = descent.descend(tree, scores)
   (best, score) = scores.into_list().max_by(entry => entry.1)
@@ -131,6 +152,17 @@ pub fn suggest(outline: Outline, corpus: Corpus) -> Map<NoteId, Suggestion> {
   // Each is judged by itself, from the lessons alone, so no suggestion bears on another.
   claim every id, suggestion in result {
     suggestion == learn(corpus, lessons(outline)).judge(corpus, outline.tree, outline.text(id))
+  }
+
+  // The home that's offered never lies past a close call, or short of a clear lead.
+  claim every id, suggestion in result {
+    follows_scores(
+      learn(corpus, lessons(outline)),
+      corpus,
+      outline.tree,
+      outline.text(id),
+      suggestion,
+    )
   }
 
   model = learn(corpus, lessons(outline))

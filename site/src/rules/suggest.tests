@@ -1,5 +1,5 @@
 import ../samples/samples { Sample }
-import ./helpers { add_heading, corpus_of, file_under }
+import ./helpers { add_chain, add_heading, corpus_of, file_under }
 
 fn suggestions(outline: Outline) -> Map<NoteId, Suggestion> { suggest(outline, corpus_of(outline)) }
 
@@ -31,9 +31,10 @@ test "a suggestion teaches nothing until it's accepted" {
   expect suggestions(outline)[far].home is none
 }
 
-test "a note that suits two children alike stops at their parent" {
+test "a note that suits two children alike stops at their parent, however deep that is" {
   var outline = Outline()
-  connection = add_heading(edit outline, "接続")
+  above = add_chain(edit outline, each(0..5))
+  connection = add_heading(edit outline, "接続", parent: above)
   bluetooth = add_heading(edit outline, "Bluetooth", parent: connection)
   wifi = add_heading(edit outline, "Wi-Fi", parent: connection)
   file_under(edit outline, bluetooth, ["イヤホンの通信が途切れる"])
