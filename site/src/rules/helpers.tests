@@ -9,7 +9,10 @@ pub fn add_heading(edit outline: Outline, title: Title, parent: HeadingId? = non
 // Adds headings that are each inside the one before, and returns the innermost.
 pub fn add_chain(edit outline: Outline, levels: Int) -> HeadingId? {
   var innermost: HeadingId? = none
-  for _ in 0..levels { innermost = add_heading(edit outline, "Other", parent: innermost) }
+  for _ in 0..levels {
+    innermost = add_heading(edit outline, "Other", parent: innermost)
+  }
+
   innermost
 }
 

@@ -1,7 +1,7 @@
 // Learns each heading's vocabulary from the notes that are placed, and suggests homes for the rest.
 import ./corpus { Corpus, Vector, likeness }
 import ./descent { Scores, Verdict, is_clearly_reached, stops_at }
-import ./outline { NoteId, Outline }
+import ./outline { Note, NoteId, Outline }
 import ./tree { HeadingId, Tree }
 import ./words { Word }
 
@@ -9,6 +9,7 @@ import ./words { Word }
 pub data Lesson { heading: HeadingId, name: Text, texts: List<Text> }
 
 pub fn lessons(outline: Outline) -> List<Lesson> {
+  claim result.map(lesson => lesson.heading) == outline.tree.headings.keys()
   claim every lesson in result {
     lesson.name == name_to_learn(outline.tree, lesson.heading)
       and lesson.texts
@@ -20,6 +21,31 @@ pub fn lessons(outline: Outline) -> List<Lesson> {
     name: name_to_learn(outline.tree, heading),
     texts: outline.notes.values().filter(note => note.home == heading).map(note => note.text),
   })
+}
+
+// Whatever is still to sort, and wherever it might go, the same placed notes teach the same.
+pub proof fn only_placed_notes_teach(a: Outline, b: Outline) {
+  require identical(a.tree, b.tree) and placed_notes(a) == placed_notes(b)
+  claim if lessons(a) returns first {
+    if lessons(b) returns second { first == second }
+  }
+
+  prove every heading: HeadingId {
+    a.notes.values().filter(note => note.home == heading)
+      == b.notes.values().filter(note => note.home == heading)
+  } by {
+    is_placed_if_under(a.notes.values(), heading)
+    is_placed_if_under(b.notes.values(), heading)
+  }
+}
+
+proof fn is_placed_if_under(notes: [Note], heading: HeadingId) {
+  claim notes.filter(note => note.home is not none).filter(note => note.home == heading)
+    == notes.filter(note => note.home == heading)
+}
+
+spec fn placed_notes(outline: Outline) -> [Note] {
+  outline.notes.values().filter(note => note.home is not none)
 }
 
 // A parent's title is taught to its children instead, so it draws a note into the branch without
@@ -36,6 +62,10 @@ pub type Model {
 }
 
 pub fn learn(corpus: Corpus, lessons: [Lesson]) -> Model {
+  claim every heading: HeadingId {
+    result.centers.has(heading) == any lesson in lessons { lesson.heading == heading }
+  }
+
   var model = Model {}
   for lesson in lessons {
     texts = [lesson.name] + lesson.texts
@@ -55,6 +85,8 @@ pub fn learn(corpus: Corpus, lessons: [Lesson]) -> Model {
 // A score is half the likeness to a heading's notes as a whole, and half that to the nearest one.
 // The first is steadier, and the second finds a small subject in a large, mixed heading.
 fn Model.scores(self, vector: Vector) -> Scores {
+  claim every heading: HeadingId { result.has(heading) == @centers.has(heading) }
+
   nearest = @nearest(vector)
   var scores = Scores()
   for heading, center in @centers {

@@ -14,6 +14,19 @@ test "a heading with no notes yet learns from its title" {
   expect found[dim].home is none and found[dim].clues == []
 }
 
+test "a heading at any depth learns from its notes, and from its title" {
+  var outline = Outline()
+  above = add_chain(edit outline, each(0..6))
+  battery = add_heading(edit outline, "Battery", parent: above)
+  screen = add_heading(edit outline, "Screen", parent: above)
+  file_under(edit outline, battery, ["Swollen casing"])
+  by_note = outline.add_note("Swollen")
+  by_title = outline.add_note("Screen")
+
+  found = suggestions(outline)
+  expect found[by_note].home == battery and found[by_title].home == screen
+}
+
 test "a suggestion teaches nothing until it's accepted" {
   var outline = Outline()
   battery = add_heading(edit outline, "Battery")
@@ -29,6 +42,17 @@ test "a suggestion teaches nothing until it's accepted" {
   // Once the note is taken out again, what it taught is forgotten.
   outline.place([bridge], none)
   expect suggestions(outline)[far].home is none
+}
+
+test "a note gets the same suggestion alone as among all the others to sort" (sample: Sample) {
+  set_time_limit(120s)
+  outline = sample.outline()
+  corpus = corpus_of(outline)
+  for id, suggestion in suggest(outline, corpus) {
+    var alone = copy outline
+    alone.remove_notes(outline.notes_at(none).filter(other => other != id))
+    expect suggest(alone, corpus).values() == [suggestion]
+  }
 }
 
 test "a note that suits two children alike stops at their parent, however deep that is" {
