@@ -1,6 +1,6 @@
 // Each note is counted once under every heading above it.
 import ./outline { Note, NoteId, Outline }
-import ./tree { HeadingId, Tree, is_under }
+import ./tree { HeadingId, Tree, is_below, is_under, one_branch_has }
 
 // Whether a note is under a heading, directly or further down.
 pub spec fn is_in_branch(tree: Tree, note: Note, heading: HeadingId) -> Bool {
@@ -25,8 +25,17 @@ pub fn notes_in_branch(outline: Outline, heading: HeadingId) -> List<NoteId> {
       == (outline.notes.get(id) is some(note) and is_in_branch(outline.tree, note, heading))
   }
 
+  claim result.size == branch_size(outline, heading)
+
   outline.notes.keys()
     .filter(id => outline.home(id) is some(home) and outline.tree.is_within(home, heading))
+}
+
+// The notes that are under any heading.
+pub fn sorted_count(outline: Outline) -> Int {
+  claim result == outline.notes.values().count(note => note.home is not none)
+
+  outline.notes.count((_, note) => note.home is not none)
 }
 
 // A reader who adds up the report finds no note twice, and none missing. A heading's count is its
@@ -56,35 +65,10 @@ pub proof fn counts_add_up(outline: Outline, place: HeadingId?) {
   )
 }
 
-// Whether `home` is a heading that's strictly below `place`.
-spec fn is_below(tree: Tree, home: HeadingId?, place: HeadingId?) -> Bool {
-  inner = home else return false
-  outer = place else return true
-  inner != outer and is_under(tree, inner, outer)
-}
-
 proof fn one_child_holds(tree: Tree, note: Note, place: HeadingId?) {
   require tree.has_place(note.home)
   claim tree.children(place).sum(child => Int(is_in_branch(tree, note, child)))
     == Int(is_below(tree, note.home, place))
 
-  if note.home is some(home) { one_child_is_above(tree, home, place) }
-}
-
-// Going up from a heading, the path passes through just one of a higher place's children.
-proof fn one_child_is_above(tree: Tree, inner: HeadingId, place: HeadingId?) {
-  require tree.has(inner)
-  decreases tree.depth(inner)
-  claim tree.headings.keys().count(id => tree.parent(id) == place and is_under(tree, inner, id))
-    == Int(is_below(tree, inner, place))
-
-  if tree.parent(inner) is some(parent) { one_child_is_above(tree, parent, place) }
-  count_differs_at(
-    tree.headings.keys(),
-    tree.headings.position(inner) else 0,
-    id => tree.parent(id) == place and is_under(tree, inner, id),
-    id => tree.parent(id) == place
-      and tree.parent(inner) is some(parent)
-      and is_under(tree, parent, id),
-  )
+  if note.home is some(home) { one_branch_has(tree, home, place) }
 }

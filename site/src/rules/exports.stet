@@ -1,11 +1,10 @@
 // The report as plain text, which needs no escaping that would alter a quotation, and the notes as
 // a spreadsheet.
 import csv
+import ./counts { sorted_count }
 import ./outline { Outline }
 import ./report { Line, percent }
 import ./themes { Theme }
-
-pub fn sorted_count(outline: Outline) -> Int { outline.notes.size - outline.notes_at(none).size }
 
 pub fn summary(outline: Outline) -> Text {
   total = outline.notes.size.with_noun("note", "notes")

@@ -4,7 +4,7 @@ import ./corpus { Corpus }
 import ./counts { branch_size, is_in_branch }
 import ./outline { Note, Outline }
 import ./quotes
-import ./tree { HeadingId }
+import ./tree { HeadingId, Tree, is_below, is_listed_once, is_under, one_branch_has }
 
 pub type QuoteCount = Int where 0 <= it <= 5
 
@@ -29,6 +29,7 @@ pub data Line {
 
 spec fn is_faithful(outline: Outline, line: Line) -> Bool {
   line.title == outline.tree.title(line.heading)
+    and line.depth == outline.tree.depth(line.heading)
     and line.count == branch_size(outline, line.heading)
     and every quote in line.quotes {
       any note in outline.notes.values() {
@@ -37,9 +38,29 @@ spec fn is_faithful(outline: Outline, line: Line) -> Bool {
     }
 }
 
+// A line accounts for the notes that no line below it does, and quotes some of them if it may.
+spec fn is_complete(outline: Outline, options: Options, line: Line) -> Bool {
+  directly_under = outline.notes.values().count(note => note.home == line.heading)
+  line.own == (if options.has_subheadings { directly_under } else { line.count })
+    and line.quotes.size <= options.quotes_each
+    and line.quotes.is_empty() == (line.own == 0 or options.quotes_each == 0)
+}
+
+// Whether a heading is below `place`, and at a level that the report shows.
+spec fn is_reported(tree: Tree, options: Options, place: HeadingId?, id: HeadingId) -> Bool {
+  tree.has(id)
+    and if options.has_subheadings { is_below(tree, id, place) } else { tree.parent(id) == place }
+}
+
 pub fn lines(outline: Outline, corpus: Corpus, options: Options) -> List<Line> {
   // Each count is that of its branch, and each quotation is the exact text of a note in it.
   claim every line in result { is_faithful(outline, line) }
+  claim every line in result { is_complete(outline, options, line) }
+
+  // No heading is left out, or reported twice.
+  claim every id: HeadingId {
+    result.count(line => line.heading == id) == Int(is_reported(outline.tree, options, none, id))
+  }
 
   numbered(outline, options, none, "")
     .map(((id, number)) => line_for(outline, corpus, options, id, number))
@@ -52,12 +73,33 @@ fn numbered(
   place: HeadingId?,
   prefix: Str,
 ) -> List<(HeadingId, Text)> {
+  claim every id: HeadingId {
+    result.count(entry => entry.0 == id) == Int(is_reported(outline.tree, options, place, id))
+  }
+
   var children = outline.tree.children(place), found = List<(HeadingId, Text)>()
   if options.is_largest_first { children.sort_by(id => -counts.count(outline, id)) }
   for i, id in children {
+    invariant every inner: HeadingId {
+      found.count(entry => entry.0 == inner)
+        == children[..i].count(child => if options.has_subheadings {
+          is_under(outline.tree, inner, child)
+        } else {
+          inner == child
+        })
+    }
+
     number = "{prefix}{i + 1}"
     found.push((id, number))
     if options.has_subheadings { found.append(numbered(outline, options, id, "{number}.")) }
+  }
+
+  prove every inner: HeadingId {
+    found.count(entry => entry.0 == inner) == Int(is_reported(outline.tree, options, place, inner))
+  } by {
+    one_branch_has(outline.tree, inner, place)
+    is_listed_once(outline.tree, inner, place)
+    cases options.has_subheadings
   }
 
   found
@@ -70,7 +112,8 @@ fn line_for(
   heading: HeadingId,
   number: Str,
 ) -> Line {
-  claim is_faithful(outline, result)
+  claim result.heading == heading
+  claim is_faithful(outline, result) and is_complete(outline, options, result)
 
   own = own_notes(outline, heading, options.has_subheadings)
   Line {
@@ -89,6 +132,13 @@ fn own_notes(outline: Outline, heading: HeadingId, has_subheadings: Bool) -> Lis
   claim every note in result {
     outline.notes.values().has(note) and is_in_branch(outline.tree, note, heading)
   }
+
+  claim result.size
+    == if has_subheadings {
+      outline.notes.values().count(note => note.home == heading)
+    } else {
+      branch_size(outline, heading)
+    }
 
   outline.notes.values().filter(note => {
     note.home is some(home)

@@ -62,6 +62,70 @@ test "every heading of any outline has just one line" (parents: List<u8>, is_lar
   expect report(outline, Options { is_largest_first }).map(line => line.heading).sorted() == ids
 }
 
+// Each entry is a heading: a number that chooses its parent, and one for how many notes it has.
+type Shape = List<(u8, u8)> where it.size <= 12
+
+fn shaped(shape: Shape) -> Outline {
+  var outline = Outline(), ids = List<HeadingId>()
+  for (parent, notes) in shape {
+    // Counting back from the newest heading makes deep outlines likely.
+    id = add_heading(
+      edit outline,
+      "A",
+      parent: ids.reversed().get(Int(parent) % (ids.size + 1)).map(it => it),
+    )
+    file_under(edit outline, id, List.filled_by(Int(notes) % 4, i => "Note {i} of {Int(id)}"))
+    ids.push(id)
+  }
+
+  outline
+}
+
+test "each line comes under its parent's, and is numbered on from its siblings" (
+  shape: Shape,
+  is_largest_first: Bool,
+) {
+  outline = shaped(shape)
+
+  // The latest line at each depth, and its place among its siblings.
+  var path = List<(Line, Int)>()
+  for line in report(outline, Options { is_largest_first }) {
+    var position = 1
+    if path.get(line.depth) is some((sibling, before)) {
+      position = before + 1
+      is_made_later = sibling.heading < line.heading
+      expect if is_largest_first and sibling.count != line.count {
+        sibling.count > line.count
+      } else {
+        is_made_later
+      }
+    }
+
+    expect line.depth <= path.size
+    path.truncate(line.depth)
+    expect path.last()?.0.heading == outline.tree.parent(line.heading)
+    path.push((line, position))
+    expect line.number == path.map(step => "{step.1}").join(".")
+  }
+}
+
+test "a share is within half a percent, and is only 0% or 100% if it's none or all" {
+  for whole in 1..=250 {
+    for part in 0..=whole {
+      match percent(part, whole) {
+        "0%" => expect part == 0
+        "100%" => expect part == whole
+        "<1%" => expect 0 < 200 * part < whole
+        ">99%" => expect 0 < 200 * (whole - part) <= whole
+        shown => {
+          number = shown.strip_suffix("%")?.to_int() else panic("{shown} isn't a share")
+          expect 2 * (number * whole - 100 * part).abs() <= whole
+        }
+      }
+    }
+  }
+}
+
 expect [(0, 0), (1, 3), (2, 3), (1, 8), (3, 3)].map(((a, b)) => percent(a, b))
   == ["0%", "33%", "67%", "13%", "100%"]
 

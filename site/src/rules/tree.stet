@@ -52,6 +52,13 @@ pub spec fn is_under(tree: Tree, inner: HeadingId, outer: HeadingId) -> Bool {
   inner == outer or (tree.parent(inner) is some(parent) and is_under(tree, parent, outer))
 }
 
+// Whether `home` is a heading that's strictly below `place`.
+pub spec fn is_below(tree: Tree, home: HeadingId?, place: HeadingId?) -> Bool {
+  inner = home else return false
+  outer = place else return true
+  inner != outer and is_under(tree, inner, outer)
+}
+
 // Returns the heading and those above it, from the bottom up.
 pub fn Tree.lineage(self, id: HeadingId) -> List<HeadingId> {
   decreases @depth(id)
@@ -87,7 +94,28 @@ pub fn Tree.children(self, place: HeadingId?) -> List<HeadingId> {
 
 // Every heading below a place, in the order that an outline is read.
 pub fn Tree.below(self, place: HeadingId?) -> List<HeadingId> {
-  @children(place).flat_map(child => [child] + @below(child))
+  claim every id: HeadingId {
+    result.count(other => other == id) == Int(@has(id) and is_below(self, id, place))
+  }
+
+  children = @children(place)
+  var found = List<HeadingId>()
+  for i, child in children {
+    invariant every id: HeadingId {
+      found.count(other => other == id) == children[..i].count(top => is_under(self, id, top))
+    }
+
+    found.push(child)
+    found.append(@below(child))
+  }
+
+  prove every id: HeadingId {
+    found.count(other => other == id) == Int(@has(id) and is_below(self, id, place))
+  } by {
+    one_branch_has(self, id, place)
+  }
+
+  found
 }
 
 // Adds a heading as the last of its siblings. Returns none if the parent isn't there.
@@ -211,4 +239,44 @@ proof fn stays_rooted(tree: Tree, id: HeadingId, removed: HeadingId) {
   } else {
     heading.depth == 0
   }
+}
+
+pub proof fn is_listed_once(tree: Tree, id: HeadingId, place: HeadingId?) {
+  claim tree.children(place).count(child => id == child)
+    == Int(tree.has(id) and tree.parent(id) == place)
+
+  if tree.headings.position(id) is some(at) {
+    count_differs_at(
+      tree.headings.keys(),
+      at,
+      other => tree.parent(other) == place and id == other,
+      _ => false,
+    )
+  }
+}
+
+// A walk through each child's branch in turn meets every heading below a place just once.
+pub proof fn one_branch_has(tree: Tree, inner: HeadingId, place: HeadingId?) {
+  claim tree.children(place).count(child => is_under(tree, inner, child))
+    == Int(tree.has(inner) and is_below(tree, inner, place))
+
+  if tree.has(inner) { one_child_is_above(tree, inner, place) }
+}
+
+// Going up from a heading, the path passes through just one of a higher place's children.
+proof fn one_child_is_above(tree: Tree, inner: HeadingId, place: HeadingId?) {
+  require tree.has(inner)
+  decreases tree.depth(inner)
+  claim tree.headings.keys().count(id => tree.parent(id) == place and is_under(tree, inner, id))
+    == Int(is_below(tree, inner, place))
+
+  if tree.parent(inner) is some(parent) { one_child_is_above(tree, parent, place) }
+  count_differs_at(
+    tree.headings.keys(),
+    tree.headings.position(inner) else 0,
+    id => tree.parent(id) == place and is_under(tree, inner, id),
+    id => tree.parent(id) == place
+      and tree.parent(inner) is some(parent)
+      and is_under(tree, parent, id),
+  )
 }

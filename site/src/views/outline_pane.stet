@@ -2,6 +2,7 @@ import icons { Icon }
 import extra/tree_view
 import extra/tree_view/movable
 import extra/viewers/trees
+import ../rules/counts
 import ../rules/tree { HeadingId }
 import ../state/carrying { Target }
 import ../state/desk
@@ -69,7 +70,7 @@ pub view OutlinePane() {
 
 view Progress() {
   total = desk.outline.notes.size
-  sorted = total - desk.outline.notes_at(none).size
+  sorted = counts.sorted_count(desk.outline)
 
   <span class="count sorted">"{sorted} of {total} sorted"</span>
   <progress aria-label="Notes sorted" value={sorted} max={max(total, 1)}></progress>

@@ -1,4 +1,5 @@
 import icons { Icon }
+import ../rules/counts
 import ../rules/exports
 import ../rules/report { Line, Options, QuoteCount }
 import ../state/desk
@@ -72,7 +73,7 @@ view Controls() {
 }
 
 view Sheet() {
-  live whole = exports.sorted_count(desk.outline)
+  live whole = counts.sorted_count(desk.outline)
 
   <article class="paper">
     <h1>{reporting.title}</h1>
