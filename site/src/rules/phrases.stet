@@ -12,6 +12,7 @@ data Entry { key: Text, phrases: List<Phrase> }
 
 // The phrases of each of some texts, which are only worked out once.
 pub type PhraseBook { entries: Map<Text, Entry> }
+  claim every text, entry in @entries { entry.key == key_of(text) }
 
 pub fn PhraseBook.new(texts: [Text]) -> PhraseBook {
   PhraseBook {
@@ -41,6 +42,8 @@ fn without_ending(word: Str, endings: [Str]) -> Text {
 }
 
 pub fn PhraseBook.mentions(self, text: Str, key: Str) -> Bool {
+  claim result == (key != "" and key_of(text).contains(key))
+
   key != "" and (@entries.get(text)?.key else key_of(text)).contains(key)
 }
 

@@ -2,7 +2,7 @@
 // moves a note, or changes a heading's count.
 import ./outline { NoteId, Outline }
 import ./phrases { PhraseBook }
-import ./tree { HeadingId }
+import ./tree { HeadingId, is_under }
 
 const most_proposed = 4
 
@@ -12,17 +12,79 @@ pub data Strand { key top: HeadingId, notes: List<NoteId> }
 // The longest strand comes first.
 pub data Theme { key phrase: Text, strands: List<Strand> }
 
-pub fn Theme.notes(self) -> List<NoteId> { @strands.flat_map(strand => copy strand.notes) }
+pub fn Theme.notes(self) -> List<NoteId> {
+  claim result.size == @strands.sum(strand => strand.notes.size)
 
-pub fn trace(outline: Outline, book: PhraseBook, phrase: Str) -> Theme {
-  sought = phrases.key_of(phrase)
-  var by_top = Map.of(outline.tree.children(none), top => (top, List<NoteId>()))
-  for id, note in outline.notes {
-    home = note.home else continue
-    if book.mentions(note.text, sought) { by_top[outline.tree.top(home)].push(id) }
+  @strands.flat_map(strand => copy strand.notes)
+}
+
+// The notes that have a phrase, wherever they are.
+fn mentioning(outline: Outline, book: PhraseBook, phrase: Str) -> List<NoteId> {
+  claim every id in result { outline.notes.has(id) }
+  claim every id, note in outline.notes {
+    result.has(id) == book.mentions(note.text, phrases.key_of(phrase))
   }
 
-  strands = by_top.map((top, notes) => Strand { top, notes }).filter(it => not it.notes.is_empty())
+  claim every later in 0..result.size {
+    every earlier in 0..later { result[earlier] != result[later] }
+  }
+
+  sought = phrases.key_of(phrase)
+  outline.notes.keys().filter(id => book.mentions(outline.notes[id].text, sought))
+}
+
+spec fn is_held(outline: Outline, id: NoteId, branch: HeadingId) -> Bool {
+  outline.home(id) is some(home) and is_under(outline.tree, home, branch)
+}
+
+pub fn trace(outline: Outline, book: PhraseBook, phrase: Str) -> Theme {
+  spec sought = mentioning(outline, book, phrase)
+  claim result.phrase == phrase
+
+  // A strand has just the notes in its branch that have the phrase.
+  claim every strand in result.strands {
+    outline.tree.parent(strand.top) is none
+      and strand.notes == sought.filter(id => is_held(outline, id, strand.top))
+  }
+
+  // Each placed note that has the phrase is counted once, and no unsorted one is.
+  claim every id in sought {
+    outline.home(id) is none or any strand in result.strands { is_held(outline, id, strand.top) }
+  }
+
+  claim result.strands.sum(strand => strand.notes.size)
+    == sought.count(id => outline.home(id) is not none)
+
+  ids = mentioning(outline, book, phrase)
+  var by_top = Map.of(outline.tree.children(none), top => (top, List<NoteId>()))
+  for i, id in ids {
+    invariant every top: HeadingId {
+      by_top.has(top) == (outline.tree.has(top) and outline.tree.parent(top) is none)
+    }
+
+    invariant every top, notes in by_top {
+      notes == ids[..i].filter(it => is_held(outline, it, top))
+    }
+
+    invariant by_top.values().sum(notes => notes.size)
+      == ids[..i].count(it => outline.home(it) is not none)
+
+    home = outline.home(id) else continue
+    by_top[outline.tree.top(home)].push(id)
+  }
+
+  gathered = by_top.map((top, notes) => Strand { top, notes })
+  strands = gathered.filter(it => not it.notes.is_empty())
+  prove gathered.sum(it => it.notes.size) == by_top.values().sum(notes => notes.size)
+  prove strands.sum(it => it.notes.size) == gathered.sum(it => it.notes.size)
+  prove every top, notes in by_top {
+    notes.is_empty() or any strand in strands { strand.top == top }
+  }
+
+  prove every id in ids {
+    if outline.home(id) is some(home) { by_top[outline.tree.top(home)].has(id) }
+  }
+
   Theme { phrase, strands: strands.sorted_by(strand => -strand.notes.size) }
 }
 

@@ -1,4 +1,5 @@
 import ../samples/samples { Sample }
+import ./helpers { add_chain, add_heading, file_under }
 
 fn book_of(outline: Outline) -> PhraseBook { PhraseBook(outline.notes.map((_, note) => note.text)) }
 
@@ -24,4 +25,19 @@ test "a theme is traced through the placed notes, by top branch" {
 
   // Only notes that are still to sort mention this.
   expect trace(outline, book_of(outline), "password").strands == []
+}
+
+test "a note counts once toward a theme, however deep it is and however often it has the phrase" {
+  var outline = Outline()
+  shallow = add_heading(edit outline, "Shallow")
+  deep = add_heading(edit outline, "Deep", parent: add_chain(edit outline, each(1..5)))
+  file_under(edit outline, shallow, ["App crash, and another app crash", "The app is fine"])
+  file_under(edit outline, deep, ["App crashes", "App crashes", "APP CRASHED", "It happens"])
+  outline.add_note("App crash, not sorted yet")
+
+  theme = trace(outline, book_of(outline), "app crash")
+  expect theme.strands.map(it => "{outline.tree.title(it.top)} {it.notes.size}")
+    == ["Other 3", "Shallow 1"]
+  expect theme.notes().size == 4
+  expect trace(outline, book_of(outline), "?!").strands == []
 }

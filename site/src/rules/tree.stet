@@ -78,7 +78,17 @@ pub fn Tree.is_within(self, inner: HeadingId, outer: HeadingId) -> Bool {
 }
 
 // The heading at the top of this one's branch.
-pub fn Tree.top(self, id: HeadingId) -> HeadingId { @lineage(id).last() else id }
+pub fn Tree.top(self, id: HeadingId) -> HeadingId {
+  decreases @depth(id)
+  claim terminates
+  claim every outer: HeadingId {
+    (outer == result) == (@parent(outer) is none and is_under(self, id, outer))
+  }
+
+  claim @has(result) == @has(id)
+
+  @top(@parent(id) else return id)
+}
 
 // Such as "Battery › Charging".
 pub fn Tree.path(self, id: HeadingId) -> Text {
