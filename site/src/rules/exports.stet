@@ -20,22 +20,74 @@ fn spread(outline: Outline, theme: Theme) -> Text {
   if strands.is_empty() { size } else { "{size} ({strands.join(", ")})" }
 }
 
-pub fn as_text(title: Str, outline: Outline, lines: [Line], themes: [Theme]) -> Text {
-  var text = "{title}\n{summary(outline)}\n"
-  whole = sorted_count(outline)
-  for line in lines {
-    indent = "    ".repeat(line.depth)
-    if line.depth == 0 { text.add("\n") }
-    text.add("{indent}{line.number} {line.title}: {line.count} ({percent(line.count, whole)})\n")
-    for quote in line.quotes { text.add("{indent}    “{quote}”\n") }
+// A line's title and count, and beneath them each of its quotations, byte for byte.
+spec fn spelled(line: Line, share: Str) -> [u8] {
+  indent = "    ".repeat(line.depth)
+  gap = if line.depth == 0 { "\n" } else { "" }
+  "{gap}{indent}{line.number} {line.title}: {line.count} ({share})\n".bytes
+    + line.quotes.flat_map(quote => "{indent}    “{quote}”\n".bytes)
+}
+
+fn entry(line: Line, whole: Int) -> Text {
+  claim result == spelled(line, percent(line.count, whole))
+  claim every quote in line.quotes { result.contains(quote) }
+
+  var text = ""
+  indent = "    ".repeat(line.depth)
+  if line.depth == 0 { text.add("\n") }
+  text.add("{indent}{line.number} {line.title}: {line.count} ({percent(line.count, whole)})\n")
+  for i, quote in line.quotes {
+    invariant every earlier in line.quotes[..i] { text.contains(earlier) }
+
+    proof is_kept_between("{text}{indent}    “".bytes, quote.bytes, "”\n".bytes)
+    proof is_kept_between([], text.bytes, "{indent}    “{quote}”\n".bytes)
+    text.add("{indent}    “{quote}”\n")
   }
 
-  if not themes.is_empty() {
-    text.add("\nAcross the branches, and already counted above\n")
-  }
+  text
+}
 
+fn theme_list(outline: Outline, themes: [Theme]) -> Text {
+  if themes.is_empty() { return "" }
+  var text = "\nAcross the branches, and already counted above\n"
   for theme in themes { text.add("    {theme.phrase}: {spread(outline, theme)}\n") }
   text
+}
+
+pub fn as_text(title: Str, outline: Outline, lines: [Line], themes: [Theme]) -> Text {
+  // It has every line in order, and nothing else between the summary and the themes.
+  claim result
+    == "{title}\n{summary(outline)}\n".bytes
+      + lines.map(line => entry(line, sorted_count(outline))).flat_map(text => text.bytes)
+      + theme_list(outline, themes).bytes
+
+  // Whatever the layout, what a customer said can be found in it word for word.
+  claim every line in lines {
+    every quote in line.quotes { result.contains(quote) }
+  }
+
+  whole = sorted_count(outline)
+  entries = lines.map(line => entry(line, whole))
+  var text = "{title}\n{summary(outline)}\n"
+  for i, next in entries {
+    invariant every at in 0..i {
+      every quote in lines[at].quotes { text.contains(quote) }
+    }
+
+    proof is_kept_between(text.bytes, next.bytes, [])
+    proof is_kept_between([], text.bytes, next.bytes)
+    text.add(next)
+  }
+
+  proof is_kept_between([], text.bytes, theme_list(outline, themes).bytes)
+  text + theme_list(outline, themes)
+}
+
+proof fn is_kept_between(before: [u8], middle: [u8], after: [u8]) {
+  claim (before + middle + after).contains(middle)
+  claim every part: Text {
+    if middle.contains(part) { (before + middle + after).contains(part) }
+  }
 }
 
 // The mark at the start tells Excel that it's UTF-8.
