@@ -1,6 +1,9 @@
 import csv
 import test_tabs { BrowserTab, css }
-import ./helpers { add_heading, heading, note, open_sample, open_with }
+import ./helpers { add_heading, counted, heading, note, open_sample, open_saved, open_with }
+import ./rules/helpers as building
+import ./rules/outline { Outline }
+import ./state/desk { Work }
 
 with test_tabs
 
@@ -80,6 +83,63 @@ test "a theme that's followed is reported apart from the counts" {
   expect tab.downloads()[0]
     .text()
     .ends_with("firmware update: 6 notes (Battery 2, Connection 2, Screen 1, Sound 1)\n")
+}
+
+// No two of its figures that could be mixed up are the same.
+fn deep_month() -> Work {
+  var outline = Outline()
+  sound = building.add_heading(edit outline, "Sound")
+  battery = building.add_heading(edit outline, "Battery")
+  charging = building.add_heading(edit outline, "Charging", parent: battery)
+  cable = building.add_heading(edit outline, "Cable", parent: charging)
+  plug = building.add_heading(edit outline, "Plug", parent: cable)
+  building.file_under(edit outline, sound, ["Hiss in the rain"])
+  building.file_under(edit outline, battery, List.filled(2, Text("Swollen")))
+  building.file_under(edit outline, cable, List.filled(3, Text("Frayed")))
+  building.file_under(edit outline, plug, List.filled(4, Text("Rusty after rain, and more rain")))
+  outline.add_note("Left in the rain")
+  Work { outline, themes: ["rain", "snow"] }
+}
+
+test "every figure of a deep outline and its themes is on the screen and in the text" {
+  tab = open_saved(deep_month())
+  expect counted(tab) == ["Sound 1", "Battery 9", "Charging 7", "Cable 7", "Plug 4"]
+  tab.click("Report")
+  expect tab.texts(css(".line")) == [
+    "1 Battery 9 90% 2 of these under no subheading Swollen",
+    "1.1 Charging 7 70%",
+    "1.1.1 Cable 7 70% 3 of these under no subheading Frayed",
+    "1.1.1.1 Plug 4 40% Rusty after rain, and more rain",
+    "2 Sound 1 10% Hiss in the rain",
+  ]
+  expect tab.texts(css(".thread")) == ["rain 5 notes Battery 4 Sound 1", "snow 0 notes"]
+
+  tab.click("Copy as text")
+  expected = """
+    What customers said
+    10 of 11 notes sorted. The counts and shares leave out the rest.
+
+    1 Battery: 9 (90%)
+        “Swollen”
+        1.1 Charging: 7 (70%)
+            1.1.1 Cable: 7 (70%)
+                “Frayed”
+                1.1.1.1 Plug: 4 (40%)
+                    “Rusty after rain, and more rain”
+
+    2 Sound: 1 (10%)
+        “Hiss in the rain”
+
+    Across the branches, and already counted above
+        rain: 5 notes (Battery 4, Sound 1)
+        snow: 0 notes
+
+    """
+  expect tab.copied() == expected
+
+  tab.click("Show subheadings")
+  expect tab.texts(css(".line header")) == ["1 Battery 9 90%", "2 Sound 1 10%"]
+  expect tab.count(css(".own")) == 0
 }
 
 test "a report with nothing sorted says what to do" {

@@ -1,0 +1,86 @@
+// No claim says what a view draws, so these read each quotation back from wherever it ends up.
+import test_tabs { BrowserTab, css, open_tab }
+import ./helpers { add_heading, heading, open_saved }
+import ./rules/helpers as building
+import ./rules/outline { Outline }
+import ./state/desk { Work }
+
+with test_tabs
+
+const awkward: List<Text> = [
+  `All of ASCII: !"#$%&'()*+,-./0123456789:;<=>?@ABCDEFGHIJKLMNOPQRSTUVWXYZ[\]^_abcdefghijklmnopqrstuvwxyz{|}~`
+    + "`",
+  "\"No,\" she said, “never” -- it's ‘fine’... isn't it?",
+  "“Already in quotation marks”",
+  "First line\n    second  line\twith a tab\n\nafter a gap",
+  "<b>bold</b> &amp; <!-- a comment --> *stars* https://example.com/?a=1&b=2",
+  "=SUM(A1:A2)",
+  "「電池」が\u{3000}すぐ切れる。ＷｉＦｉも ﾀﾞﾒ",
+  "cafe\u{301} no\u{a0}break 👩\u{200d}🔧 שלום",
+  "It went on{" and on".repeat(400)}.",
+]
+
+// Each note has a heading of its own, inside the one before.
+fn open_report(texts: [Text]) -> BrowserTab {
+  var outline = Outline(), parent = building.add_chain(edit outline, 0)
+  for text in texts {
+    home = building.add_heading(edit outline, "Heading", parent: parent)
+    building.file_under(edit outline, home, [text])
+    parent = home
+  }
+
+  tab = open_saved(Work { outline })
+  tab.click("Report")
+  tab
+}
+
+fn quotation(position: Int) -> Text { css(".line:nth-of-type({position + 1}) blockquote") }
+
+// `texts` would turn each run of spaces and line breaks into one space, and `name_of` doesn't.
+fn drawn(tab: BrowserTab) -> List<Text> {
+  List.filled_by(tab.count(css("blockquote")), i => tab.name_of(quotation(i)))
+}
+
+test "the screen and the printout have each quotation exactly" {
+  tab = open_report(awkward)
+  tab.set_printing(each(false, true))
+  expect drawn(tab) == awkward
+
+  // This is the text as it's styled, so it would show a change of case.
+  expect tab.texts(css("blockquote"))[..3] == awkward[..3]
+}
+
+test "the copy and the download have each quotation exactly" {
+  tab = open_report(awkward)
+  tab.click("Copy as text")
+  tab.click("Download the report")
+  copied = tab.copied() else ""
+  expect awkward.filter(text => not copied.contains("    “{text}”\n")) == []
+  expect tab.downloads()[0].text() == copied
+}
+
+test "a quotation's line breaks show, and a long one isn't cut short" {
+  tab = open_report(["One", "One\ntwo\n\nfour", "Words and words. ".repeat(200), "x".repeat(500)])
+  tab.set_printing(each(false, true))
+  heights = tab.bounding_boxes(css("blockquote")).map(box => box.height)
+  expect heights[1].is_near(4.0 * heights[0], 1.0)
+  expect heights[2] > 12.0 * heights[0] and not tab.overflows_horizontally(css("blockquote"))
+}
+
+test "a pasted note reaches the report with only the space around it dropped" {
+  said = "She said \"no\",  twice.\n\t<i>Then</i> she left."
+  (layout, pasted) = each(
+    ("Each paragraph", "\n  {said} \n\n"),
+    ("Each spreadsheet row", "17\t\"{said.replace("\"", "\"\"")}\"\n"),
+  )
+  tab = open_tab("/")
+  tab.resize(1360, 900)
+  tab.paste("Call notes", pasted)
+  tab.type("A note is", layout)
+  tab.click("Add 1 note")
+  add_heading(tab, "Refusals")
+  tab.drag(css(".pile .said"), heading("Refusals"))
+  tab.reload()
+  tab.click("Report")
+  expect drawn(tab) == [said]
+}
