@@ -2,14 +2,37 @@ import widgets/dialog
 import widgets/tabs
 import widgets/toasts
 import widgets/tooltips
+import ./rules/outline { Outline }
+import ./samples/samples { Sample }
+import ./state/carrying
 import ./state/commands
 import ./state/desk
+import ./state/keeping
 import ./state/screens
+import ./views/card { SelectionBar }
+import ./views/heading_pane
 import ./views/help_dialog { HelpDialog }
+import ./views/move_dialog { MoveDialog }
+import ./views/name_dialog { NameDialog }
+import ./views/outline_pane { OutlinePane }
+import ./views/pile { Pile }
 import ./views/report_screen { ReportScreen }
+import ./views/split_dialog { SplitDialog }
+import ./views/suggested_card
 import ./views/top_bar { TopBar }
 import ./views/welcome { Welcome }
 import ./views/workspace { Workspace }
+
+// These are the only methods that can take a placed note from its branch. Each is kept to the
+// controls that are for it, so no suggestion's button can reach one, and nor can a task.
+claim never uses Outline.place except [carrying.put_down, MoveDialog, NameDialog, Sample.outline]
+claim never uses Outline.split_off except [SplitDialog]
+claim never uses Outline.move_heading except [OutlinePane, heading_pane.HeadingMenu]
+claim never uses Outline.remove_heading except [heading_pane.HeadingMenu]
+claim never uses Outline.remove_notes except [SelectionBar, keeping.start_next_month]
+
+// A suggestion is only accepted where it's offered.
+claim never uses Outline.accept except [suggested_card.Offer, Pile, heading_pane.Waiting]
 
 view Page() {
   <div class="app" on.keydown={commands.press(event)}>
