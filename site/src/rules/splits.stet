@@ -18,6 +18,11 @@ pub fn propose(
   book: PhraseBook,
   heading: HeadingId,
 ) -> List<Part> {
+  claim result.size != 1
+  claim every part in result {
+    every id in part.notes { outline.home(id) == heading }
+  }
+
   ids = outline.notes_at(heading)
   if ids.size < 2 * least_notes { return [] }
 
