@@ -28,6 +28,7 @@ spec fn spelled(line: Line, share: Str) -> [u8] {
     + line.quotes.flat_map(quote => "{indent}    “{quote}”\n".bytes)
 }
 
+// One heading's part of the text.
 fn entry(line: Line, whole: Int) -> Text {
   claim result == spelled(line, percent(line.count, whole))
   claim every quote in line.quotes { result.contains(quote) }
@@ -36,11 +37,8 @@ fn entry(line: Line, whole: Int) -> Text {
   indent = "    ".repeat(line.depth)
   if line.depth == 0 { text.add("\n") }
   text.add("{indent}{line.number} {line.title}: {line.count} ({percent(line.count, whole)})\n")
-  for i, quote in line.quotes {
-    invariant every earlier in line.quotes[..i] { text.contains(earlier) }
-
+  for quote in line.quotes {
     proof is_kept_between("{text}{indent}    “".bytes, quote.bytes, "”\n".bytes)
-    proof is_kept_between([], text.bytes, "{indent}    “{quote}”\n".bytes)
     text.add("{indent}    “{quote}”\n")
   }
 
@@ -74,8 +72,6 @@ pub fn as_text(title: Str, outline: Outline, lines: [Line], themes: [Theme]) -> 
       every quote in lines[at].quotes { text.contains(quote) }
     }
 
-    proof is_kept_between(text.bytes, next.bytes, [])
-    proof is_kept_between([], text.bytes, next.bytes)
     text.add(next)
   }
 
@@ -83,6 +79,7 @@ pub fn as_text(title: Str, outline: Outline, lines: [Line], themes: [Theme]) -> 
   text + theme_list(outline, themes)
 }
 
+// Adding text on either side loses nothing that could be found in the middle.
 proof fn is_kept_between(before: [u8], middle: [u8], after: [u8]) {
   claim (before + middle + after).contains(middle)
   claim every part: Text {

@@ -99,7 +99,6 @@ fn numbered(
   } by {
     one_branch_has(outline.tree, inner, place)
     is_listed_once(outline.tree, inner, place)
-    cases options.has_subheadings
   }
 
   found

@@ -34,6 +34,7 @@ pub proof fn only_placed_notes_teach(a: Outline, b: Outline) {
     a.notes.values().filter(note => note.home == heading)
       == b.notes.values().filter(note => note.home == heading)
   } by {
+    // In each outline, a heading's notes can be found from the placed ones alone.
     is_placed_if_under(a.notes.values(), heading)
     is_placed_if_under(b.notes.values(), heading)
   }
