@@ -7,7 +7,9 @@ import ./samples/samples { Sample }
 import ./state/carrying
 import ./state/commands
 import ./state/desk
+import ./state/headings
 import ./state/keeping
+import ./state/notes
 import ./state/screens
 import ./views/card { SelectionBar }
 import ./views/heading_pane
@@ -26,6 +28,7 @@ import ./views/workspace { Workspace }
 // These are the only methods that can take a placed note from its branch. Each is kept to the
 // controls that are for it, so no suggestion's button can reach one, and nor can a task.
 claim never uses Outline.place except [carrying.put_down, MoveDialog, NameDialog, Sample.outline]
+claim never uses Outline.place except [notes.place, headings.add, Sample.outline]
 claim never uses Outline.split_off except [SplitDialog]
 claim never uses Outline.move_heading except [OutlinePane, heading_pane.HeadingMenu]
 claim never uses Outline.remove_heading except [heading_pane.HeadingMenu]

@@ -28,10 +28,14 @@ pub fn open_sample() -> BrowserTab {
   tab
 }
 
+pub fn saved_work(tab: BrowserTab) -> Work {
+  saved = tab.stored(:unsent, "work") else panic("the work is saved")
+  json.try_decode<Work>(saved) else panic("the saved work can be read")
+}
+
 // Changes the saved outline as another tab would, while this one is asleep and doesn't hear of it.
 pub fn change_unheard(tab: BrowserTab, change: fn(edit Outline)) {
-  saved = tab.stored(:unsent, "work") else panic("the work is saved")
-  var work = json.try_decode<Work>(saved) else panic("the saved work can be read")
+  var work = saved_work(tab)
   change(edit work.outline)
   tab.store(:unsent, "work", json.encode(work), is_heard: false)
 }

@@ -1,10 +1,13 @@
 import test_tabs { BrowserTab, css }
 import ./helpers {
   add_heading, change_unheard, counted, heading, note, open_sample, open_saved, open_with, placed,
+  saved_work,
 }
 import ./rules/helpers as building
 import ./rules/outline { NoteId, Outline }
+import ./rules/suggest { Kind }
 import ./rules/tree { HeadingId }
+import ./samples/samples { Sample }
 import ./state/desk { Work }
 
 with test_tabs
@@ -21,6 +24,24 @@ test "a suggestion is shown with its clues, but isn't counted or learned from un
   expect counted(tab) == ["Battery 1"]
   expect tab.texts(css(".waiting .said")) == ["Swollen casing"]
   expect tab.texts(css(".pile mark")) == ["Swollen"]
+}
+
+// The claims are about `suggest`, so this checks that the page feeds it the outline and nothing
+// else.
+test "round after round, the page offers and accepts just what the rules suggest" {
+  var outline = each(Sample.english, Sample.japanese).outline()
+  tab = open_saved(Work { outline })
+  loop {
+    found = suggest.suggest(outline, building.corpus_of(outline))
+    expect tab.texts(css(".segmented .count"))
+      == Kind.all.map(kind => "{found.count((_, it) => it.kind() == kind)}")
+    expect saved_work(tab).outline == outline
+
+    strong = found.filter((_, it) => it.kind() == :strong)
+    if strong.is_empty() { break }
+    tab.click("Accept {strong.size} strong")
+    for id, suggestion in strong { outline.place([id], suggestion.home) }
+  }
 }
 
 test "a note that's placed by hand stays there, whatever it resembles" {

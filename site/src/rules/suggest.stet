@@ -62,16 +62,35 @@ pub type Model {
   example_homes: List<HeadingId> = [],
 }
 
+spec fn example_count(lessons: [Lesson], heading: HeadingId) -> Int {
+  lessons.sum(lesson => if lesson.heading == heading { 1 + lesson.texts.size } else { 0 })
+}
+
 pub fn learn(corpus: Corpus, lessons: [Lesson]) -> Model {
   claim every heading: HeadingId {
     result.centers.has(heading) == any lesson in lessons { lesson.heading == heading }
   }
 
+  // Each name and each note becomes an example of its own heading.
+  claim every heading: HeadingId {
+    result.example_homes.count(home => home == heading) == example_count(lessons, heading)
+  }
+
   var model = Model {}
-  for lesson in lessons {
+  for done, lesson in lessons {
+    invariant every heading: HeadingId {
+      model.example_homes.count(home => home == heading) == example_count(lessons[..done], heading)
+    }
+
     texts = [lesson.name] + lesson.texts
     model.centers[lesson.heading] = corpus.center(texts)
-    for text in texts {
+    for added, text in texts {
+      invariant every heading: HeadingId {
+        model.example_homes.count(home => home == heading)
+          == example_count(lessons[..done], heading)
+            + if lesson.heading == heading { added } else { 0 }
+      }
+
       for number, weight in corpus.vector(text) {
         model.examples.get_or_insert(number, []).push((model.example_homes.size, weight))
       }

@@ -27,6 +27,21 @@ test "a heading at any depth learns from its notes, and from its title" {
   expect found[by_note].home == battery and found[by_title].home == screen
 }
 
+test "a large heading learns from its first note and its last" {
+  var outline = Outline()
+  other = add_heading(edit outline, "Other")
+  file_under(
+    edit outline,
+    other,
+    ["Swollen casing"] + List.filled_by(300, i => "Ticket {i}") + ["Frayed cable"],
+  )
+  first = outline.add_note("Swollen casing again")
+  last = outline.add_note("Frayed cable again")
+
+  found = suggestions(outline)
+  expect found[first].home == other and found[last].home == other
+}
+
 test "a suggestion teaches nothing until it's accepted" {
   var outline = Outline()
   battery = add_heading(edit outline, "Battery")
