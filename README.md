@@ -32,39 +32,62 @@ moves nothing.
 
 ## The rules
 
-The claims are in site/src/rules, and `stet prove --thorough` proves them.
+The claims are in site/src/rules and site/src/app.stet, and `stet prove --thorough` proves them. They
+don't say that a call can't panic, and none says what a view draws. So page tests read the figures and
+the quotations back.
 
 **Each note is counted once under every heading above it.**
 - Proved: a heading's count is the number of notes at or below it. That equals its own notes plus its
   children's counts, and the top headings and the unsorted notes add up to all the notes. No heading
   is inside itself, and no note is under a heading that has gone.
-- Only tested: that the report has a line for every heading, and its numbering, shares and "sorted"
-  total. Shares are of the sorted notes, and are rounded, so they may not add up to 100%.
+- Proved: the report has just one line for each heading, or for each top heading if subheadings are
+  off. "Under no subheading" is the number of notes directly under the heading, and the "sorted"
+  total is the number under any.
+- Proved: a theme counts each placed note that has its phrase once, in that note's top branch, and
+  no unsorted note. What it takes to have a phrase, such as which word endings are ignored, is only
+  tested.
+- Only tested: the lines' order, numbering and shares, and the wording of the summary and the themes.
+  Shares are of the sorted notes, and are rounded, so they may not add up to 100%.
 
 **Suggestions never move a note placed by hand.**
 - Proved: only unsorted notes get a suggestion. Accepting suggestions, even stale ones, leaves every
-  placed note as it was. A split moves only the chosen notes of that heading, to a child of it. A
-  note whose suggestion was accepted counts as placed from then on.
-- Only tested: that the page's buttons call those functions.
+  placed note as it was. A note whose suggestion was accepted counts as placed from then on.
+- Proved, of every method that changes an outline: a placed note keeps its heading unless it's moved
+  by hand, split off or deleted, or its heading is removed. Each of those touches no other note. A
+  split moves only the chosen notes of that heading, to a new child of it. A heading keeps its parent
+  unless it's moved, or that parent is removed.
+- Checked by the compiler: only the controls that are for those changes can make them, so a
+  suggestion's button can't.
+- Only tested: that each control passes the right notes and heading. So is all that replaces the work
+  as a whole, which is Undo, the ⋮ menu and other tabs. A tab reads the newest saved work before each
+  change, but browsers have no lock, so of two saves within a few milliseconds one may be lost.
 
 **Unaccepted suggestions never influence later ones.**
-- Proved: a heading's lesson has just its name and the notes placed directly under it, and each
+- Proved: every heading has one lesson, with just its name and the notes placed directly under it, so
+  the unsorted notes make no difference to the lessons. Every lesson's heading is scored, and each
   suggestion is worked out from those lessons by itself. The saved work has no field for a suggestion.
-- Only tested: the weighting. How rare a character sequence is comes from the text of all the notes,
-  sorted or not. So pasting more notes can alter a suggestion, though no suggestion can.
+- Only tested: that the page shows those suggestions, the name that a heading is taught, and the
+  weighting. How rare a character sequence is comes from the text of all the notes, sorted or not. So
+  pasting more notes can alter a suggestion, though no suggestion can.
 
 **Every quotation in the report is the exact text of a note in that branch.**
-- Proved: that, for each of the report's lines, and that no change to the outline rewrites a note.
-- Only tested: that the screen and the text export show those lines unaltered, and which notes are
-  chosen. The space around a note is dropped when it's pasted. The spreadsheet of notes isn't the
-  report, and alters a note that could be run as a formula.
+- Proved: that, for each of the report's lines, and that no change to the outline rewrites a note. A
+  line has a quotation if any are asked for and it has notes that no line below it has.
+- Proved: the text export has each line that it's given, in order, with that line's quotations beneath
+  it, byte for byte.
+- Only tested: that the screen, the printout, the clipboard and the download have them unaltered, down
+  to quotation marks, spaces and line breaks, and which notes are chosen. Pasting drops the space
+  around a note, and makes its line endings all alike. The spreadsheet of notes isn't the report, and
+  alters a note that could be run as a formula.
 
 **It stops at a parent when its children are too close to call.**
-- Proved: at every level, a suggestion only goes into a branch that scores over a third more than each
-  of its siblings.
-- Only tested: the scores themselves, and that it does go down when there's a clear lead.
+- Proved, of each suggestion and at every level: it only goes into a branch that scores over a third
+  more than each of its siblings. It does go into such a branch, unless that's a faint match or the
+  parent's own notes match as well. At a close call, the children that it offers are just those that
+  no sibling leads by over a third, and it's never classed as strong.
+- Only tested: the scores themselves, and that the page's buttons offer and accept that home.
 
-Everything else is only tested, including dragging, saving, Undo, and whether the suggestions,
+Everything else is only tested, including dragging, double clicks, saving, and whether the suggestions,
 splits and themes are any good. On each sample, at least three quarters of the unsorted notes get the
 answer that was written for them. But the samples are made up, and the thresholds were chosen with
 them, so expect less of real notes. The page compares spellings, and knows no synonyms. Its lists of
