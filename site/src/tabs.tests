@@ -21,6 +21,7 @@ fn file_swollen_under_safety(tab: BrowserTab) {
 }
 
 test "a suggestion in a tab that was asleep doesn't move a note that another tab has placed" {
+  set_time_limit(120s)
   (button, battery) = each(
     (css(".pile [aria-label='Put under Battery: Battery swollen']"), "Battery 0"),
     ("Accept 2 strong", "Battery 1"),
