@@ -33,11 +33,26 @@ pub fn saved_work(tab: BrowserTab) -> Work {
   json.try_decode<Work>(saved) else panic("the saved work can be read")
 }
 
-// Changes the saved outline as another tab would, while this one is asleep and doesn't hear of it.
+// Saves work as another tab would, while this one is asleep and doesn't hear of it.
+pub fn save_unheard(tab: BrowserTab, work: Work) {
+  tab.store(:unsent, "work", json.encode(work), is_heard: false)
+}
+
 pub fn change_unheard(tab: BrowserTab, change: fn(edit Outline)) {
   var work = saved_work(tab)
   change(edit work.outline)
-  tab.store(:unsent, "work", json.encode(work), is_heard: false)
+  save_unheard(tab, work)
+}
+
+pub fn choose_from_menu(tab: BrowserTab, item: Str) {
+  tab.click("More")
+  tab.click(item)
+}
+
+pub fn open_copy(tab: BrowserTab, text: Str) {
+  tab.add_file("copy.json", "application/json", text.bytes)
+  tab.click("More")
+  tab.type(css("input[type=file]"), "copy.json")
 }
 
 pub fn heading(title: Str) -> Text { css(".outline .title", text: title) }

@@ -1,13 +1,7 @@
-import test_tabs { BrowserTab, css, open_tab }
-import ./helpers { counted, open_sample }
+import test_tabs { open_tab }
+import ./helpers { counted, open_copy, open_sample }
 
 with test_tabs
-
-fn open_copy(tab: BrowserTab, text: Str) {
-  tab.add_file("copy.json", "application/json", text.bytes)
-  tab.click("More")
-  tab.type(css("input[type=file]"), "copy.json")
-}
 
 test "a saved copy brings back the work in another browser" {
   tab = open_sample()

@@ -1,10 +1,13 @@
 // Several tabs that share one month's work.
 import test_tabs { BrowserTab, css, open_tab }
 import ./helpers {
-  add_heading, change_unheard, counted, heading, note, open_sample, open_with, placed,
+  add_heading, change_unheard, choose_from_menu, counted, heading, note, open_copy, open_sample,
+  open_with, placed, save_unheard, saved_work,
 }
 import ./rules/outline { NoteId }
 import ./rules/tree { HeadingId }
+import ./samples/samples { Sample }
+import ./state/desk { Work }
 
 with test_tabs
 
@@ -75,4 +78,42 @@ test "steps that couldn't be saved aren't lost when the tab looks for another's 
   expect counted(tab) == ["Safety 1", "Battery 1"]
   tab.click("Undo")
   expect counted(tab) == ["Safety 1", "Battery 0"]
+}
+
+test "the next month, in a tab that was asleep, keeps a heading that another tab has added" {
+  tab = open_two()
+  change_unheard(tab, outline => { _ = outline.add_heading("Sound", none) })
+  choose_from_menu(tab, "Start the next month")
+  tab.click("Clear the notes")
+  expect counted(tab) == ["Safety 0", "Battery 0", "Sound 0"]
+}
+
+test "a tab that was asleep on the first screen doesn't replace another tab's month unasked" {
+  tab = open_tab("/")
+  month = Work { outline: Sample.japanese.outline() }
+  save_unheard(tab, month)
+  if each(true, false) {
+    tab.click("Try a sample month")
+  } else {
+    open_copy(tab, `{"what_customers_said":{"title":"Old"}}`)
+    expect tab.is_visible("Open this copy?")
+  }
+
+  expect saved_work(tab) == month
+}
+
+test "a tab that was asleep leaves out the notes that another tab has pasted already" {
+  tab = open_with(["Flat"])
+  change_unheard(tab, outline => { outline.add_note("Dim") })
+  tab.click("Paste notes")
+  tab.type("Call notes", "Dim\nLoud")
+  tab.click("Add 2 notes")
+  expect tab.texts(css(".pile .said")) == ["Flat", "Dim", "Loud"]
+}
+
+test "a copy that's saved in a tab that was asleep has what another tab has done" {
+  tab = open_two()
+  change_unheard(tab, outline => { outline.add_note("Dim") })
+  choose_from_menu(tab, "Save a copy")
+  expect tab.downloads()[0].text().contains("Dim")
 }
