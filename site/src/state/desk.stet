@@ -27,7 +27,8 @@ pub live is_unreadable = @saved.is_unreadable
 pub live can_undo = @history.can_undo()
 pub live can_redo = @history.can_redo()
 
-// Makes one step that can be undone.
+// Makes one step that can be undone. `make_change` is given the newest work, which may not be what
+// was drawn, so it should edit that and not put back anything that it read from the page.
 pub fn change(make_change: fn(edit Work)) {
   catch_up()
   var after = copy @work
@@ -49,8 +50,9 @@ pub fn redo() {
   if @history.redo(edit later) { restore(later) }
 }
 
-// A tab that was asleep may have missed another's changes, and would save its old work over them.
-fn catch_up() { @saved.read_again() }
+// A tab that was asleep may have missed another's changes, so call this before deciding anything
+// from the work.
+pub fn catch_up() { @saved.read_again() }
 
 // Undo would erase what another tab has done, so its changes clear the history.
 fn start_afresh() {

@@ -3,6 +3,7 @@ import browser
 import json { Json }
 import widgets/dialog
 import widgets/toasts
+import ../samples/samples { Sample }
 import ./desk { Work }
 import ./headings
 import ./notes
@@ -12,15 +13,26 @@ import ./screens
 data Backup { what_customers_said: Work }
 Backup is Json { is_saved = true }
 
-pub fn replace_work(work: Work) {
+fn replace_work(work: Work) {
   desk.change(it => it = copy work)
+  show_pile()
+}
+
+fn show_pile() {
   notes.clear_selection()
   headings.open(none)
   screens.show(:sort)
   screens.show_side(:pile)
 }
 
+// If another tab has begun a month, that's shown instead.
+pub fn open_sample(sample: Sample) {
+  desk.catch_up()
+  if desk.is_blank { replace_work(Work { outline: sample.outline() }) }
+}
+
 pub fn download_backup() {
+  desk.catch_up()
   text = json.encode(Backup { what_customers_said: desk.work })
   Files.download(File([text], "what-customers-said.json"))
 }
@@ -32,6 +44,7 @@ pub action open_backup(file: File) {
   backup = json.try_decode<Backup>(text)
     else return toasts.show("That file isn't a copy that this page saved.", kind: :error)
 
+  desk.catch_up()
   if desk.is_blank
       or await confirm(
         "Open this copy?",
@@ -48,9 +61,12 @@ pub action start_next_month() {
   detail =
     "Your notes are cleared, with all that was learned from them. Your headings and themes stay."
   if not await confirm("Start the next month?", detail, "Clear the notes") { return }
-  var next = Work { ..desk.work, title: "" }
-  next.outline.remove_notes(next.outline.notes.keys())
-  replace_work(next)
+  desk.change(work => {
+    work.title = ""
+    work.outline.remove_notes(work.outline.notes.keys())
+  })
+
+  show_pile()
 }
 
 pub action start_over() {

@@ -18,7 +18,9 @@ live text = exports.as_text(@title, desk.outline, @lines, ideas.followed_themes)
 
 pub fn set_title(title: Str) { desk.change(work => work.title = unicode.trim(title)) }
 
-pub fn set_options(options: Options) { desk.change(work => work.options = options) }
+pub fn change_options(make_change: fn(edit Options)) {
+  desk.change(work => make_change(edit work.options))
+}
 
 pub action copy_text() {
   skip if running

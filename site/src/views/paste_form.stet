@@ -17,6 +17,7 @@ pub view PasteForm(on.done, children: view()) {
   live adding = if @skips_repeats { @fresh } else { @found }
 
   fn add() {
+    desk.catch_up()
     texts = @adding
     if texts.is_empty() { return }
     desk.change(work => for text in texts { work.outline.add_note(text) })

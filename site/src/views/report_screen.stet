@@ -1,7 +1,7 @@
 import icons { Icon }
 import ../rules/counts
 import ../rules/exports
-import ../rules/report { Line, Options, QuoteCount }
+import ../rules/report { Line, QuoteCount }
 import ../state/desk
 import ../state/headings
 import ../state/ideas
@@ -16,10 +16,8 @@ view Controls() {
   options = reporting.options
 
   fn set_quotes(count: Int) {
-    reporting.set_options(Options {
-      ..reporting.options,
-      quotes_each: QuoteCount.of(count) else return,
-    })
+    chosen = QuoteCount.of(count) else return
+    reporting.change_options(it => it.quotes_each = chosen)
   }
 
   <aside class="stack" aria-label="Report options">
@@ -41,10 +39,7 @@ view Controls() {
       <input
         type="checkbox"
         checked={options.is_largest_first}
-        on.change={reporting.set_options(Options {
-          ..reporting.options,
-          is_largest_first: checked,
-        })}
+        on.change={reporting.change_options(it => it.is_largest_first = checked)}
       />
       "Largest first"
     </label>
@@ -52,7 +47,7 @@ view Controls() {
       <input
         type="checkbox"
         checked={options.has_subheadings}
-        on.change={reporting.set_options(Options { ..reporting.options, has_subheadings: checked })}
+        on.change={reporting.change_options(it => it.has_subheadings = checked)}
       />
       "Show subheadings"
     </label>

@@ -1,11 +1,6 @@
-import ../samples/samples { Sample }
 import ../state/desk
 import ../state/keeping
 import ./paste_form { PasteForm }
-
-fn open_sample(sample: Sample) {
-  keeping.replace_work(desk.Work { outline: sample.outline() })
-}
 
 pub view Welcome() {
   <main class="welcome">
@@ -25,8 +20,8 @@ pub view Welcome() {
       <PasteForm><small class="muted">"They never leave this browser."</small></PasteForm>
       <div class="samples row">
         <span class="muted">"No notes to hand?"</span>
-        <button on.click={open_sample(:english)}>"Try a sample month"</button>
-        <button on.click={open_sample(:japanese)}>"Try one in Japanese"</button>
+        <button on.click={keeping.open_sample(:english)}>"Try a sample month"</button>
+        <button on.click={keeping.open_sample(:japanese)}>"Try one in Japanese"</button>
       </div>
     </section>
   </main>
