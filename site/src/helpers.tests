@@ -12,6 +12,12 @@ pub fn open_with(notes: [Text]) -> BrowserTab {
   tab
 }
 
+pub fn paste_one_more(tab: BrowserTab, text: Str) {
+  tab.click("Paste notes")
+  tab.type("Call notes", text)
+  tab.click("Add 1 note")
+}
+
 // Opens the page on work that was saved earlier.
 pub fn open_saved(work: Work) -> BrowserTab {
   tab = open_tab("/")

@@ -1,8 +1,8 @@
 // Several tabs that share one month's work.
 import test_tabs { BrowserTab, css, open_tab }
 import ./helpers {
-  add_heading, change_unheard, choose_from_menu, counted, heading, note, open_copy, open_sample,
-  open_with, placed, save_unheard, saved_work,
+  add_heading, change_heading, change_unheard, choose_from_menu, counted, give_name, heading, note,
+  open_copy, open_sample, open_with, paste_one_more, placed, save_unheard, saved_work,
 }
 import ./rules/outline { NoteId }
 import ./rules/tree { HeadingId }
@@ -116,4 +116,47 @@ test "a copy that's saved in a tab that was asleep has what another tab has done
   change_unheard(tab, outline => { outline.add_note("Dim") })
   choose_from_menu(tab, "Save a copy")
   expect tab.downloads()[0].text().contains("Dim")
+}
+
+test "deleting a note that another tab has undone doesn't delete the one that it pasted next" {
+  set_time_limit(120s)
+  other = open_with(["Flat"])
+  paste_one_more(other, "Pasted by mistake")
+  tab = open_tab("/", browser: "asleep")
+  tab.store(:unsent, "work", other.stored(:unsent, "work"))
+  tab.click("Select: Pasted by mistake")
+
+  other.click("Undo")
+  paste_one_more(other, "Caught fire")
+  save_unheard(tab, saved_work(other))
+  tab.click("Delete")
+  expect tab.texts(css(".pile .said")) == ["Flat", "Caught fire"]
+}
+
+test "a dialog that was left open does nothing to the month that another tab has begun" {
+  set_time_limit(120s)
+  tab = open_two()
+  is_renaming = each(true, false)
+  if is_renaming {
+    change_heading(tab, "Safety", "Rename")
+  } else {
+    tab.click("Move: Battery flat")
+  }
+
+  other = open_tab("/")
+  open_copy(
+    other,
+    `{"what_customers_said":{"outline":{"notes":[[2,{"text":"Hiss","home":1}]],"next_id":3,`
+      + `"tree":{"headings":[[1,{"title":"Sound","depth":0}],[2,{"title":"Screen","depth":0}]],`
+      + `"order":[1,2],"next_id":3}}}}`,
+  )
+  other.click("Open")
+  if is_renaming {
+    give_name(tab, "Hazards")
+  } else {
+    tab.type("Heading", "Screen")
+    tab.press("enter")
+  }
+
+  expect counted(tab) == ["Sound 1", "Screen 0"]
 }
