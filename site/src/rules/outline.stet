@@ -16,6 +16,14 @@ pub type Outline {
   // No note is ever lost under a heading that has gone.
   claim every _, note in @notes { @tree.has_place(note.home) }
   claim every id, _ in @notes { Int(id) < @next_id }
+  // A new note or heading never gets an id that has been used.
+  claim every method {
+    @keeps_ids_of(old self)
+      and every id, _ in @notes { (old @notes).has(id) or not (old self).has_used(id) }
+  }
+  claim every method {
+    every id, _ in @tree.headings { (old @tree).has(id) or not (old @tree).has_used(id) }
+  }
   // Nothing rewrites what a customer said.
   claim every method {
     every id, note in @notes {
@@ -56,6 +64,17 @@ pub fn Outline.new() -> Outline { Outline {} }
 pub fn Outline.home(self, id: NoteId) -> HeadingId? { (try @notes.get(id)).home }
 
 pub fn Outline.text(self, id: NoteId) -> Text { @notes.get(id)?.text else "" }
+
+// Whether an id has been given out, even to a note that has since gone.
+pub fn Outline.has_used(self, id: NoteId) -> Bool { Int(id) < @next_id }
+
+// Whether this can take the place of `earlier` while a selection, a dialog or another tab still
+// holds that one's ids. None of them is free to be given out again, or belongs to another note.
+pub fn Outline.keeps_ids_of(self, earlier: Outline) -> Bool {
+  @next_id >= earlier.next_id
+    and @tree.keeps_ids_of(earlier.tree)
+    and @notes.all((id, note) => not earlier.notes.has(id) or earlier.text(id) == note.text)
+}
 
 // The notes that are directly under a heading, or with none, those that are still to sort.
 pub fn Outline.notes_at(self, place: HeadingId?) -> List<NoteId> {

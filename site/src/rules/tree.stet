@@ -16,6 +16,11 @@ pub type Tree {
   // Each heading is one deeper than its parent, so none can be inside itself.
   claim every _, heading in @headings { is_rooted(@headings, heading) }
   claim every id, _ in @headings { Int(id) < @next_id }
+  // A new heading never gets an id that has been used.
+  claim every pub method {
+    @keeps_ids_of(old self)
+      and every id, _ in @headings { (old @headings).has(id) or not (old self).has_used(id) }
+  }
   claim every pub method except [rename] {
     every id, heading in @headings {
       if (old @headings).get(id) is some(was) { heading.title == was.title }
@@ -32,6 +37,11 @@ fn is_rooted(headings: Map<HeadingId, Heading>, heading: Heading) -> Bool {
 pub fn Tree.new() -> Tree { Tree {} }
 
 pub fn Tree.has(self, id: HeadingId) -> Bool { @headings.has(id) }
+
+// Whether an id has been given out, even to a heading that has since gone.
+pub fn Tree.has_used(self, id: HeadingId) -> Bool { Int(id) < @next_id }
+
+pub fn Tree.keeps_ids_of(self, earlier: Tree) -> Bool { @next_id >= earlier.next_id }
 
 // A place is a heading, or none for the top of the outline.
 pub fn Tree.has_place(self, place: HeadingId?) -> Bool {

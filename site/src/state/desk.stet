@@ -35,7 +35,7 @@ pub fn change(make_change: fn(edit Work)) {
   make_change(edit after)
   if after == @work { return }
   @history.record(@work)
-  @saved.set(after)
+  save(after)
 }
 
 pub fn undo() {
@@ -63,5 +63,10 @@ fn start_afresh() {
 // Another version may use the selected ids for other notes.
 fn restore(version: Work) {
   notes.clear_selection()
-  @saved.set(version)
+  save(version)
+}
+
+fn save(next: Work) {
+  if not next.outline.keeps_ids_of(@outline) { panic("an id always means the same thing") }
+  @saved.set(next)
 }
