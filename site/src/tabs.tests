@@ -140,7 +140,7 @@ test "a dialog that was left open does nothing to the month that another tab has
   if is_renaming {
     change_heading(tab, "Safety", "Rename")
   } else {
-    tab.click("Move: Battery flat")
+    tab.click(css(".pile [aria-label='Move: Battery flat']"))
   }
 
   other = open_tab("/")

@@ -220,3 +220,30 @@ pub fn Outline.remove_heading(edit self, removed: HeadingId) {
 
   @tree.remove(removed)
 }
+
+// Makes sure that no later note or heading gets an id that `other` has used.
+pub fn Outline.retire_ids_of(edit self, other: Outline) {
+  claim every id: NoteId { @has_used(id) or not other.has_used(id) }
+  claim @tree.keeps_ids_of(other.tree)
+
+  @next_id = max(@next_id, other.next_id)
+  @tree.retire_ids_of(other.tree)
+}
+
+// The same outline, with ids that `other` has never used.
+pub fn Outline.renumbered_past(self, other: Outline) -> Outline {
+  claim result.notes.values().map(note => note.text) == @notes.values().map(note => note.text)
+  claim result.keeps_ids_of(other)
+  claim every id, _ in result.notes { not other.has_used(id) }
+  claim every id, _ in result.tree.headings { not other.tree.has_used(id) }
+
+  offset = other.next_id - (@notes.keys().map(id => Int(id)).min() else @next_id)
+  heading_offset = @tree.offset_past(other.tree)
+  Outline {
+    tree: @tree.shifted(heading_offset),
+    notes: Map.of(@notes.keys(), id => {
+      (NoteId(Int(id) + offset), Note { ..@notes[id], home: @home(id)?.plus(heading_offset) })
+    }),
+    next_id: @next_id + offset,
+  }
+}

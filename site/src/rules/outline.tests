@@ -1,3 +1,4 @@
+import ../samples/samples { Sample }
 import ./helpers { add_heading }
 
 test "a suggestion that's out of date doesn't move a note that has been placed since" {
@@ -56,4 +57,28 @@ test "a split leaves a note that has since been moved elsewhere" {
 
   outline.split_off(screen, "Cracks", [crack, shard])
   expect outline.home(crack) == outline.tree.children(screen)[0] and outline.home(shard) == safety
+}
+
+// All that a person can see of an outline.
+fn contents(outline: Outline) -> (List<Text>, List<(Text, Text?, Bool)>) {
+  tree = outline.tree
+  (
+    (tree.below(none) + tree.headings.keys().sorted()).map(id => tree.path(id)),
+    outline.notes.map(
+      (_, note) => (note.text, note.home.map(id => tree.path(id)), note.is_starred)
+    ),
+  )
+}
+
+test "an outline is the same once it's renumbered, and doing it again doesn't inflate its ids" {
+  var original = each(Sample.english, Sample.japanese).outline()
+  original.move_heading(HeadingId(7), none, HeadingId(1))
+  original.remove_heading(HeadingId(1))
+  original.remove_notes([NoteId(1), NoteId(9)])
+  original.set_starred(NoteId(5), true)
+
+  var outline = copy original
+  for _ in 0..70 { outline = outline.renumbered_past(outline) }
+  expect contents(outline) == contents(original)
+  expect outline.renumbered_past(Outline()).notes.keys().first() == NoteId(1)
 }

@@ -203,6 +203,41 @@ pub fn Tree.remove(edit self, id: HeadingId) {
   @order = @order.flat_map(other => if other == id { copy children } else { [other] })
 }
 
+// Makes sure that no later heading gets an id that `other` has used.
+pub fn Tree.retire_ids_of(edit self, other: Tree) {
+  claim @keeps_ids_of(other) and identical(@headings, old @headings)
+
+  @next_id = max(@next_id, other.next_id)
+}
+
+// How much has to be added to each id to put them all past those that `other` has used.
+pub fn Tree.offset_past(self, other: Tree) -> Int {
+  other.next_id - (@headings.keys().map(id => Int(id)).min() else @next_id)
+}
+
+pub fn HeadingId.plus(self, offset: Int) -> HeadingId { HeadingId(Int(self) + offset) }
+
+// The same tree, with `offset` added to each id.
+pub fn Tree.shifted(self, offset: Int) -> Tree {
+  claim every id, _ in @headings { result.has(id.plus(offset)) }
+  claim every id, _ in result.headings { @has(HeadingId(Int(id) - offset)) }
+  claim result.next_id == @next_id + offset
+
+  var headings = Map<HeadingId, Heading>()
+  for id, heading in @headings {
+    invariant every done, _ in @headings { _rest.has(done) or headings.has(done.plus(offset)) }
+    invariant every added, moved in headings {
+      @headings.get(HeadingId(Int(added) - offset)) is some(was)
+        and moved.depth == was.depth
+        and moved.parent == was.parent?.plus(offset)
+    }
+
+    headings[id.plus(offset)] = Heading { ..heading, parent: heading.parent?.plus(offset) }
+  }
+
+  Tree { headings, order: @order.map(id => id.plus(offset)), next_id: @next_id + offset }
+}
+
 // A copy of the headings in which one branch's depths have changed.
 fn Tree.deepened(self, branch: HeadingId, levels: Int) -> Map<HeadingId, Heading> {
   require @depth(branch) + levels >= 0

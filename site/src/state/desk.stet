@@ -60,12 +60,13 @@ fn start_afresh() {
   notes.clear_selection()
 }
 
-// Another version may use the selected ids for other notes.
-fn restore(version: Work) {
+fn restore(take version: Work) {
+  version.outline.retire_ids_of(@outline)
   notes.clear_selection()
   save(version)
 }
 
+// A selection, a dialog or another tab may hold ids for any length of time.
 fn save(next: Work) {
   if not next.outline.keeps_ids_of(@outline) { panic("an id always means the same thing") }
   @saved.set(next)

@@ -14,7 +14,7 @@ data Backup { what_customers_said: Work }
 Backup is Json { is_saved = true }
 
 fn replace_work(work: Work) {
-  desk.change(it => it = copy work)
+  desk.change(it => it = Work { ..work, outline: work.outline.renumbered_past(it.outline) })
   show_pile()
 }
 
