@@ -175,3 +175,17 @@ test "a branch's bar shows its placed and its suggested notes to one scale" {
   expect tab.attribute(css("[data-heading='1'] .hatched"), "style") == "width: 75%;"
   expect tab.attribute(css("[data-heading='3'] .hatched"), "style") == "width: 0%;"
 }
+
+test "a note that only has a parent's name isn't put under one of its children" {
+  var outline = Outline()
+  battery = building.add_heading(edit outline, "Battery")
+  _ = building.add_heading(edit outline, "Drains quickly", parent: battery)
+  _ = building.add_heading(edit outline, "Won't charge", parent: battery)
+  for text in ["Battery swollen", "Will not charge at all", "Charge is slow"] {
+    outline.add_note(text)
+  }
+
+  tab = open_saved(Work { outline })
+  expect tab.texts(css(".pile .tag:not(.rival)"))
+    == ["Battery", "Battery › Won't charge", "Battery › Won't charge"]
+}
