@@ -1,5 +1,6 @@
 import ../samples/samples { Sample }
 import ./helpers { add_chain, add_heading, corpus_of, file_under }
+import ./tree { Title }
 
 fn suggestions(outline: Outline) -> Map<NoteId, Suggestion> { suggest(outline, corpus_of(outline)) }
 
@@ -103,4 +104,44 @@ test "most of a sample's notes get the home that a person chose" (sample: Sample
   expect right * 4 >= found.size * 3
   expect astray * 10 <= found.size
   expect strong_and_astray == 0
+}
+
+// No two of these, or of the words in the test below, have a character sequence in common.
+table Subject | word: Str {
+  cable       | "cable"
+  swollen     | "swollen"
+  overnight   | "overnight"
+  plug        | "plug"
+  heat        | "発熱"
+  adapter     | "アダプター"
+}
+
+type Wording = List<Subject> where 1 <= it.size <= 3
+type Wordings = List<Wording> where it.size <= 4
+
+// `inside` chooses an earlier heading for its parent.
+data Child { inside: u8, title: Wording, notes: Wordings }
+type Children = List<Child> where it.size <= 5
+
+fn spelled(wording: Wording) -> Text { wording.map(subject => subject.word).join(" ") }
+
+test "a note that has only a heading's name goes to that heading, whatever is below it" (
+  children: Children,
+  unsorted: Wordings,
+  is_japanese: Bool,
+) {
+  name: Title = if is_japanese { "電池" } else { "Battery" }
+  var outline = Outline()
+  named = add_heading(edit outline, name, parent: add_chain(edit outline, children.size % 2))
+  var branch: List<HeadingId> = [named]
+  for child in children {
+    title = Title.of(spelled(child.title)) else panic("it has a word")
+    id = add_heading(edit outline, title, parent: branch[Int(child.inside) % branch.size])
+    file_under(edit outline, id, child.notes.map(wording => spelled(wording)))
+    branch.push(id)
+  }
+
+  for wording in unsorted { outline.add_note(spelled(wording)) }
+  note = outline.add_note("{name} smells")
+  expect suggestions(outline)[note].home == named
 }
