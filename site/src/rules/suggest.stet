@@ -5,13 +5,15 @@ import ./outline { Note, NoteId, Outline }
 import ./tree { HeadingId, Tree }
 import ./words { Word }
 
-// All that a heading learns from: its name, and the notes that a person has put directly under it.
-pub data Lesson { heading: HeadingId, name: Text, texts: List<Text> }
+// All that a heading learns from: its name, those of the branches that it's in, and the notes that
+// a person has put directly under it.
+pub data Lesson { heading: HeadingId, name: Text, branch_names: List<Text>, texts: List<Text> }
 
 pub fn lessons(outline: Outline) -> List<Lesson> {
   claim result.map(lesson => lesson.heading) == outline.tree.headings.keys()
   claim every lesson in result {
     lesson.name == name_to_learn(outline.tree, lesson.heading)
+      and lesson.branch_names == branch_names(outline.tree, lesson.heading)
       and lesson.texts
         == outline.notes.values().filter(note => note.home == lesson.heading).map(note => note.text)
   }
@@ -19,6 +21,7 @@ pub fn lessons(outline: Outline) -> List<Lesson> {
   outline.tree.headings.keys().map(heading => Lesson {
     heading,
     name: name_to_learn(outline.tree, heading),
+    branch_names: branch_names(outline.tree, heading),
     texts: outline.notes.values().filter(note => note.home == heading).map(note => note.text),
   })
 }
@@ -49,15 +52,24 @@ spec fn placed_notes(outline: Outline) -> [Note] {
   outline.notes.values().filter(note => note.home is not none)
 }
 
-// A parent's title is taught to its children instead, so it draws a note into the branch without
-// competing with them for it.
+fn is_parent(tree: Tree, heading: HeadingId) -> Bool { not tree.children(heading).is_empty() }
+
 fn name_to_learn(tree: Tree, heading: HeadingId) -> Text {
-  if tree.children(heading).is_empty() { tree.path(heading) } else { "" }
+  if is_parent(tree, heading) { "" } else { tree.title(heading) }
 }
+
+// A parent's title counts alike for it and for all that's below it. So it draws a note into the
+// branch, without competing with the children or choosing between them.
+fn branch_names(tree: Tree, heading: HeadingId) -> List<Text> {
+  tree.lineage(heading).filter(id => is_parent(tree, id)).map(id => tree.title(id))
+}
+
+const branch_name_weight = 0.5
 
 // `examples` lists, for each character sequence, the examples that have it and its weight in each.
 pub type Model {
   centers: Map<HeadingId, Vector> = Map(),
+  branch_names: Map<HeadingId, List<Vector>> = Map(),
   examples: Map<Int, List<(Size, F64)>> = Map(),
   example_homes: List<HeadingId> = [],
 }
@@ -84,6 +96,7 @@ pub fn learn(corpus: Corpus, lessons: [Lesson]) -> Model {
 
     texts = [lesson.name] + lesson.texts
     model.centers[lesson.heading] = corpus.center(texts)
+    model.branch_names[lesson.heading] = lesson.branch_names.map(name => corpus.vector(name))
     for added, text in texts {
       invariant every heading: HeadingId {
         model.example_homes.count(home => home == heading)
@@ -103,14 +116,19 @@ pub fn learn(corpus: Corpus, lessons: [Lesson]) -> Model {
 }
 
 // A score is half the likeness to a heading's notes as a whole, and half that to the nearest one.
-// The first is steadier, and the second finds a small subject in a large, mixed heading.
+// The first is steadier, and the second finds a small subject in a large, mixed heading. Each
+// branch's name that the note has then makes up part of what the score lacks.
 fn Model.scores(self, vector: Vector) -> Scores {
   claim every heading: HeadingId { result.has(heading) == @centers.has(heading) }
 
   nearest = @nearest(vector)
   var scores = Scores()
   for heading, center in @centers {
-    blend = (likeness(vector, center) + (nearest.get(heading) else 0.0)) / 2.0
+    var blend = (likeness(vector, center) + (nearest.get(heading) else 0.0)) / 2.0
+    for name in @branch_names[heading] {
+      blend += (1.0 - blend) * branch_name_weight * likeness(name, vector)
+    }
+
     scores[heading] = (blend * 1000.0).to_int_clamped(0, 1000)
   }
 
@@ -184,8 +202,19 @@ fn Model.judge(self, corpus: Corpus, tree: Tree, text: Str) -> Suggestion {
     else return Suggestion { home, rivals, is_strong: false, clues: [] }
 
   has_lead = home is not none or not rivals.is_empty()
-  clues = if has_lead { clues_in(corpus, text, @centers[best]) } else { [] }
+  clues = if has_lead { clues_in(corpus, text, @vocabulary(best)) } else { [] }
   Suggestion { home, rivals, is_strong: home is not none and score >= strong_score, clues }
+}
+
+fn Model.vocabulary(self, heading: HeadingId) -> Vector {
+  var sum = copy @centers[heading]
+  for name in @branch_names[heading] {
+    for number, weight in name {
+      sum.get_or_insert(number, 0.0) += branch_name_weight * weight
+    }
+  }
+
+  sum
 }
 
 // The words that did at least a third as much as the most telling one.
