@@ -16,6 +16,15 @@ fn hold_over(tab: BrowserTab, from: Str, to: Str) {
   tab.point_at(to, 8.0, 8.0)
 }
 
+// Lifts a note, and lets go of it just where it was.
+fn nudge(tab: BrowserTab, card: Str) {
+  tab.point_at(card, 4.0, 8.0)
+  tab.pointer_down()
+  tab.point_at(card, 20.0, 8.0)
+  expect tab.count(css(".carried")) == 1
+  tab.pointer_up()
+}
+
 test "a note is dragged under a heading, to another, and back to the pile" {
   tab = open_three()
   tab.drag(note("Flat"), heading("Drains"))
@@ -111,4 +120,12 @@ test "a note that's pasted after an Undo doesn't inherit the undone note's tick"
     tab.click("Select: {text}")
     tab.click("Undo")
   }
+}
+
+test "a subheading's note that's picked up and put back in its parent's pane stays where it was" {
+  tab = open_three()
+  tab.drag(note("Flat"), heading("Drains"))
+  tab.click(heading("Battery"))
+  nudge(tab, placed("Flat"))
+  expect counted(tab) == ["Battery 1", "Drains 1"]
 }
