@@ -1,5 +1,10 @@
 import test_tabs { BrowserTab, css }
-import ./helpers { add_heading, counted, give_name, heading, note, open_with, placed }
+import ./helpers {
+  add_heading, counted, give_name, heading, note, open_saved, open_with, placed, saved_work,
+}
+import ./rules/helpers as building
+import ./rules/outline { Outline }
+import ./state/desk { Work }
 
 with test_tabs
 
@@ -128,4 +133,46 @@ test "a subheading's note that's picked up and put back in its parent's pane sta
   tab.click(heading("Battery"))
   nudge(tab, placed("Flat"))
   expect counted(tab) == ["Battery 1", "Drains 1"]
+}
+
+test "no note that's put back where it was changes anything, alone or with a selection" {
+  set_time_limit(120s)
+  var outline = Outline()
+  battery = building.add_heading(edit outline, "Battery")
+  drains = building.add_heading(edit outline, "Drains", parent: battery)
+  building.file_under(edit outline, battery, ["Swollen"])
+  building.file_under(edit outline, drains, ["Flat by noon"])
+  outline.add_note("Drains overnight")
+  tab = open_saved(Work { outline })
+  tab.click(heading("Battery"))
+
+  cards = [
+    note("Drains overnight"),
+    css(".waiting .said"),
+    placed("Swollen"),
+    placed("Flat by noon"),
+  ]
+  var changed = List<(Text, Bool)>()
+  for has_selection in [false, true] {
+    for card in cards {
+      if has_selection and not tab.is_visible("3 selected") {
+        tab.press("escape")
+        for other in cards[1..] { tab.click(other) }
+      }
+
+      nudge(tab, card)
+      if saved_work(tab).outline == outline { continue }
+      changed.push((card, has_selection))
+      tab.click("Undo")
+    }
+  }
+
+  expect changed == []
+}
+
+test "a suggested note is placed by dragging it up to its heading's notes" {
+  tab = open_with(["Battery flat"])
+  add_heading(tab, "Battery")
+  tab.drag(css(".waiting .said"), css(".opened .empty"))
+  expect counted(tab) == ["Battery 1"]
 }
