@@ -11,6 +11,9 @@ pub type Target = heading(HeadingId) | new_heading | pile
 pub var held = List<NoteId>()
 pub var target: Target? = none
 
+// Where the drag began. That takes no drop, so putting notes back changes nothing.
+var origin: Element? = none
+
 live drag = dragging.drag<NoteId>(
   on.lift: lift(value),
   on.follow: aim(),
@@ -21,7 +24,11 @@ live drag = dragging.drag<NoteId>(
 pub live pointer = @drag.pointer
 pub live is_carrying = not @held.is_empty()
 
-pub fn press(id: NoteId, event: PointerEvent) { @drag.begin(id, event.handle) }
+pub fn press(id: NoteId, event: PointerEvent) {
+  if not @drag.begin(id, event.handle) { return }
+  pressed = document.element_from_point(event.client_x, event.client_y)
+  @origin = pressed?.closest(".pile, .waiting, .opened")
+}
 
 fn lift(id: NoteId) {
   @held = notes.with_selection(id)
@@ -34,6 +41,7 @@ fn aim() { @target = target_at(under_pointer()) }
 
 fn target_at(found: Element?) -> Target? {
   element = try found
+  if @origin is some(start) and start.contains(element) { return none }
   if element.closest(".new-heading") is not none { return :new_heading }
   if element.closest(".pile") is not none { return :pile }
 
