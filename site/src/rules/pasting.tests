@@ -17,3 +17,15 @@ test "a note is never blank, and a line is never reworded" (pasted: Text, layout
     if layout == :lines { expect pasted.contains(note) }
   }
 }
+
+fn as_guessed(pasted: Str) -> List<Text> { notes_in(pasted, guess_layout(pasted)) }
+
+// A spreadsheet only puts quotation marks round a cell that has a line break or a tab.
+test as_guessed {
+  "1\t\"Flat\nby noon\"\n2\t5\" screen cracked\n" => ["Flat\nby noon", "5\" screen cracked"]
+  "1\t\"It just died\"\n2\tDim\n"                 => ["\"It just died\"", "Dim"]
+  "\"Flat\nby noon\"\nDim\n"                      => ["Flat\nby noon", "Dim"]
+  "\tFlat by noon\n17\tDim\n"                     => ["Flat by noon", "Dim"]
+  "Battery:\tflat by noon\nScreen is dim"         => ["Battery:\tflat by noon", "Screen is dim"]
+  "Tanaka\t電池切れ\nSuzuki\t画面割れ\n"          => ["電池切れ", "画面割れ"]
+}
