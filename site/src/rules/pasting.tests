@@ -29,3 +29,45 @@ test as_guessed {
   "Battery:\tflat by noon\nScreen is dim"         => ["Battery:\tflat by noon", "Screen is dim"]
   "Tanaka\t電池切れ\nSuzuki\t画面割れ\n"          => ["電池切れ", "画面割れ"]
 }
+
+table Piece  | text: Str {
+  english    | "flat by noon"
+  japanese   | "電池切れ"
+  inches     | "13\" screen"
+  quoted     | "\"never again\""
+  line_break | "one\nthen two"
+  blank_line | "one\n\nthen two"
+  tab        | "left\tright"
+}
+
+type Said = List<Piece> where 1 <= it.size <= 3
+
+fn spelled(said: Said) -> Text { said.map(piece => piece.text).join(" ") }
+
+fn as_cell(text: Str) -> Text {
+  if text.has('\n') or text.has('\t') { "\"{text.replace("\"", "\"\"")}\"" } else { text }
+}
+
+data Call { said: Said, has_name: Bool }
+type Calls = List<Call> where it.size <= 6
+type Columns = notes_alone | names_first | names_last
+
+test "a spreadsheet's notes come back exactly" (calls: Calls, columns: Columns, is_windows: Bool) {
+  rows = calls.map(call => {
+    (cell, name) = (as_cell(spelled(call.said)), if call.has_name { "Tanaka" } else { "" })
+    match columns {
+      :notes_alone => "{cell}\n"
+      :names_first => "{name}\t{cell}\n"
+      :names_last => "{cell}\t{name}\n"
+    }
+  })
+
+  pasted = rows.join("").replace("\n", if is_windows { "\r\n" } else { "\n" })
+  notes = calls.map(call => spelled(call.said))
+  expect notes_in(pasted, :rows) == notes and as_guessed(pasted) == notes
+}
+
+test "plain lines come back exactly, though some have tabs" (calls: Calls) {
+  lines = calls.map(call => spelled(call.said).replace("\n", " ")) + ["No tab here"]
+  expect as_guessed(lines.join("\n")) == lines
+}
