@@ -1,5 +1,4 @@
 // Cuts pasted text into notes. Only the space around a note is dropped.
-import csv
 import unicode
 
 pub table Layout | label: Str {
@@ -8,14 +7,16 @@ pub table Layout | label: Str {
   rows           | "Each spreadsheet row"
 }
 
-// A spreadsheet puts a tab between the cells of every row.
+// Reading rows drops all but one column, so that's only guessed if each has as many cells, as a
+// spreadsheet's do.
 pub fn guess_layout(pasted: Str) -> Layout {
-  first = pasted.lines().first_where(line => not is_empty(line)) else return :lines
-  if first.trim().has('\t') { :rows } else { :lines }
+  rows = rows_in(with_plain_line_breaks(pasted))
+  is_table = rows.all(row => row.size == rows[0].size)
+  if is_table and notes_in(pasted, :rows) != notes_in(pasted, :lines) { :rows } else { :lines }
 }
 
 pub fn notes_in(pasted: Str, layout: Layout) -> List<Text> {
-  text = pasted.replace("\r\n", "\n").replace("\r", "\n")
+  text = with_plain_line_breaks(pasted)
   pieces = match layout {
     :lines => text.lines().map(line => Text(line))
     :paragraphs => paragraphs(text)
@@ -24,6 +25,8 @@ pub fn notes_in(pasted: Str, layout: Layout) -> List<Text> {
 
   pieces.filter(piece => not is_empty(piece)).map(piece => Text(unicode.trim(piece)))
 }
+
+fn with_plain_line_breaks(text: Str) -> Text { text.replace("\r\n", "\n").replace("\r", "\n") }
 
 fn is_empty(text: Str) -> Bool { unicode.trim(text).is_empty() }
 
@@ -38,14 +41,51 @@ fn paragraphs(text: Str) -> List<Text> {
 
 // The other columns are taken to be dates, names and ticket numbers.
 fn wordiest_column(text: Str) -> List<Text> {
-  // Text with stray quotation marks didn't come from a spreadsheet, so there they're just text.
-  rows = csv.rows(text, '\t') catch _ {
-    text.lines().map(line => line.split('\t').list().map(cell => Text(cell)))
-  }
-
+  rows = rows_in(text)
   width = rows.map(row => row.size).max() else 0
   columns = List.filled_by(width, i => rows.map(row => Text(row.get(i) else "")))
-  columns.max_by(cells => cells.sum(letter_count)) else []
+  columns.max_by(cells => cells.sum(wordiness)) else []
 }
 
-fn letter_count(cell: Text) -> Int { cell.chars.list().count(c => unicode.is_letter(c)) }
+// A wide letter, such as a kanji, says more than a Latin one.
+fn wordiness(cell: Text) -> Int {
+  cell.chars.list().filter(c => unicode.is_letter(c)).sum(c => unicode.char_width(c))
+}
+
+const cell_ends = ascii_set("\t\n")
+
+// What a spreadsheet copies isn't CSV, since most cells' quotation marks are left as they are.
+fn rows_in(text: Str) -> List<List<Text>> {
+  var rows: List<List<Text>> = [[]], at = 0
+  while at <= text.size {
+    rest = text[at..]
+    (cell, size) = quoted_cell(rest) else plain_cell(rest)
+    rows[rows.size - 1].push(cell)
+    if rest[size..].starts_with("\n") { rows.push([]) }
+    at += size + 1
+  }
+
+  rows.filter(row => not row.all(cell => is_empty(cell)))
+}
+
+// These two return the cell at the start of `text`, and how many bytes it takes up there.
+fn plain_cell(text: Str) -> (Text, Size) {
+  size = text.bytes.find_in(cell_ends) else text.size
+  (Text(text[..size]), size)
+}
+
+// Marks round a cell that had no need of them are the note's own.
+fn quoted_cell(text: Str) -> (Text, Size)? {
+  if not text.starts_with("\"") { return none }
+  var end = 1
+  loop {
+    end += 1 + try text[end..].find('"')
+    if not text[end..].starts_with("\"") { break }
+    end += 1
+  }
+
+  inside = text[1..end - 1]
+  is_whole_cell = end == text.size or cell_ends.has(text[end])
+  needs_marks = inside.has('\n') or inside.has('\t') or inside.has('"')
+  if is_whole_cell and needs_marks { (inside.replace("\"\"", "\""), end) } else { none }
+}
