@@ -41,3 +41,18 @@ test "a note counts once toward a theme, however deep it is and however often it
   expect theme.notes().size == 4
   expect trace(outline, book_of(outline), "?!").strands == []
 }
+
+test "a theme counts its phrase in the plural, and however its hyphens and spaces were typed" {
+  var outline = Outline()
+  file_under(edit outline, add_heading(edit outline, "All"), [
+    "Both batteries leak",
+    "Lost her settings",
+    "Wi\u{2011}Fi drops",
+    "Ｗｉ－Ｆｉが遅い",
+    "Since the firmware\u{a0}update",
+  ])
+
+  phrases_followed = ["battery", "setting", "Wi-Fi", "firmware update"]
+  expect phrases_followed.map(it => trace(outline, book_of(outline), it).notes().size)
+    == [1, 1, 2, 1]
+}
