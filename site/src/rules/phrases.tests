@@ -23,3 +23,31 @@ test "any text has phrases that can be worked out" (text: Text) {
   expect phrases_in(text).all(phrase => phrase.key == key_of(phrase.label))
   expect words_of(text, text) == words.split(text)
 }
+
+type Letter = Char where 'a' <= it <= 'z'
+type Stem = List<Letter> where 3 <= it.size <= 6
+
+test "a regular plural has its singular's key" (stem: Stem) {
+  start = stem.map(c => "{c}").join("")
+  endings = [
+    ("t", "ts"), ("e", "es"), ("er", "ers"), ("ing", "ings"), ("eed", "eeds"), ("ry", "ries"),
+    ("ay", "ays"), ("ie", "ies"), ("ch", "ches"), ("x", "xes"), ("ss", "sses"), ("ns", "nses"),
+    ("se", "ses"),
+  ]
+  expect endings.filter(((one, many)) => key_of("{start}{one}") != key_of("{start}{many}")) == []
+}
+
+test "each character that's a form of a hyphen, an apostrophe or a space is read as that" {
+  var misread = List<Char>()
+  for code in 128..0x10000 {
+    c = Char.of(code) else continue
+    plain = unicode.nfkc("{c}").replace("\u{2010}", "-")
+    if plain is "-" | "'" | " " and key_of("wi{c}fi") != key_of("wi{plain}fi") { misread.push(c) }
+  }
+
+  expect misread == []
+}
+
+expect Set.of(
+  ["glass", "glad", "less", "lens", "class", "clay", "press", "prey"].map(it => key_of(it))
+).size == 8
