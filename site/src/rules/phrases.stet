@@ -33,7 +33,18 @@ pub fn key_of(text: Str) -> Text {
 
 fn word_key(word: Word) -> Text {
   if word.script != :spaced { return word.folded }
-  " {without_ending(without_ending(word.folded, ["ing", "ed", "es", "s"]), ["er", "e"])} "
+  " {stem(word.folded)} "
+}
+
+// A plural's s comes off first, so "settings" goes the same way as "setting". The last two steps
+// bring "lenses" to "lens", and "battery" to "batteries".
+fn stem(word: Str) -> Text {
+  short = without_s(without_ending(without_ending(without_s(word), ["ing", "ed"]), ["er", "e"]))
+  if short.strip_suffix("y") is some(start) { "{start}i" } else { short }
+}
+
+fn without_s(word: Str) -> Text {
+  if word.ends_with("ss") { word } else { without_ending(word, ["s"]) }
 }
 
 fn without_ending(word: Str, endings: [Str]) -> Text {

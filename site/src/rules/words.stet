@@ -12,7 +12,7 @@ pub type Gap = nothing | space | punctuation
 pub data Word { from: Size, to: Size, folded: Text, script: Script, gap: Gap }
 
 // These don't end a word if a letter follows, as in "won't" and "Wi-Fi".
-const joiners = ['\'', '’', '-']
+const joiners = ['\'', '’', '＇', '-', '\u{2010}', '\u{2011}', '﹣', '－']
 
 // Words that any call note may have, whatever it's about.
 const filler_list: Str = embed "fillers.txt"
@@ -20,7 +20,11 @@ const fillers = Set.of(unicode.words(fold(filler_list)).map(word => Text(word)))
 
 // Makes text comparable, so that "ＷｉＦｉ", "Wi-Fi" and "wifi" are all the same.
 pub fn fold(text: Str) -> Text {
-  unicode.lower(unicode.nfkc(text)).replace("'", "").replace("’", "").replace("-", "")
+  unicode.lower(unicode.nfkc(text))
+    .replace("'", "")
+    .replace("’", "")
+    .replace("-", "")
+    .replace("\u{2010}", "")
 }
 
 pub fn Word.is_filler(self) -> Bool { fillers.has(@folded) }
@@ -43,12 +47,14 @@ fn script_of(c: Char) -> Script? {
 
 fn is_mark(c: Char) -> Bool { Int(c) >= 128 and unicode.mark_category(c) is not none }
 
+fn is_space(c: Char) -> Bool { c == ' ' or unicode.category(c) == :space_separator }
+
 pub fn split(text: Str) -> List<Word> {
   var words = List<Word>(), gap = Gap.punctuation, at = 0
   while at < text.size {
     c = text[at..].chars.next() else break
     script = script_of(c) else {
-      gap = if gap != :punctuation and c is ' ' | '\u{3000}' { :space } else { :punctuation }
+      gap = if gap != :punctuation and is_space(c) { :space } else { :punctuation }
       at += "{c}".size
       continue
     }
