@@ -73,3 +73,11 @@ test "work goes on when the browser's storage is full" {
   expect tab.texts(css(".pile .said")) == ["Flat"]
   expect tab.has_text(css("body"), "saved")
 }
+
+test "a search ignores the wide space that a Japanese keyboard types" {
+  tab = open_tab("/")
+  tab.type("Call notes", "電池が熱い\n画面が暗い")
+  tab.click("Add 2 notes")
+  tab.type("Search", "電池\u{3000}")
+  expect tab.texts(css(".pile .said")) == ["電池が熱い"]
+}
