@@ -1,4 +1,5 @@
 import icons { Icon }
+import unicode
 import ../rules/suggest { Kind }
 import ../rules/words
 import ../state/desk
@@ -12,7 +13,7 @@ pub view Pile() {
   var filter: Kind? = none
 
   live unsorted = desk.outline.notes_at(none)
-  live sought = words.fold(@search.trim())
+  live sought = words.fold(unicode.trim(@search))
   live found =
     @unsorted.filter(id => @sought == "" or words.fold(desk.outline.text(id)).contains(@sought))
   live shown = @found.filter(id => @filter is none or @filter == learning.kind(id))
