@@ -158,3 +158,13 @@ test "a printout has the report and none of the controls" {
     and not tab.is_visible("Undo")
     and not tab.is_visible("Copy as text")
 }
+
+test "a title that's still being typed is on the report, and outlasts a reload" {
+  tab = open_with(["Flat"])
+  tab.click("Report")
+  tab.type("Title", "January")
+  expect tab.texts(css(".paper h1")) == ["January"]
+  tab.reload()
+  tab.click("Report")
+  expect tab.value("Title") == "January"
+}
