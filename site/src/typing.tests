@@ -1,5 +1,5 @@
 // What's typed into the page is kept, wherever the focus is.
-import test_tabs { BrowserTab, open_tab }
+import test_tabs { BrowserTab, css, open_tab }
 
 with test_tabs
 
@@ -36,4 +36,22 @@ test "each field that holds work has every key after a reload, in the middle of 
   }
 
   expect lost == []
+}
+
+test "a title is undone as one step, and so is each later change to it" {
+  tab = open_tab("/")
+  tab.type("Call notes", "Flat")
+  tab.click("Add 1 note")
+  tab.click("Report")
+  for keys in [["j", "a", "n"], ["u", "a", "r"]] {
+    tab.press_in("Title", "end")
+    for key in keys { tab.press(key) }
+    tab.press("tab")
+  }
+
+  expect tab.texts(css(".paper h1")) == ["januar"]
+  tab.click("Undo")
+  expect tab.value("Title") == "jan"
+  tab.click("Undo")
+  expect tab.value("Title") == "" and tab.texts(css(".paper h1")) == ["What customers said"]
 }

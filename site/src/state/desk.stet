@@ -29,12 +29,12 @@ pub live can_redo = @history.can_redo()
 
 // Makes one step that can be undone. `make_change` is given the newest work, which may not be what
 // was drawn, so it should edit that and not put back anything that it read from the page.
-pub fn change(make_change: fn(edit Work)) {
+pub fn change(make_change: fn(edit Work), joins_last_step: Bool = false) {
   catch_up()
   var after = copy @work
   make_change(edit after)
   if after == @work { return }
-  @history.record(@work)
+  if not joins_last_step { @history.record(@work) }
   save(after)
 }
 

@@ -11,12 +11,15 @@ import ./learning
 pub const usual_title = "What customers said"
 
 pub live options = desk.work.options
-pub live title = if desk.work.title.is_blank() { Text(usual_title) } else { desk.work.title }
+live own_title = Text(unicode.trim(desk.work.title))
+pub live title = if @own_title.is_empty() { Text(usual_title) } else { @own_title }
 pub live lines = report.lines(desk.outline, learning.corpus, @options)
 
 live text = exports.as_text(@title, desk.outline, @lines, ideas.followed_themes)
 
-pub fn set_title(title: Str) { desk.change(work => work.title = unicode.trim(title)) }
+pub fn set_title(title: Str, joins_last_step: Bool) {
+  desk.change(work => work.title = title, joins_last_step: joins_last_step)
+}
 
 pub fn change_options(make_change: fn(edit Options)) {
   desk.change(work => make_change(edit work.options))

@@ -1,9 +1,11 @@
+import storage
 import widgets/toasts
 import ../rules/pasting { Layout }
 import ../state/desk
 
-// This outlasts the form, so that closing it by mistake loses nothing.
-var pasted = ""
+// This outlasts the form, so that closing it or reloading by mistake loses nothing.
+live draft = storage.slot("pasted", Text(""), area: :tab)
+live pasted = @draft.value
 
 // Takes a heap of text, and shows how it will be cut up before adding it.
 pub view PasteForm(on.done, children: view()) {
@@ -21,7 +23,7 @@ pub view PasteForm(on.done, children: view()) {
     texts = @adding
     if texts.is_empty() { return }
     desk.change(work => for text in texts { work.outline.add_note(text) })
-    @pasted = ""
+    @draft.set("")
     toasts.show("Added {texts.size.with_noun("note", "notes")}.")
     on.done()
   }
@@ -31,7 +33,8 @@ pub view PasteForm(on.done, children: view()) {
       aria-label="Call notes"
       placeholder="Battery is flat by lunchtime.\nEarbuds won't pair with her phone.\nOne note on each line, in any language…"
       autofocus
-      value={edit @pasted}
+      value={@pasted}
+      on.input={@draft.set(value)}
     ></textarea>
     if not @found.is_empty() {
       <div class="row">

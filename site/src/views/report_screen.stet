@@ -13,6 +13,9 @@ pub view ReportScreen() {
 }
 
 view Controls() {
+  // The title is saved at each key, and undone as a whole.
+  var is_typing_title = false
+
   options = reporting.options
 
   fn set_quotes(count: Int) {
@@ -26,7 +29,11 @@ view Controls() {
       <input
         placeholder={reporting.usual_title}
         value={desk.work.title}
-        on.change={reporting.set_title(value)}
+        on.input={
+          reporting.set_title(value, @is_typing_title)
+          @is_typing_title = true
+        }
+        on.blur={@is_typing_title = false}
       />
     </label>
     <label>
