@@ -1,5 +1,5 @@
 import test_tabs { open_tab }
-import ./helpers { counted, open_copy, open_sample }
+import ./helpers { add_heading, counted, open_copy, open_sample, paste_one_more }
 
 with test_tabs
 
@@ -57,4 +57,19 @@ test "the next month keeps the headings, and starting over keeps nothing until U
   tab.click("Undo")
   tab.click("Undo")
   expect tab.is_visible("47 of 110 sorted")
+}
+
+test "a copy whose ids were edited to be huge doesn't use up the ids for good" {
+  tab = open_tab("/")
+  tab.resize(1360, 900)
+  (last, next) = (Int.max_value() - 1, Int.max_value())
+  notes = `[[1,{"text":"A"}],[LAST,{"text":"B","home":LAST}]]`
+  headings = `[[1,{"title":"One","depth":0}],[LAST,{"title":"Two","depth":1,"parent":1}]]`
+  outline =
+    `{"notes":` + notes + `,"tree":{"headings":` + headings + `,"next_id":NEXT},"next_id":NEXT}`
+  text = `{"what_customers_said":{"outline":` + outline + "}}"
+  open_copy(tab, text.replace("LAST", "{last}").replace("NEXT", "{next}"))
+  paste_one_more(tab, "C")
+  add_heading(tab, "Three")
+  expect tab.is_visible("1 of 3 sorted") and counted(tab) == ["One 1", "Two 1", "Three 0"]
 }
