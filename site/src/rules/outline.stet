@@ -234,6 +234,8 @@ pub fn Outline.retire_ids_of(edit self, other: Outline) {
 pub fn Outline.renumbered_past(self, other: Outline) -> Outline {
   claim result.notes.values().map(note => note.text) == @notes.values().map(note => note.text)
   claim result.keeps_ids_of(other)
+  claim result.next_id == other.next_id + @notes.size
+  claim result.tree.next_id == other.tree.next_id + @tree.headings.size
   claim every id, _ in result.notes { not other.has_used(id) }
   claim every id, _ in result.tree.headings { not other.tree.has_used(id) }
 

@@ -11,7 +11,7 @@ pub data Heading { title: Title, parent: HeadingId?, depth: Depth }
 pub type Tree {
   pub readonly headings: Map<HeadingId, Heading> = Map(),
   order: List<HeadingId> = [],
-  next_id: Int = 1,
+  pub readonly next_id: Int = 1,
 }
   // Each heading is one deeper than its parent, so none can be inside itself.
   claim every _, heading in @headings { is_rooted(@headings, heading) }
