@@ -239,13 +239,15 @@ pub fn Outline.renumbered_past(self, other: Outline) -> Outline {
   claim every id, _ in result.notes { not other.has_used(id) }
   claim every id, _ in result.tree.headings { not other.tree.has_used(id) }
 
-  offset = other.next_id - (@notes.keys().map(id => Int(id)).min() else @next_id)
-  heading_offset = @tree.offset_past(other.tree)
-  Outline {
-    tree: @tree.shifted(heading_offset),
-    notes: Map.of(@notes.keys(), id => {
-      (NoteId(Int(id) + offset), Note { ..@notes[id], home: @home(id)?.plus(heading_offset) })
-    }),
-    next_id: @next_id + offset,
+  tree = @tree.renumbered_past(other.tree)
+  var notes = Map<NoteId, Note>()
+  for i, note in @notes.values() {
+    invariant every id, _ in notes { other.next_id <= Int(id) < other.next_id + i }
+    invariant every _, added in notes { tree.has_place(added.home) }
+
+    home = note.home.map(id => @tree.id_past(id, other.tree))
+    notes[NoteId(other.next_id + i)] = Note { ..note, home }
   }
+
+  Outline { tree, notes, next_id: other.next_id + @notes.size }
 }

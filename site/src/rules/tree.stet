@@ -210,32 +210,38 @@ pub fn Tree.retire_ids_of(edit self, other: Tree) {
   @next_id = max(@next_id, other.next_id)
 }
 
-// How much has to be added to each id to put them all past those that `other` has used.
-pub fn Tree.offset_past(self, other: Tree) -> Int {
-  other.next_id - (@headings.keys().map(id => Int(id)).min() else @next_id)
+// The id that a heading has in `renumbered_past(other)`.
+pub fn Tree.id_past(self, id: HeadingId, other: Tree) -> HeadingId {
+  require @has(id)
+
+  HeadingId(other.next_id + (@headings.position(id) else panic("the heading is there")))
 }
 
-pub fn HeadingId.plus(self, offset: Int) -> HeadingId { HeadingId(Int(self) + offset) }
-
-// The same tree, with `offset` added to each id.
-pub fn Tree.shifted(self, offset: Int) -> Tree {
-  claim every id, _ in @headings { result.has(id.plus(offset)) }
-  claim every id, _ in result.headings { @has(HeadingId(Int(id) - offset)) }
-  claim result.next_id == @next_id + offset
+// The same tree, with ids that `other` has never used.
+pub fn Tree.renumbered_past(self, other: Tree) -> Tree {
+  claim every id, _ in @headings { result.has(@id_past(id, other)) }
+  claim every id, _ in result.headings { not other.has_used(id) }
+  claim result.next_id == other.next_id + @headings.size
 
   var headings = Map<HeadingId, Heading>()
-  for id, heading in @headings {
-    invariant every done, _ in @headings { _rest.has(done) or headings.has(done.plus(offset)) }
-    invariant every added, moved in headings {
-      @headings.get(HeadingId(Int(added) - offset)) is some(was)
-        and moved.depth == was.depth
-        and moved.parent == was.parent?.plus(offset)
+  for i in 0..@headings.size {
+    invariant every id: HeadingId { headings.has(id) == (0 <= Int(id) - other.next_id < i) }
+    invariant every id, heading in headings {
+      was = @headings.value_at(Int(id) - other.next_id)
+      heading.depth == was.depth
+        and heading.parent == was.parent.map(parent => @id_past(parent, other))
     }
 
-    headings[id.plus(offset)] = Heading { ..heading, parent: heading.parent?.plus(offset) }
+    heading = @headings.value_at(i)
+    parent = heading.parent.map(id => @id_past(id, other))
+    headings[HeadingId(other.next_id + i)] = Heading { ..heading, parent }
   }
 
-  Tree { headings, order: @order.map(id => id.plus(offset)), next_id: @next_id + offset }
+  Tree {
+    headings,
+    order: @order.filter(id => @has(id)).map(id => @id_past(id, other)),
+    next_id: other.next_id + @headings.size,
+  }
 }
 
 // A copy of the headings in which one branch's depths have changed.
