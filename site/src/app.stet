@@ -23,6 +23,7 @@ import ./views/split_dialog { SplitDialog }
 import ./views/suggested_card
 import ./views/top_bar { TopBar }
 import ./views/welcome { Welcome }
+import ./views/work_menu { WorkMenu }
 import ./views/workspace { Workspace }
 
 // These are the only methods that can take a placed note from its branch. Each is kept to the
@@ -33,6 +34,10 @@ claim never uses Outline.split_off except [SplitDialog]
 claim never uses Outline.move_heading except [OutlinePane, heading_pane.HeadingMenu]
 claim never uses Outline.remove_heading except [heading_pane.HeadingMenu]
 claim never uses Outline.remove_notes except [SelectionBar, keeping.start_next_month]
+
+// These replace the work as a whole, which the claims on Outline's methods don't cover.
+claim never uses desk.restore except [TopBar, commands.press]
+claim never uses keeping.replace_work except [Welcome, WorkMenu]
 
 // A suggestion is only accepted where it's offered.
 claim never uses Outline.accept except [suggested_card.Offer, Pile, heading_pane.Waiting]

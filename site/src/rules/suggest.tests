@@ -143,5 +143,7 @@ test "a note that has only a heading's name goes to that heading, whatever is be
 
   for wording in unsorted { outline.add_note(spelled(wording)) }
   note = outline.add_note("{name} smells")
-  expect suggestions(outline)[note].home == named
+  suggestion = suggestions(outline)[note]
+  expect suggestion.home == named
+  expect suggestion.clues.map(word => word.folded) == [name.lower_ascii()]
 }
