@@ -7,7 +7,7 @@ pub view HelpDialog() {
     <h2>"How it works"</h2>
     <ol>
       <li>
-        "Drag a few notes under headings. Tick several to drag them together, and drag one heading into another to nest it."
+        "Drag a few notes under headings. Tick several to drag them together, and drag one heading into another to nest it. Alt, Shift and an arrow move a heading too."
       </li>
       <li>
         "Each heading learns from its own notes, and suggests itself for others. Click a suggestion to accept it. Until you do, it isn't counted, and teaches nothing."
