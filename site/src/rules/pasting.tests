@@ -27,6 +27,7 @@ test as_guessed {
   "\"Flat\nby noon\"\nDim\n"                      => ["Flat\nby noon", "Dim"]
   "\tFlat by noon\n17\tDim\n"                     => ["Flat by noon", "Dim"]
   "Battery:\tflat by noon\nScreen is dim"         => ["Battery:\tflat by noon", "Screen is dim"]
+  "Tanaka\t13\" screen\n"                         => ["13\" screen"]
   "Tanaka\t電池切れ\nSuzuki\t画面割れ\n"          => ["電池切れ", "画面割れ"]
 }
 
