@@ -44,7 +44,7 @@ fn wordiest_column(text: Str) -> List<Text> {
   rows = rows_in(text)
   width = rows.map(row => row.size).max() else 0
   columns = List.filled_by(width, i => rows.map(row => Text(row.get(i) else "")))
-  columns.max_by(cells => cells.sum(wordiness)) else []
+  columns.max_by(cells => (cells.sum(wordiness), cells.sum(cell => cell.size))) else []
 }
 
 // A wide letter, such as a kanji, says more than a Latin one.
