@@ -1,5 +1,6 @@
 expect notes_in(" Flat \r\n\r\n\u{3000}\n電池  切れ\rDim", :lines) == ["Flat", "電池  切れ", "Dim"]
 expect notes_in("Flat\nby noon\n \n\nDim\n", :paragraphs) == ["Flat\nby noon", "Dim"]
+expect notes_in("Flat\n\u{200b}\n\u{feff} \u{200d}\nDim", :lines) == ["Flat", "Dim"]
 expect notes_in("", :lines) == [] and notes_in("\n", :rows) == []
 
 test "a spreadsheet's notes are in its wordiest column" {
