@@ -23,17 +23,15 @@ pub fn notes_in(pasted: Str, layout: Layout) -> List<Text> {
     :rows => wordiest_column(text)
   }
 
-  pieces.filter(piece => not is_empty(piece)).map(piece => Text(unicode.trim(piece)))
+  pieces.filter(piece => not piece.is_blank()).map(piece => Text(unicode.trim(piece)))
 }
 
 fn with_plain_line_breaks(text: Str) -> Text { text.replace("\r\n", "\n").replace("\r", "\n") }
 
-fn is_empty(text: Str) -> Bool { unicode.trim(text).is_empty() }
-
 fn paragraphs(text: Str) -> List<Text> {
   var found: List<Text> = [""]
   for line in text.lines() {
-    if is_empty(line) { found.push("") } else { found[found.size - 1].add("{line}\n") }
+    if line.is_blank() { found.push("") } else { found[found.size - 1].add("{line}\n") }
   }
 
   found
@@ -65,7 +63,7 @@ fn rows_in(text: Str) -> List<List<Text>> {
     at += size + 1
   }
 
-  rows.filter(row => not row.all(cell => is_empty(cell)))
+  rows.filter(row => not row.all(cell => cell.is_blank()))
 }
 
 // These two return the cell at the start of `text`, and how many bytes it takes up there.

@@ -12,7 +12,7 @@ pub const usual_title = "What customers said"
 
 pub live options = desk.work.options
 live own_title = Text(unicode.trim(desk.work.title))
-pub live title = if @own_title.is_empty() { Text(usual_title) } else { @own_title }
+pub live title = if @own_title.is_blank() { Text(usual_title) } else { @own_title }
 pub live lines = report.lines(desk.outline, learning.corpus, @options)
 
 live text = exports.as_text(@title, desk.outline, @lines, ideas.followed_themes)
