@@ -10,12 +10,15 @@ has only been tried in Chromium.
 ## Using it
 
 1. **Paste** the notes, or try a sample month in English or Japanese. A note can be a line, a
-   paragraph, or a spreadsheet row, of which the wordiest column is taken.
+   paragraph, or a spreadsheet row, of which the wordiest column is taken. Rows are guessed only if
+   they all have as many cells. What's in the box outlasts a reload, but not closing the tab.
 2. **Drag** a few under headings of your own, and drag headings into each other to nest them.
-   Without a mouse, tick notes and press M. Press ? for the other keys.
+   A note that's dropped back in its own list stays put. Without a mouse, tick notes and press M.
+   Press ? for the other keys.
 3. **Accept** the homes that are suggested for the rest, singly or together. The words that led to
    each are highlighted. When two subheadings are too close to call, their parent is suggested, with
-   both of them beside it. A close call between top headings just offers the candidates.
+   both of them beside it. A close call between top headings just offers the candidates. A note that
+   has only a parent's name is suggested for the parent.
 4. **Look at Ideas** for headings that could be split, and themes that run across branches.
 5. **Print, copy or download the report.** It quotes starred notes first, and then typical ones.
 
@@ -23,12 +26,27 @@ The ⋮ menu saves and opens copies, and starts the next month. That keeps the h
 what was learned goes with the notes. Undo goes back 100 steps, until a reload or a change in
 another tab.
 
-## An open question
+## Open questions
 
-The brief says that suggestions never move a note placed by hand, and also asks for splits, which
-are about just those notes. Here a split is a move that the person makes. It's shown note by note,
-only the ticked notes move, and they only go one level down in the same branch. Following a theme
-moves nothing.
+1. **May a split move notes that were placed by hand?** The brief says that suggestions never do, and
+   also asks for splits, which are about just those notes. Here a split is a move that the person
+   makes. It's shown note by note, only the ticked notes move, and they only go one level down in the
+   same branch. Following a theme moves nothing.
+2. **May the words of unsorted notes affect a suggestion?** Their suggestions never do, but they help
+   to say which words are rare. With the other unsorted notes deleted, 7 of the samples' 94 would get
+   a different answer. Going by placed notes alone would leave little to go on at first.
+3. **Are identical notes one call or two?** A paste leaves out any that match a note that's there
+   already, unless a box is unticked. That guards against pasting twice, but undercounts a short
+   remark that several customers make on different days.
+4. **Should the person choose a spreadsheet's column?** A column of long product names can outweigh
+   short notes, and a row of column titles becomes a note. The form shows the first note as a check.
+5. **May two headings side by side have one name?** Typing such a name is refused, but moving or
+   removing a heading can bring two together. They stay separate, and could be merged instead.
+6. **How loosely should a theme match?** It ignores regular plurals, and -ing, -ed, -er and -e. So
+   "charger" also counts "charging", while "drop" misses "dropped" and "TV" misses "TVs". A phrase
+   that's cut by a line break is missed.
+7. **Do two tabs need a lock?** If both save within about 5 ms, one change can be lost. The page only
+   saves when a person acts, so one person is unlikely to meet that.
 
 ## The rules
 
@@ -56,17 +74,22 @@ the quotations back.
   by hand, split off or deleted, or its heading is removed. Each of those touches no other note. A
   split moves only the chosen notes of that heading, to a new child of it. A heading keeps its parent
   unless it's moved, or that parent is removed.
-- Checked by the compiler: only the controls that are for those changes can make them, so a
-  suggestion's button can't.
-- Only tested: that each control passes the right notes and heading. So is all that replaces the work
-  as a whole, which is Undo, the ⋮ menu and other tabs. A tab reads the newest saved work before each
-  change, but browsers have no lock, so of two saves within a few milliseconds one may be lost.
+- Checked by the compiler: only the controls that are for those changes can call those methods, or
+  undo, or open other work, so a suggestion's button can't. No claim stops new code from building
+  another outline and saving that.
+- Proved: no method gives a used id to a new note or heading, and a copy or a sample is renumbered
+  with unused ones, keeping every note's text. So a dialog or a tab that's out of date can't act on
+  something that it never showed. That no save frees an id, or gives a note's id to other words, is
+  checked on every call. The ids do start again if the browser's storage is erased or unreadable.
+- Only tested: that each control passes the right notes and heading, and keeps what other tabs have
+  saved. So is what Undo and the ⋮ menu bring back, including each note's heading in a copy.
 
 **Unaccepted suggestions never influence later ones.**
-- Proved: every heading has one lesson, with just its name and the notes placed directly under it, so
-  the unsorted notes make no difference to the lessons. Every lesson's heading is scored, and each
-  suggestion is worked out from those lessons by itself. The saved work has no field for a suggestion.
-- Only tested: that the page shows those suggestions, the name that a heading is taught, and the
+- Proved: every heading has one lesson, with just headings' names and the notes placed directly under
+  it, so the unsorted notes make no difference to the lessons. Every lesson's heading is scored, and
+  each suggestion is worked out from those lessons by itself. The saved work has no field for a
+  suggestion.
+- Only tested: that the page shows those suggestions, the names that a heading is taught, and the
   weighting. How rare a character sequence is comes from the text of all the notes, sorted or not. So
   pasting more notes can alter a suggestion, though no suggestion can.
 
@@ -76,16 +99,18 @@ the quotations back.
 - Proved: the text export has each line that it's given, in order, with that line's quotations beneath
   it, byte for byte.
 - Only tested: that the screen, the printout, the clipboard and the download have them unaltered, down
-  to quotation marks, spaces and line breaks, and which notes are chosen. Pasting drops the space
-  around a note, and makes its line endings all alike. The spreadsheet of notes isn't the report, and
-  alters a note that could be run as a formula.
+  to quotation marks, spaces and line breaks, and which notes are chosen. So is pasting, which drops
+  the space around a note, makes its line endings all alike, and takes off the marks that a spreadsheet
+  puts round a cell with a line break, a tab or a quotation mark. The spreadsheet of notes isn't the
+  report, and alters a note that could be run as a formula or read as a number.
 
 **It stops at a parent when its children are too close to call.**
 - Proved, of each suggestion and at every level: it only goes into a branch that scores over a third
   more than each of its siblings. It does go into such a branch, unless that's a faint match or the
   parent's own notes match as well. At a close call, the children that it offers are just those that
   no sibling leads by over a third, and it's never classed as strong.
-- Only tested: the scores themselves, and that the page's buttons offer and accept that home.
+- Only tested: the scores themselves, including that a parent's name favors none of its children, and
+  that the page's buttons offer and accept that home.
 
 Everything else is only tested, including dragging, double clicks, saving, and whether the suggestions,
 splits and themes are any good. On each sample, at least three quarters of the unsorted notes get the
