@@ -75,6 +75,7 @@ pub fn as_text(title: Str, outline: Outline, lines: [Line], themes: [Theme]) -> 
     text.add(next)
   }
 
+  // Adding the themes loses no quotation.
   proof is_kept_between([], text.bytes, theme_list(outline, themes).bytes)
   text + theme_list(outline, themes)
 }

@@ -243,6 +243,8 @@ pub fn Outline.renumbered_past(self, other: Outline) -> Outline {
   var notes = Map<NoteId, Note>()
   for i, note in @notes.values() {
     invariant every id, _ in notes { other.next_id <= Int(id) < other.next_id + i }
+
+    // Each note follows its heading to that heading's new id.
     invariant every _, added in notes { tree.has_place(added.home) }
 
     home = note.home.map(id => @tree.id_past(id, other.tree))
