@@ -1,0 +1,88 @@
+// Pasting notes that have the same words as notes that are there already.
+import test_tabs { BrowserTab, css, open_tab, role }
+import ./helpers { counted, open_saved, open_with, save_unheard, saved_work }
+import ./rules/helpers as building
+import ./rules/outline { Outline }
+import ./state/desk { Work }
+
+with test_tabs
+
+const all_new = "These are all new calls"
+const pasted_before = "I've pasted some of these before"
+
+fn open_three() -> BrowserTab {
+  var outline = Outline()
+  battery = building.add_heading(edit outline, "Battery")
+  building.file_under(edit outline, battery, ["Won't charge", "Won't charge"])
+  outline.add_note("Screen dim")
+  open_saved(Work { outline })
+}
+
+fn paste(tab: BrowserTab, lines: [Text]) {
+  tab.click("Paste notes")
+  tab.paste("Call notes", lines.join("\n"))
+}
+
+fn saved_texts(tab: BrowserTab) -> List<Text> {
+  saved_work(tab).outline.notes.map((_, note) => note.text)
+}
+
+fn awaits_answer(tab: BrowserTab) -> Bool {
+  tab.is_visible(all_new)
+    and not tab.is_checked(all_new)
+    and not tab.is_checked(pasted_before)
+    and tab.is_disabled("Add notes")
+}
+
+test "the month so far is matched one for one with the notes that are there" {
+  tab = open_three()
+  paste(tab, ["Won't charge", "Won't charge", "Screen dim", "Won't charge", "Late parcel"])
+  expect awaits_answer(tab)
+  tab.click(pasted_before)
+  expect tab.is_visible("That leaves out 3 notes.")
+  tab.click("Add 2 notes")
+  expect saved_texts(tab)
+    == ["Won't charge", "Won't charge", "Screen dim", "Won't charge", "Late parcel"]
+  expect tab.is_visible("2 of 5 sorted") and counted(tab) == ["Battery 2"]
+}
+
+test "new calls are all added, and the next paste is asked about again" {
+  tab = open_three()
+  paste(tab, ["Won't charge", "Late parcel"])
+  tab.click(all_new)
+  tab.click("Add 2 notes")
+  expect saved_texts(tab)
+    == ["Won't charge", "Won't charge", "Screen dim", "Won't charge", "Late parcel"]
+
+  paste(tab, ["Late parcel"])
+  expect awaits_answer(tab)
+  tab.click(pasted_before)
+  expect tab.is_visible("That leaves out 1 note.") and tab.is_disabled("Add 0 notes")
+}
+
+test "notes that only match each other, or differ in case, raise no question" {
+  tab = open_three()
+  paste(tab, ["won't charge", "won't charge"])
+  expect tab.count(role(:radio)) == 0
+  tab.click("Add 2 notes")
+  expect saved_texts(tab)[3..] == ["won't charge", "won't charge"]
+}
+
+test "a tab that hadn't heard of a repeat adds nothing, keeps the text and asks" {
+  is_first_screen = each(true, false)
+  tab = if is_first_screen { open_tab("/") } else { open_with(["Flat"]) }
+  if not is_first_screen { tab.click("Paste notes") }
+  tab.paste("Call notes", "Late parcel")
+  expect tab.count(role(:radio)) == 0
+
+  var theirs = if is_first_screen { Work {} } else { saved_work(tab) }
+  theirs.outline.add_note("Late parcel")
+  save_unheard(tab, theirs)
+  tab.click("Add 1 note")
+  expect saved_work(tab) == theirs
+  expect tab.value("Call notes") == "Late parcel" and awaits_answer(tab)
+
+  tab.click(all_new)
+  tab.click("Add 1 note")
+  expect saved_texts(tab).count(text => text == "Late parcel") == 2
+}
