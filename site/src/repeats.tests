@@ -2,7 +2,8 @@
 import test_tabs { BrowserTab, css, open_tab, role }
 import ./helpers { counted, open_saved, open_with, save_unheard, saved_work }
 import ./rules/helpers as building
-import ./rules/outline { Outline }
+import ./rules/outline { Note, Outline }
+import ./rules/repeats { Answer }
 import ./state/desk { Work }
 
 with test_tabs
@@ -85,4 +86,43 @@ test "a tab that hadn't heard of a repeat adds nothing, keeps the text and asks"
   tab.click(all_new)
   tab.click("Add 1 note")
   expect saved_texts(tab).count(text => text == "Late parcel") == 2
+}
+
+// With so few, calls often have the same words.
+type Words = flat | dim | loud
+data Earlier { words: Words, is_placed: Bool, is_starred: Bool }
+type Month = List<Earlier> where 1 <= it.size <= 5
+type Calls = List<Words> where 1 <= it.size <= 6
+
+test "any paste adds just the calls that the answer says, and leaves the notes that are there" (
+  month: Month,
+  calls: Calls,
+  answer: Answer,
+) {
+  set_time_limit(180s)
+  var outline = Outline()
+  battery = building.add_heading(edit outline, "Battery")
+  for call in month {
+    id = outline.add_note(call.words.name)
+    if call.is_placed { outline.place([id], battery) }
+    outline.set_starred(id, call.is_starred)
+  }
+
+  var expected = calls.map(words => Text(words.name))
+  tab = open_saved(Work { outline })
+  paste(tab, expected)
+  is_asked = month.any(call => calls.has(call.words))
+  expect awaits_answer(tab) == is_asked
+  if is_asked { tab.click(answer.label) }
+  if answer == :pasted_before {
+    // Each note that's there crosses off the first that's like it.
+    for call in month {
+      if expected.find(call.words.name) is some(at) { expected.remove(at) }
+    }
+  }
+
+  button = "Add {expected.size.with_noun("note", "notes")}"
+  if expected.is_empty() { expect tab.is_disabled(button) } else { tab.click(button) }
+  expect saved_work(tab).outline.notes.values()
+    == outline.notes.values() + expected.map(text => Note { text })
 }

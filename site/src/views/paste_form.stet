@@ -1,6 +1,7 @@
 import storage
 import widgets/toasts
 import ../rules/pasting { Layout }
+import ../rules/repeats
 import ../state/desk
 
 // This outlasts the form, so that closing it or reloading by mistake loses nothing.
@@ -14,8 +15,8 @@ pub view PasteForm(on.done, children: view()) {
 
   live layout = @chosen else pasting.guess_layout(@pasted)
   live found = pasting.notes_in(@pasted, @layout)
-  live known = Set.of(desk.outline.notes.map((_, note) => note.text))
-  live fresh = @found.filter(text => not @known.has(text))
+  live there = desk.outline.notes.map((_, note) => note.text)
+  live fresh = repeats.notes_to_add(@found, @there, :pasted_before) else []
   live adding = if @skips_repeats { @fresh } else { @found }
 
   fn add() {
