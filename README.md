@@ -26,6 +26,19 @@ The ⋮ menu saves and opens copies, and starts the next month. That keeps the h
 what was learned goes with the notes. Undo goes back 100 steps, until a reload or a change in
 another tab.
 
+## Pasting
+
+**Repeats.** Words can't tell a new call from a repeated paste. So if a pasted note has exactly the
+text of one that's there, sorted or not, the form asks which it is, and adds nothing until it's told.
+Identical notes within one paste are separate calls.
+- "These are all new calls" adds every note.
+- "I've pasted some of these before" leaves out, for each text, as many as are there already, taking
+  the earliest in the paste. **That's only right if the paste has all the earlier calls with those
+  words, and it brings back a note that was deleted.**
+- The answer is forgotten when the text is altered, or the form is closed.
+- If a tab finds, on Add, that another tab's changes alter what it would add, it adds nothing. It keeps
+  the text, and shows the question or the new count.
+
 ## Open questions
 
 1. **May a split move notes that were placed by hand?** The brief says that suggestions never do, and
@@ -35,17 +48,14 @@ another tab.
 2. **May the words of unsorted notes affect a suggestion?** Their suggestions never do, but they help
    to say which words are rare. With the other unsorted notes deleted, 7 of the samples' 94 would get
    a different answer. Going by placed notes alone would leave little to go on at first.
-3. **Are identical notes one call or two?** A paste leaves out any that match a note that's there
-   already, unless a box is unticked. That guards against pasting twice, but undercounts a short
-   remark that several customers make on different days.
-4. **Should the person choose a spreadsheet's column?** A column of long product names can outweigh
+3. **Should the person choose a spreadsheet's column?** A column of long product names can outweigh
    short notes, and a row of column titles becomes a note. The form shows the first note as a check.
-5. **May two headings side by side have one name?** Typing such a name is refused, but moving or
+4. **May two headings side by side have one name?** Typing such a name is refused, but moving or
    removing a heading can bring two together. They stay separate, and could be merged instead.
-6. **How loosely should a theme match?** It ignores regular plurals, and -ing, -ed, -er and -e. So
+5. **How loosely should a theme match?** It ignores regular plurals, and -ing, -ed, -er and -e. So
    "charger" also counts "charging", while "drop" misses "dropped" and "TV" misses "TVs". A phrase
    that's cut by a line break is missed.
-7. **Do two tabs need a lock?** If both save within about 5 ms, one change can be lost. The page only
+6. **Do two tabs need a lock?** If both save within about 5 ms, one change can be lost. The page only
    saves when a person acts, so one person is unlikely to meet that.
 
 ## The rules
@@ -103,6 +113,18 @@ the quotations back.
   the space around a note, makes its line endings all alike, and takes off the marks that a spreadsheet
   puts round a cell with a line break, a tab or a quotation mark. The spreadsheet of notes isn't the
   report, and alters a note that could be run as a formula or read as a number.
+
+**A pasted note is never left out as a repeat unasked, and never more with those words than are there.**
+- Proved: an answer is needed just when a pasted note has the text of one that's there. Without "I've
+  pasted some of these before", nothing is left out. With it, the earliest with each text are, one for
+  each that's there, and the rest are added in order, unsorted.
+- Checked by the compiler: apart from building a sample, no other code adds a note to an outline.
+- Only tested: that the form passes on the notes and the answer that it shows, the number that it says
+  are left out, and that an answer isn't kept for another paste.
+
+**Pasting never moves, rewrites or removes a note that's there.**
+- Proved: adding a paste leaves each note that's there, and every heading, as it was.
+- Only tested: that the Add button does nothing else to the work.
 
 **It stops at a parent when its children are too close to call.**
 - Proved, of each suggestion and at every level: it only goes into a branch that scores over a third

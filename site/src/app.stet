@@ -3,6 +3,7 @@ import widgets/tabs
 import widgets/toasts
 import widgets/tooltips
 import ./rules/outline { Outline }
+import ./rules/repeats
 import ./samples/samples { Sample }
 import ./state/carrying
 import ./state/commands
@@ -41,6 +42,9 @@ claim never uses keeping.replace_work except [Welcome, WorkMenu]
 
 // A suggestion is only accepted where it's offered.
 claim never uses Outline.accept except [suggested_card.Offer, Pile, heading_pane.Waiting]
+
+// A paste has no other way in, so none gets round the question about repeats.
+claim never uses Outline.add_note except [repeats.add_pasted, Sample.outline]
 
 view Page() {
   <div class="app" on.keydown={commands.press(event)}>

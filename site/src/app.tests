@@ -12,14 +12,15 @@ test "pasted notes go on the pile, and are still there after a reload" {
   expect tab.texts(css(".pile h2")) == ["To sort 3"]
 }
 
-test "notes that are pasted again are left out, unless they're wanted" {
+test "notes that are pasted again are left out or added, as the person says" {
   tab = open_tab("/")
   tab.type("Call notes", "Flat\nDim")
   tab.click("Add 2 notes")
   tab.click("Paste notes")
   tab.type("Call notes", "Flat\nDim")
+  tab.click("I've pasted some of these before")
   expect tab.is_disabled("Add 0 notes")
-  tab.click("Leave out the 2 that I already have")
+  tab.click("These are all new calls")
   tab.click("Add 2 notes")
   expect tab.texts(css(".pile .said")) == ["Flat", "Dim", "Flat", "Dim"]
 }

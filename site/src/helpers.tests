@@ -39,6 +39,9 @@ pub fn saved_work(tab: BrowserTab) -> Work {
   json.try_decode<Work>(saved) else panic("the saved work can be read")
 }
 
+// Saves work as another tab would.
+pub fn save_heard(tab: BrowserTab, work: Work) { tab.store(:unsent, "work", json.encode(work)) }
+
 // Saves work as another tab would, while this one is asleep and doesn't hear of it.
 pub fn save_unheard(tab: BrowserTab, work: Work) {
   tab.store(:unsent, "work", json.encode(work), is_heard: false)

@@ -1,6 +1,9 @@
 // Pasting notes that have the same words as notes that are there already.
+import random { Rng }
 import test_tabs { BrowserTab, css, open_tab, role }
-import ./helpers { counted, open_saved, open_with, save_unheard, saved_work }
+import ./helpers {
+  change_unheard, counted, open_saved, open_with, save_heard, save_unheard, saved_work,
+}
 import ./rules/helpers as building
 import ./rules/outline { Note, Outline }
 import ./rules/repeats { Answer }
@@ -88,41 +91,81 @@ test "a tab that hadn't heard of a repeat adds nothing, keeps the text and asks"
   expect saved_texts(tab).count(text => text == "Late parcel") == 2
 }
 
-// With so few, calls often have the same words.
-type Words = flat | dim | loud
-data Earlier { words: Words, is_placed: Bool, is_starred: Bool }
-type Month = List<Earlier> where 1 <= it.size <= 5
-type Calls = List<Words> where 1 <= it.size <= 6
+test "a tab that was asleep leaves out no more than it said that it would" {
+  tab = open_three()
+  paste(tab, ["Screen dim", "Late parcel", "No sound"])
+  tab.click(pasted_before)
+  change_unheard(tab, outline => { outline.add_note("Late parcel") })
+  tab.click("Add 2 notes")
+  expect saved_texts(tab).size == 4 and tab.is_visible("That leaves out 2 notes.")
+  tab.click("Add 1 note")
+  expect saved_texts(tab)[3..] == ["Late parcel", "No sound"]
+}
 
-test "any paste adds just the calls that the answer says, and leaves the notes that are there" (
-  month: Month,
-  calls: Calls,
-  answer: Answer,
-) {
-  set_time_limit(180s)
+test "an answer isn't kept for other text, or once the form has been closed" {
+  tab = open_three()
+  paste(tab, ["Screen dim"])
+  tab.press_in(pasted_before, "space")
+  expect tab.is_checked(pasted_before)
+  if each(true, false) {
+    tab.press_in("Call notes", "ctrl+a")
+    tab.paste("Call notes", "Won't charge")
+    expect tab.value("Call notes") == "Won't charge"
+  } else {
+    tab.click("Cancel")
+    tab.click("Paste notes")
+  }
+
+  expect awaits_answer(tab)
+}
+
+// With so few wordings, calls often have the same one.
+fn draw_calls(edit rng: Rng) -> List<Text> {
+  List.filled_by(rng.between(1, 5), _ => Text(["Flat", "Dim", "Loud"][rng.below(3)]))
+}
+
+fn draw_month(edit rng: Rng) -> Outline {
   var outline = Outline()
   battery = building.add_heading(edit outline, "Battery")
-  for call in month {
-    id = outline.add_note(call.words.name)
-    if call.is_placed { outline.place([id], battery) }
-    outline.set_starred(id, call.is_starred)
+  for text in draw_calls(edit rng) {
+    id = outline.add_note(text)
+    if rng.chance(0.5) { outline.place([id], battery) }
+    outline.set_starred(id, rng.chance(0.5))
   }
 
-  var expected = calls.map(words => Text(words.name))
-  tab = open_saved(Work { outline })
-  paste(tab, expected)
-  is_asked = month.any(call => calls.has(call.words))
-  expect awaits_answer(tab) == is_asked
-  if is_asked { tab.click(answer.label) }
-  if answer == :pasted_before {
-    // Each note that's there crosses off the first that's like it.
-    for call in month {
-      if expected.find(call.words.name) is some(at) { expected.remove(at) }
+  outline
+}
+
+// The cases are drawn here, in one tab, since opening Chromium for each would take minutes.
+test "any paste adds just the calls that the answer says, and leaves the notes that are there" {
+  set_time_limit(180s)
+  var rng = random.new(1)
+  tab = open_three()
+  for round in 0..30 {
+    (outline, calls, answer) = (draw_month(edit rng), draw_calls(edit rng), Answer.all[round % 2])
+    there = outline.notes.values()
+    save_heard(tab, Work { outline })
+    paste(tab, calls)
+    is_asked = there.any(note => calls.has(note.text))
+    expect awaits_answer(tab) == is_asked
+    if is_asked { tab.click(answer.label) }
+
+    var expected = copy calls
+    if answer == :pasted_before {
+      // Each note that's there crosses off the first that's like it.
+      for note in there {
+        if expected.find(note.text) is some(at) { expected.remove(at) }
+      }
     }
-  }
 
-  button = "Add {expected.size.with_noun("note", "notes")}"
-  if expected.is_empty() { expect tab.is_disabled(button) } else { tab.click(button) }
-  expect saved_work(tab).outline.notes.values()
-    == outline.notes.values() + expected.map(text => Note { text })
+    if expected.is_empty() {
+      expect tab.is_disabled("Add 0 notes")
+      tab.type("Call notes", "")
+      tab.click("Cancel")
+    } else {
+      tab.click("Add {expected.size.with_noun("note", "notes")}")
+    }
+
+    expect saved_work(tab).outline.notes.values() == there + expected.map(text => Note { text })
+  }
 }

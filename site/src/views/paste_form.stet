@@ -1,68 +1,59 @@
-import storage
-import widgets/toasts
 import ../rules/pasting { Layout }
-import ../rules/repeats
-import ../state/desk
-
-// This outlasts the form, so that closing it or reloading by mistake loses nothing.
-live draft = storage.slot("pasted", Text(""), area: :tab)
-live pasted = @draft.value
+import ../rules/repeats { Answer }
+import ../state/adding
 
 // Takes a heap of text, and shows how it will be cut up before adding it.
-pub view PasteForm(on.done, children: view()) {
-  var chosen: Layout? = none
-  var skips_repeats = true
-
-  live layout = @chosen else pasting.guess_layout(@pasted)
-  live found = pasting.notes_in(@pasted, @layout)
-  live there = desk.outline.notes.map((_, note) => note.text)
-  live fresh = repeats.notes_to_add(@found, @there, :pasted_before) else []
-  live adding = if @skips_repeats { @fresh } else { @found }
-
-  fn add() {
-    desk.catch_up()
-    texts = @adding
-    if texts.is_empty() { return }
-    desk.change(work => for text in texts { work.outline.add_note(text) })
-    @draft.set("")
-    toasts.show("Added {texts.size.with_noun("note", "notes")}.")
-    on.done()
-  }
-
-  <form on.submit={add()}>
+pub view PasteForm(children: view()) {
+  <form on.submit={adding.add()}>
     <textarea
       aria-label="Call notes"
       placeholder="Battery is flat by lunchtime.\nEarbuds won't pair with her phone.\nOne note on each line, in any language…"
       autofocus
-      value={@pasted}
-      on.input={@draft.set(value)}
+      value={adding.pasted}
+      on.input={adding.set_pasted(value)}
     ></textarea>
-    if not @found.is_empty() {
+    if not adding.found.is_empty() {
       <div class="row">
         <label class="layout">
           "A note is"
-          <select value={@layout} on.change={@chosen = value}>
+          <select value={adding.layout} on.change={adding.set_layout(value)}>
             for option in Layout.all { <option value={option.name}>{option.label}</option> }
           </select>
         </label>
-        <p class="first muted">"The first: " <q>{@found[0]}</q></p>
+        <p class="first muted">"The first: " <q>{adding.found[0]}</q></p>
       </div>
     }
-    if @fresh.size < @found.size {
-      <label>
-        <input type="checkbox" checked={edit @skips_repeats}/>
-        "Leave out the {@found.size - @fresh.size} that I already have"
-      </label>
-    }
+    if adding.repeat_count > 0 { <RepeatsQuestion/> }
     <footer>
       children()
-      <button class="primary" disabled={@adding.is_empty()}>
-        if @found.is_empty() {
-          "Add notes"
+      <button class="primary" disabled={adding.to_add?.is_empty() else true}>
+        if adding.to_add is some(texts) and not adding.found.is_empty() {
+          "Add {texts.size.with_noun("note", "notes")}"
         } else {
-          "Add {@adding.size.with_noun("note", "notes")}"
+          "Add notes"
         }
       </button>
     </footer>
   </form>
+}
+
+view RepeatsQuestion() {
+  <fieldset>
+    <legend>"You already have notes with some of these words. Which is it?"</legend>
+    for answer in Answer.all {
+      <label>
+        <input
+          type="radio"
+          name="answer"
+          aria-describedby={if answer == :pasted_before { some("left-out") } else { none }}
+          checked={adding.answer == answer}
+          on.change={adding.set_answer(answer)}
+        />
+        {answer.label}
+      </label>
+    }
+    <small id="left-out" class="left-out muted">
+      "That leaves out {adding.repeat_count.with_noun("note", "notes")}."
+    </small>
+  </fieldset>
 }

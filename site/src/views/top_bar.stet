@@ -1,14 +1,13 @@
 import icons { Icon }
 import widgets/dialog
 import widgets/tabs
+import ../state/adding
 import ../state/desk
 import ../state/screens { Screen }
 import ./paste_form { PasteForm }
 import ./work_menu { WorkMenu }
 
 pub view TopBar() {
-  var is_pasting = false
-
   <header class="top-bar">
     <span class="name">
       <Icon name={icons.message_square_quote}/>
@@ -45,17 +44,21 @@ pub view TopBar() {
         <Icon name={icons.redo_2}/>
       </button>
       if not desk.is_blank {
-        <button aria-label="Paste notes" on.click={@is_pasting = true}>
+        <button aria-label="Paste notes" on.click={adding.set_dialog(true)}>
           <Icon name={icons.clipboard_paste}/><span class="wide-only">"Paste notes"</span>
         </button>
       }
       <WorkMenu/>
     </div>
-    if @is_pasting {
-      <dialog.Dialog class="roomy" aria-label="Paste more notes" on.close={@is_pasting = false}>
+    if adding.shows_dialog {
+      <dialog.Dialog
+        class="roomy"
+        aria-label="Paste more notes"
+        on.close={adding.set_dialog(false)}
+      >
         <h2>"Paste more notes"</h2>
-        <PasteForm on.done={@is_pasting = false}>
-          <button type="button" on.click={@is_pasting = false}>"Cancel"</button>
+        <PasteForm>
+          <button type="button" on.click={adding.set_dialog(false)}>"Cancel"</button>
         </PasteForm>
       </dialog.Dialog>
     }

@@ -1,0 +1,56 @@
+// The paste that's being made ready. The first screen's form and the dialog's share it, since
+// another tab's notes can take the first screen away.
+import storage
+import widgets/toasts
+import ../rules/pasting { Layout }
+import ../rules/repeats { Answer }
+import ./desk
+
+// What the person has said about this paste, and no other.
+data Choices { layout: Layout? = none, answer: Answer? = none }
+
+var choices = Choices {}
+pub var shows_dialog = false
+
+// This outlasts the form, so that closing it or reloading by mistake loses nothing.
+live draft = storage.slot("pasted", Text(""), area: :tab)
+live there = repeats.texts_in(desk.outline)
+
+pub live pasted = @draft.value
+pub live layout = @choices.layout else pasting.guess_layout(@pasted)
+pub live answer = @choices.answer
+pub live found = pasting.notes_in(@pasted, @layout)
+pub live repeat_count = @found.size - repeats.unmatched(@found, @there).size
+pub live to_add = repeats.notes_to_add(@found, @there, @answer)
+
+pub fn set_dialog(is_shown: Bool) {
+  @shows_dialog = is_shown
+  @choices = Choices {}
+}
+
+// Other text may be another paste, so an answer only stands for the text that it was given for.
+pub fn set_pasted(text: Str) {
+  @draft.set(text)
+  @choices.answer = none
+  if text.is_blank() { @choices = Choices {} }
+}
+
+pub fn set_layout(layout: Layout) { @choices.layout = layout }
+
+pub fn set_answer(answer: Answer) { @choices.answer = answer }
+
+// Adds the notes that the form shows, unless another tab's changes have made that wrong.
+pub fn add() {
+  shown = copy (@to_add else return)
+  desk.catch_up()
+  if @to_add != shown {
+    @shows_dialog = not desk.is_blank
+    return toasts.show("Nothing was added, as another tab has changed your notes. Check again.")
+  }
+
+  if shown.is_empty() { return }
+  desk.change(work => repeats.add_pasted(edit work.outline, @found, @answer))
+  set_pasted("")
+  set_dialog(false)
+  toasts.show("Added {shown.size.with_noun("note", "notes")}.")
+}
