@@ -1,5 +1,7 @@
 // Choosing which column of a pasted spreadsheet has the notes.
+import random
 import test_tabs { BrowserTab, css, open_tab, role }
+import ./helpers { open_with, saved_work }
 
 with test_tabs
 
@@ -42,4 +44,45 @@ test "a row that's blank in the chosen column makes no note, and is owned up to"
   expect tab.texts(css(".blanks")) == ["1 row is blank in this column, and makes no note."]
   tab.click("Add 2 notes")
   expect tab.texts(css(".pile .said")) == ["充電できない", "音が途切れる"]
+}
+
+// The cases are drawn here, in one tab, since opening Chromium for each would take minutes.
+test "any column of any spreadsheet can be taken, and gives just its own cells" {
+  set_time_limit(180s)
+  var rng = random.new(1)
+  tab = open_with(["Flat"])
+  for round in 0..24 {
+    (width, height, has_titles) = (rng.between(2, 4), rng.between(2, 5), round % 2 == 0)
+
+    // No two cells are alike, except blank ones, and no row is all blank.
+    rows = List.filled_by(height, y => List.filled_by(width, x => {
+      is_blank = x != y % width and rng.chance(0.3)
+      if is_blank { Text("") } else { "{round}.{y}.{x}{" word".repeat(rng.below(4))}" }
+    }))
+
+    chosen = rng.below(width)
+    cells = rows[if has_titles { 1 } else { 0 }..].map(row => row[chosen])
+    (notes, blanks) = (cells.filter(cell => cell != ""), cells.count(cell => cell == ""))
+
+    before = saved_work(tab).outline.notes.map((_, note) => note.text)
+    tab.click("Paste notes")
+    tab.paste("Call notes", rows.map(row => row.join("\t")).join("\n"))
+    tab.type("A note is", "Each spreadsheet row")
+    expect tab.count(css(".column")) == width and not tab.is_checked(titles_box)
+    tab.click(css(".column:nth-of-type({chosen + 1}) input"))
+    if has_titles { tab.click(titles_box) }
+
+    expect first_note(tab) == (notes.first() else "")
+    expect tab.texts(css(".blanks")).map(text => text.cut(' ').0.to_int())
+      == if blanks == 0 { [] } else { [some(blanks)] }
+    if notes.is_empty() {
+      expect tab.is_disabled("Add notes")
+      tab.type("Call notes", "")
+      tab.click("Cancel")
+    } else {
+      tab.click("Add {notes.size.with_noun("note", "notes")}")
+    }
+
+    expect saved_work(tab).outline.notes.map((_, note) => note.text) == before + notes
+  }
 }
