@@ -10,8 +10,8 @@ has only been tried in Chromium.
 ## Using it
 
 1. **Paste** the notes, or try a sample month in English or Japanese. A note can be a line, a
-   paragraph, or a spreadsheet row, of which the wordiest column is taken. Rows are guessed only if
-   they all have as many cells. What's in the box outlasts a reload, but not closing the tab.
+   paragraph, or one column of a spreadsheet row. Rows are guessed only if they all have as many
+   cells. What's in the box outlasts a reload, but not closing the tab.
 2. **Drag** a few under headings of your own, and drag headings into each other to nest them.
    A note that's dropped back in its own list stays put. Without a mouse, tick notes and press M.
    Press ? for the other keys.
@@ -27,6 +27,14 @@ what was learned goes with the notes. Undo goes back 100 steps, until a reload o
 another tab.
 
 ## Pasting
+
+**Columns.** For spreadsheet rows, the form lists the columns with a sample of each, and starts at the
+wordiest. If the text is altered so that the chosen column has gone, it returns to the wordiest.
+- With "The first row is column titles" ticked, that row names the columns, makes no note, and doesn't
+  count towards the wordiest. A column with a blank title keeps its number.
+- A row that's blank in the chosen column makes no note, and the form says how many there are. One
+  that's blank all the way across isn't a row, so it's neither counted nor taken for the titles.
+- The choices start afresh after adding, emptying the box, closing the form or a reload.
 
 **Repeats.** Words can't tell a new call from a repeated paste. So if a pasted note has exactly the
 text of one that's there, sorted or not, the form asks which it is, and adds nothing until it's told.
@@ -48,14 +56,12 @@ Identical notes within one paste are separate calls.
 2. **May the words of unsorted notes affect a suggestion?** Their suggestions never do, but they help
    to say which words are rare. With the other unsorted notes deleted, 7 of the samples' 94 would get
    a different answer. Going by placed notes alone would leave little to go on at first.
-3. **Should the person choose a spreadsheet's column?** A column of long product names can outweigh
-   short notes, and a row of column titles becomes a note. The form shows the first note as a check.
-4. **May two headings side by side have one name?** Typing such a name is refused, but moving or
+3. **May two headings side by side have one name?** Typing such a name is refused, but moving or
    removing a heading can bring two together. They stay separate, and could be merged instead.
-5. **How loosely should a theme match?** It ignores regular plurals, and -ing, -ed, -er and -e. So
+4. **How loosely should a theme match?** It ignores regular plurals, and -ing, -ed, -er and -e. So
    "charger" also counts "charging", while "drop" misses "dropped" and "TV" misses "TVs". A phrase
    that's cut by a line break is missed.
-6. **Do two tabs need a lock?** If both save within about 5 ms, one change can be lost. The page only
+5. **Do two tabs need a lock?** If both save within about 5 ms, one change can be lost. The page only
    saves when a person acts, so one person is unlikely to meet that.
 
 ## The rules
@@ -121,6 +127,11 @@ the quotations back.
 - Checked by the compiler: apart from building a sample, no other code adds a note to an outline.
 - Only tested: that the form passes on the notes and the answer that it shows, the number that it says
   are left out, and that an answer isn't kept for another paste.
+
+**A spreadsheet's notes come from the column that's chosen.**
+- Proved: each of a column's cells is either a note or counted as blank.
+- Only tested: cutting the text into columns, the titles, which is the wordiest, and that the form
+  takes the one that's chosen.
 
 **Pasting never moves, rewrites or removes a note that's there.**
 - Proved: adding a paste leaves each note that's there, and every heading, as it was.

@@ -1,7 +1,8 @@
 // Choosing which column of a pasted spreadsheet has the notes.
 import random
 import test_tabs { BrowserTab, css, open_tab, role }
-import ./helpers { open_with, saved_work }
+import ./helpers { open_with, save_unheard, saved_work }
+import ./state/desk { Work }
 
 with test_tabs
 
@@ -46,6 +47,111 @@ test "a row that's blank in the chosen column makes no note, and is owned up to"
   expect tab.texts(css(".pile .said")) == ["充電できない", "音が途切れる"]
 }
 
+test "each column has a sample, and the arrow keys choose among them" {
+  tab = open_form(log)
+  tab.press_in(titles_box, "space")
+  expect tab.texts(css(".sample")) == [
+    "2027-01-04 · 2027-01-05",
+    "Won't charge · No sound",
+    "Advised a reset, and logged the case · Sent a replacement under warranty",
+  ]
+  tab.press("tab")
+  tab.press("up")
+  expect tab.is_checked(role(:radio, "Note")) and first_note(tab) == "Won't charge"
+}
+
+test "titles don't count towards the wordiest, and don't move a column that was chosen" {
+  is_chosen = each(true, false)
+  tab = open_form("Ticket number, as it was logged\t\n17\tDim")
+  expect tab.is_checked("Column 1")
+  if is_chosen { tab.click("Column 1") }
+  tab.click(titles_box)
+  expect tab.texts(css(".column .name")) == ["Ticket number, as it was logged", "Column 2"]
+  expect first_note(tab) == if is_chosen { "17" } else { "Dim" }
+}
+
+fn replace_text(tab: BrowserTab, text: Str) {
+  tab.press_in("Call notes", "ctrl+a")
+  tab.paste("Call notes", text)
+  expect tab.value("Call notes") == text
+}
+
+test "a chosen column outlasts changes to the text, until it has gone" {
+  tab = open_form("1\tFlat by noon\tAl")
+  tab.click("Column 3")
+  replace_text(tab, "1\tFlat by noon\tAl\n2")
+  replace_text(tab, "1\tFlat by noon\tAl\n2\tDim\tBo")
+  expect tab.is_checked("Column 3") and first_note(tab) == "Al"
+  replace_text(tab, "Flat by noon\t1")
+  expect tab.is_checked("Column 1") and first_note(tab) == "Flat by noon"
+  replace_text(tab, "Flat by noon\t1\tAl")
+  expect tab.is_checked("Column 1")
+}
+
+test "choices that leave no notes can be taken back" {
+  tab = open_form("Flat\t\t17")
+  tab.click("Column 2")
+  expect tab.is_disabled("Add notes") and tab.count(css(".blanks")) == 1
+  tab.click("Column 1")
+  tab.click(titles_box)
+  expect tab.is_disabled("Add notes") and tab.count(css(".blanks")) == 0
+  tab.click(titles_box)
+  expect tab.is_enabled("Add 1 note")
+}
+
+test "the titles and the column only apply to rows, and one column needs no list" {
+  tab = open_form(log)
+  tab.click("Column 1")
+  tab.click(titles_box)
+  tab.type("A note is", "Each line")
+  expect tab.is_visible("Add 3 notes") and first_note(tab).ends_with("Outcome")
+  expect not tab.is_visible(titles_box) and tab.count(css(".column")) == 0
+
+  tab.type("Call notes", "")
+  tab.paste("Call notes", "Note\nDim")
+  tab.type("A note is", "Each spreadsheet row")
+  tab.click(titles_box)
+  expect tab.count(css(".column")) == 0 and first_note(tab) == "Dim"
+}
+
+test "the question about repeats follows the choices, and the next paste starts afresh" {
+  tab = open_with(["Note"])
+  tab.click("Paste notes")
+  tab.paste("Call notes", log)
+  expect tab.is_enabled("Add 3 notes")
+  tab.click("Column 2")
+  expect tab.is_visible("That leaves out 1 note.") and tab.is_disabled("Add notes")
+  tab.click(titles_box)
+  expect not tab.is_visible("These are all new calls")
+  tab.click("Add 2 notes")
+
+  tab.click("Paste notes")
+  tab.paste("Call notes", log)
+  expect tab.is_checked("Column 3") and not tab.is_checked(titles_box)
+}
+
+test "the choices are kept when another tab's notes take the first screen away" {
+  tab = open_form(log)
+  tab.click("Column 2")
+  tab.click(titles_box)
+  var theirs = Work {}
+  theirs.outline.add_note("No sound")
+  save_unheard(tab, theirs)
+  tab.click("Add 2 notes")
+  tab.click("I've pasted some of these before")
+  tab.click("Add 1 note")
+  expect tab.texts(css(".pile .said")) == ["No sound", "Won't charge"]
+}
+
+test "a wide spreadsheet's form fits a phone" {
+  tab = open_with(["Flat"])
+  tab.resize(360, 740)
+  tab.click("Paste notes")
+  tab.paste("Call notes", "{"A long title of a column\t".repeat(20)}\n{"Flat\t".repeat(20)}")
+  tab.click(titles_box)
+  expect not tab.overflows_horizontally(css("dialog"))
+}
+
 // The cases are drawn here, in one tab, since opening Chromium for each would take minutes.
 test "any column of any spreadsheet can be taken, and gives just its own cells" {
   set_time_limit(180s)
@@ -56,7 +162,7 @@ test "any column of any spreadsheet can be taken, and gives just its own cells" 
 
     // No two cells are alike, except blank ones, and no row is all blank.
     rows = List.filled_by(height, y => List.filled_by(width, x => {
-      is_blank = x != y % width and rng.chance(0.3)
+      is_blank = x != y % width and rng.chance(0.5)
       if is_blank { Text("") } else { "{round}.{y}.{x}{" word".repeat(rng.below(4))}" }
     }))
 

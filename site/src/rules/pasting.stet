@@ -15,14 +15,20 @@ pub fn guess_layout(pasted: Str) -> Layout {
   if is_table and notes_in(pasted, :rows) != notes_in(pasted, :lines) { :rows } else { :lines }
 }
 
+// Of rows, this takes the column that the form starts at.
 pub fn notes_in(pasted: Str, layout: Layout) -> List<Text> {
   text = with_plain_line_breaks(pasted)
-  pieces = match layout {
+  notes_among(match layout {
     :lines => text.lines().map(line => Text(line))
     :paragraphs => paragraphs(text)
-    :rows => wordiest_column(text)
-  }
+    :rows => {
+      columns = columns_in(pasted, false)
+      if wordiest(columns) is some(at) { columns[at].cells } else { [] }
+    }
+  })
+}
 
+fn notes_among(pieces: [Text]) -> List<Text> {
   pieces.filter(piece => not piece.is_blank()).map(piece => Text(unicode.trim(piece)))
 }
 
@@ -37,12 +43,44 @@ fn paragraphs(text: Str) -> List<Text> {
   found
 }
 
-// The other columns are taken to be dates, names and ticket numbers.
-fn wordiest_column(text: Str) -> List<Text> {
-  rows = rows_in(text)
+// It has a cell for each row but that of the titles.
+pub data Column { name: Text, cells: List<Text> }
+
+pub fn Column.notes(self) -> List<Text> {
+  // No row goes missing without the form saying so.
+  claim result.size + @blank_count() == @cells.size
+
+  notes_among(@cells)
+}
+
+pub fn Column.blank_count(self) -> Int { @cells.count(cell => cell.is_blank()) }
+
+// The start of its text, to know it by.
+pub fn Column.sample(self) -> Text {
+  var notes = @notes()
+  notes.truncate(3)
+  notes.join(" · ")
+}
+
+pub fn columns_in(pasted: Str, has_titles: Bool) -> List<Column> {
+  var rows = rows_in(with_plain_line_breaks(pasted))
   width = rows.map(row => row.size).max() else 0
-  columns = List.filled_by(width, i => rows.map(row => Text(row.get(i) else "")))
-  columns.max_by(cells => (cells.sum(wordiness), cells.sum(cell => cell.size))) else []
+  titles: List<Text> = if has_titles and not rows.is_empty() { rows.remove(0) } else { [] }
+  List.filled_by(width, at => {
+    title = unicode.trim(titles.get(at) else "")
+    Column {
+      name: if title.is_blank() { "Column {at + 1}" } else { title },
+      cells: rows.map(row => Text(row.get(at) else "")),
+    }
+  })
+}
+
+// The other columns are likelier to be dates, names and ticket numbers.
+pub fn wordiest(columns: [Column]) -> Int? {
+  List.filled_by(columns.size, at => Int(at)).max_by(at => {
+    cells = columns[at].cells
+    (cells.sum(wordiness), cells.sum(cell => cell.size))
+  })
 }
 
 // A wide letter, such as a kanji, says more than a Latin one.

@@ -73,3 +73,23 @@ test "plain lines come back exactly, though some have tabs" (calls: Calls) {
   lines = calls.map(call => spelled(call.said).replace("\n", " ")) + ["No tab here"]
   expect as_guessed(lines.join("\n")) == lines
 }
+
+// Rows may be of different lengths, and a cell that's none is blank.
+type Row = List<Piece?> where it.size <= 4
+type Sheet = List<Row> where it.size <= 5
+
+test "every column comes back exactly, under its title" (sheet: Sheet, has_titles: Bool) {
+  written = sheet.map(row => row.map(cell => Text(cell?.text else "")))
+  pasted = written.map(row => row.map(cell => as_cell(cell)).join("\t")).join("\n")
+  rows = written.filter(row => row.any(cell => cell != ""))
+
+  columns = columns_in(pasted, has_titles)
+  expect columns.size == (rows.map(row => row.size).max() else 0)
+  for at, column in columns {
+    var cells = rows.map(row => Text(row.get(at) else ""))
+    title = if has_titles { cells.remove(0) } else { Text("") }
+    expect column.name == if title == "" { "Column {at + 1}" } else { title }
+    expect column.notes() == cells.filter(cell => cell != "")
+    expect column.blank_count() == cells.count(cell => cell == "")
+  }
+}

@@ -2,12 +2,17 @@
 // another tab's notes can take the first screen away.
 import storage
 import widgets/toasts
-import ../rules/pasting { Layout }
+import ../rules/pasting { Column, Layout }
 import ../rules/repeats { Answer }
 import ./desk
 
 // What the person has said about this paste, and no other.
-data Choices { layout: Layout? = none, answer: Answer? = none }
+data Choices {
+  layout: Layout? = none,
+  has_titles: Bool = false,
+  column: Int? = none,
+  answer: Answer? = none,
+}
 
 var choices = Choices {}
 pub var shows_dialog = false
@@ -18,8 +23,21 @@ live there = repeats.texts_in(desk.outline)
 
 pub live pasted = @draft.value
 pub live layout = @choices.layout else pasting.guess_layout(@pasted)
+pub live has_titles = @choices.has_titles
 pub live answer = @choices.answer
-pub live found = pasting.notes_in(@pasted, @layout)
+
+// Only spreadsheet rows have columns.
+pub live columns = if @layout == :rows {
+  pasting.columns_in(@pasted, @has_titles)
+} else {
+  List<Column>()
+}
+
+pub live column_at = @choices.column else pasting.wordiest(@columns) else 0
+live column = @columns.get(@column_at)
+pub live blank_count = @column?.blank_count() else 0
+
+pub live found = @column?.notes() else pasting.notes_in(@pasted, @layout)
 pub live repeat_count = @found.size - repeats.unmatched(@found, @there).size
 pub live to_add = repeats.notes_to_add(@found, @there, @answer)
 
@@ -28,14 +46,23 @@ pub fn set_dialog(is_shown: Bool) {
   @choices = Choices {}
 }
 
-// Other text may be another paste, so an answer only stands for the text that it was given for.
 pub fn set_pasted(text: Str) {
   @draft.set(text)
+
+  // Other text may be another paste, so an answer only stands for the text that it was given for.
   @choices.answer = none
+  if @choices.column is some(at) and at >= pasting.columns_in(text, false).size {
+    @choices.column = none
+  }
+
   if text.is_blank() { @choices = Choices {} }
 }
 
 pub fn set_layout(layout: Layout) { @choices.layout = layout }
+
+pub fn set_has_titles(has_titles: Bool) { @choices.has_titles = has_titles }
+
+pub fn set_column(at: Int) { @choices.column = at }
 
 pub fn set_answer(answer: Answer) { @choices.answer = answer }
 

@@ -12,7 +12,7 @@ pub view PasteForm(children: view()) {
       value={adding.pasted}
       on.input={adding.set_pasted(value)}
     ></textarea>
-    if not adding.found.is_empty() {
+    if not adding.pasted.is_blank() {
       <div class="row">
         <label class="layout">
           "A note is"
@@ -20,8 +20,11 @@ pub view PasteForm(children: view()) {
             for option in Layout.all { <option value={option.name}>{option.label}</option> }
           </select>
         </label>
-        <p class="first muted">"The first: " <q>{adding.found[0]}</q></p>
+        if adding.found.first() is some(first) {
+          <p class="first muted">"The first: " <q>{first}</q></p>
+        }
       </div>
+      if adding.layout == :rows { <ColumnChoice/> }
     }
     if adding.repeat_count > 0 { <RepeatsQuestion/> }
     <footer>
@@ -35,6 +38,50 @@ pub view PasteForm(children: view()) {
       </button>
     </footer>
   </form>
+}
+
+view ColumnChoice() {
+  blanks = adding.blank_count
+
+  <div class="sheet">
+    <label>
+      <input
+        type="checkbox"
+        checked={adding.has_titles}
+        on.change={adding.set_has_titles(checked)}
+      />
+      "The first row is column titles"
+    </label>
+    if adding.columns.size > 1 {
+      <fieldset>
+        <legend>"Which column has the notes?"</legend>
+        for at, column in adding.columns key at {
+          <label class="column">
+            // Unlike a change, a click also makes a choice of the column that it starts at.
+            <input
+              type="radio"
+              name="column"
+              aria-label={column.name}
+              aria-describedby="sample-{at}"
+              checked={at == adding.column_at}
+              on.click={adding.set_column(at)}
+            />
+            <span class="name">{column.name}</span>
+            <span class="sample muted" id="sample-{at}">{column.sample()}</span>
+          </label>
+        }
+      </fieldset>
+    }
+    if blanks > 0 {
+      <p class="blanks muted" role="status">
+        if blanks == 1 {
+          "1 row is blank in this column, and makes no note."
+        } else {
+          "{blanks} rows are blank in this column, and make no notes."
+        }
+      </p>
+    }
+  </div>
 }
 
 view RepeatsQuestion() {
