@@ -1,5 +1,10 @@
-import test_tabs { open_tab }
-import ./helpers { add_heading, counted, open_copy, open_sample, paste_one_more }
+import test_tabs { BrowserTab, open_tab }
+import ./helpers {
+  add_heading, choose_from_menu, counted, open_copy, open_sample, open_saved, paste_one_more,
+}
+import ./rules/helpers as building
+import ./rules/outline { Outline }
+import ./state/desk { Work }
 
 with test_tabs
 
@@ -12,6 +17,37 @@ test "a saved copy brings back the work in another browser" {
   other.resize(1360, 900)
   open_copy(other, tab.downloads()[0].text())
   expect counted(other) == counted(tab) and other.is_visible("47 of 110 sorted")
+}
+
+fn report_text(tab: BrowserTab) -> Text {
+  tab.click("Download the report")
+  tab.downloads().last()?.text() else panic("the report is downloaded")
+}
+
+test "a saved copy brings back the themes, the title and the report's options" {
+  var outline = Outline()
+  battery = building.add_heading(edit outline, "Battery")
+  screen = building.add_heading(edit outline, "Screen")
+  building.file_under(edit outline, battery, ["Flat since the update"])
+  building.file_under(edit outline, screen, ["Dim since the update"])
+  tab = open_saved(Work { outline })
+  tab.type("A theme of your own", "update")
+  tab.click("Follow")
+  tab.click("Report")
+  tab.type("Title", "January")
+  tab.type("Quotations for each heading", "1")
+  tab.click("Largest first")
+  tab.click("Show subheadings")
+  choose_from_menu(tab, "Save a copy")
+
+  other = open_tab("/", browser: "home")
+  other.resize(1360, 900)
+  open_copy(other, tab.downloads()[0].text())
+  other.click("Report")
+  expect other.value("Title") == "January" and other.value("Quotations for each heading") == "1"
+  expect not other.is_checked("Largest first") and not other.is_checked("Show subheadings")
+  text = report_text(other)
+  expect text == report_text(tab) and text.ends_with("update: 2 notes (Battery 1, Screen 1)\n")
 }
 
 test "a file that isn't a sound copy is refused" {
