@@ -145,6 +145,11 @@ the quotations back.
 - Only tested: the scores themselves, including that a parent's name favors none of its children, and
   that the page's buttons offer and accept that home.
 
+**A saved copy brings back all the work.**
+- Proved: renumbering a copy's outline keeps every note's text, in order.
+- Only tested: the headings, each note's heading and star, the followed themes, the title and the
+  report's options.
+
 Everything else is only tested, including dragging, double clicks, saving, and whether the suggestions,
 splits and themes are any good. On each sample, at least three quarters of the unsorted notes get the
 answer that was written for them. But the samples are made up, and the thresholds were chosen with

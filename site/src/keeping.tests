@@ -1,9 +1,13 @@
+import json
 import test_tabs { BrowserTab, open_tab }
 import ./helpers {
   add_heading, choose_from_menu, counted, open_copy, open_sample, open_saved, paste_one_more,
+  save_heard, saved_work,
 }
 import ./rules/helpers as building
-import ./rules/outline { Outline }
+import ./rules/outline { NoteId, Outline }
+import ./rules/report { Options }
+import ./samples/samples { Sample }
 import ./state/desk { Work }
 
 with test_tabs
@@ -48,6 +52,39 @@ test "a saved copy brings back the themes, the title and the report's options" {
   expect not other.is_checked("Largest first") and not other.is_checked("Show subheadings")
   text = report_text(other)
   expect text == report_text(tab) and text.ends_with("update: 2 notes (Battery 1, Screen 1)\n")
+}
+
+// Whole values are drawn, so this covers any field that Work gains. They're given no notes, since
+// the first screen needs no Chromium.
+test "opening a copy brings back each of its settings, and keeps none from before" (
+  saved: Work,
+  before: Work,
+) {
+  copied = Work { ..saved, outline: Outline() }
+  tab = open_tab("/")
+  save_heard(tab, Work { ..before, outline: Outline() })
+  open_copy(tab, "\{\"what_customers_said\":{json.encode(copied)}}")
+  expect saved_work(tab) == copied
+}
+
+test "a copy that replaces another month is all of the work that was saved, apart from its ids" {
+  var work = Work {
+    outline: Sample.english.outline(),
+    themes: ["update", "cold weather"],
+    title: "January",
+    options: Options { quotes_each: 0, is_largest_first: false, has_subheadings: false },
+  }
+
+  work.outline.set_starred(NoteId(5), true)
+  tab = open_saved(work)
+  choose_from_menu(tab, "Save a copy")
+  save_heard(tab, Work { outline: Sample.japanese.outline(), themes: ["充電"], title: "May" })
+  open_copy(tab, tab.downloads()[0].text())
+  tab.click("Open")
+
+  opened = saved_work(tab)
+  expect building.contents(opened.outline) == building.contents(work.outline)
+  expect opened == Work { ..work, outline: opened.outline }
 }
 
 test "a file that isn't a sound copy is refused" {

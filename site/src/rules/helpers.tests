@@ -22,3 +22,14 @@ pub fn corpus_of(outline: Outline) -> Corpus { Corpus(outline.notes.map((_, note
 pub fn file_under(edit outline: Outline, heading: HeadingId, texts: [Text]) {
   for text in texts { outline.place([outline.add_note(text)], heading) }
 }
+
+// All that a person can see of an outline.
+pub fn contents(outline: Outline) -> (List<Text>, List<(Text, Text?, Bool)>) {
+  tree = outline.tree
+  (
+    (tree.below(none) + tree.headings.keys().sorted()).map(id => tree.path(id)),
+    outline.notes.map(
+      (_, note) => (note.text, note.home.map(id => tree.path(id)), note.is_starred)
+    ),
+  )
+}

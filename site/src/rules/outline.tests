@@ -1,5 +1,5 @@
 import ../samples/samples { Sample }
-import ./helpers { add_heading }
+import ./helpers { add_heading, contents }
 
 test "a suggestion that's out of date doesn't move a note that has been placed since" {
   var outline = Outline()
@@ -57,17 +57,6 @@ test "a split leaves a note that has since been moved elsewhere" {
 
   outline.split_off(screen, "Cracks", [crack, shard])
   expect outline.home(crack) == outline.tree.children(screen)[0] and outline.home(shard) == safety
-}
-
-// All that a person can see of an outline.
-fn contents(outline: Outline) -> (List<Text>, List<(Text, Text?, Bool)>) {
-  tree = outline.tree
-  (
-    (tree.below(none) + tree.headings.keys().sorted()).map(id => tree.path(id)),
-    outline.notes.map(
-      (_, note) => (note.text, note.home.map(id => tree.path(id)), note.is_starred)
-    ),
-  )
 }
 
 test "an outline is the same once it's renumbered, and doing it again doesn't inflate its ids" {
