@@ -47,22 +47,19 @@ Identical notes within one paste are separate calls.
 - If a tab finds, on Add, that another tab's changes alter what it would add, it adds nothing. It keeps
   the text, and shows the question or the new count.
 
-## Open questions
+## Other rules and limits
 
-1. **May a split move notes that were placed by hand?** The brief says that suggestions never do, and
-   also asks for splits, which are about just those notes. Here a split is a move that the person
-   makes. It's shown note by note, only the ticked notes move, and they only go one level down in the
-   same branch. Following a theme moves nothing.
-2. **May the words of unsorted notes affect a suggestion?** Their suggestions never do, but they help
-   to say which words are rare. With the other unsorted notes deleted, 7 of the samples' 94 would get
-   a different answer. Going by placed notes alone would leave little to go on at first.
-3. **May two headings side by side have one name?** Typing such a name is refused, but moving or
-   removing a heading can bring two together. They stay separate, and could be merged instead.
-4. **How loosely should a theme match?** It ignores regular plurals, and -ing, -ed, -er and -e. So
-   "charger" also counts "charging", while "drop" misses "dropped" and "TV" misses "TVs". A phrase
-   that's cut by a line break is missed.
-5. **Do two tabs need a lock?** If both save within about 5 ms, one change can be lost. The page only
-   saves when a person acts, so one person is unlikely to meet that.
+- **A split is the person's own move,** so it may move notes that were placed by hand. It's shown note
+  by note, only the ticked notes move, and they only go one level down in the same branch. Following a
+  theme moves nothing.
+- **Unsorted notes' words help to say which words are rare,** though their suggestions never affect
+  another. With the other unsorted notes deleted, 7 of the samples' 94 would get a different answer.
+- **Two headings that come to stand side by side with one name stay separate.** Typing such a name is
+  refused, but moving or removing a heading can bring two together.
+- **A theme ignores regular plurals, and -ing, -ed, -er and -e.** So "charger" also counts "charging",
+  while "drop" misses "dropped" and "TV" misses "TVs". A phrase that's cut by a line break is missed.
+- **Tabs have no lock.** If two save within about 5 ms, one change can be lost. The page only saves
+  when a person acts, so one person is unlikely to meet that.
 
 ## The rules
 
