@@ -31,3 +31,17 @@ test "a month of over a thousand notes is sorted and reported" with test_tabs {
   tab.click("Report")
   expect tab.texts(css(".top .tally")) == ["120", "110", "100", "90", "60"]
 }
+
+test "a spreadsheet of thousands of rows is matched against a busy month" with test_tabs {
+  set_time_limit(120s)
+  month = busy_month()
+  there = month.outline.notes.map((_, note) => note.text)
+  rows = (there + there).map(text => "2027-01-04\tTanaka\t{text}\tLogged the case\n")
+  tab = open_saved(month)
+  tab.click("Paste notes")
+  tab.paste("Call notes", "Date\tAgent\tNote\tOutcome\n{rows.join("")}")
+  tab.click("The first row is column titles")
+  tab.click("I've pasted some of these before")
+  tab.click("Add 1,100 notes")
+  expect tab.is_visible("470 of 2200 sorted")
+}

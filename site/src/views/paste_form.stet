@@ -77,7 +77,7 @@ view ColumnChoice() {
         if blanks == 1 {
           "1 row is blank in this column, and makes no note."
         } else {
-          "{blanks} rows are blank in this column, and make no notes."
+          "{blanks.with_commas()} rows are blank in this column, and make no notes."
         }
       </p>
     }
