@@ -121,7 +121,7 @@ the quotations back.
 - Proved: an answer is needed just when a pasted note has the text of one that's there. Without "I've
   pasted some of these before", nothing is left out. With it, the earliest with each text are, one for
   each that's there, and the rest are added in order, unsorted.
-- Checked by the compiler: apart from building a sample, no other code adds a note to an outline.
+- Checked by the compiler: only that code and the samples can call the method that adds a note.
 - Only tested: that the form passes on the notes and the answer that it shows, the number that it says
   are left out, and that an answer isn't kept for another paste.
 

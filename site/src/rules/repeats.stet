@@ -36,6 +36,7 @@ pub fn notes_to_add(pasted: [Text], there: [Text], answer: Answer?) -> List<Text
     }
   }
 
+  // It's the earliest with each text that are left out, and the rest keep their order.
   claim if result is some(added) and answer == Answer.pasted_before {
     added == beyond(pasted, there)
   }
@@ -76,13 +77,18 @@ pub fn unmatched(pasted: [Text], there: [Text]) -> List<Text> {
 pub fn texts_in(outline: Outline) -> List<Text> { outline.notes.values().map(note => note.text) }
 
 pub fn add_pasted(edit outline: Outline, pasted: [Text], answer: Answer?) {
-  spec added = notes_to_add(pasted, texts_in(old outline), answer) else []
-  claim outline.notes.values() == (old outline).notes.values() + added.map(text => Note { text })
+  spec there = (old outline).notes.values()
+  spec added = notes_to_add(pasted, there.map(note => note.text), answer) else []
+  claim outline.notes.values() == there + added.map(text => Note { text })
 
   // No note that's there is moved, rewritten or removed.
   claim every id, note in (old outline).notes { outline.notes.get(id) == note }
   claim identical(outline.tree, (old outline).tree)
 
   texts = notes_to_add(pasted, texts_in(outline), answer) else return
-  for text in texts { outline.add_note(text) }
+  for at, text in texts {
+    invariant outline.notes.values() == there + texts[..at].map(earlier => Note { text: earlier })
+
+    outline.add_note(text)
+  }
 }
