@@ -22,9 +22,37 @@ has only been tried in Chromium.
 4. **Look at Ideas** for headings that could be split, and themes that run across branches.
 5. **Print, copy or download the report.** It quotes starred notes first, and then typical ones.
 
-The ⋮ menu saves and opens copies, and starts the next month. That keeps the headings and themes, but
-what was learned goes with the notes. Undo goes back 100 steps, until a reload or a change in
-another tab.
+The ⋮ menu saves and opens copies, starts the next month, and forgets the last. Undo goes back 100
+steps, until a reload or a change in another tab.
+
+## Last month
+
+**Closing a month.** "Start the next month" keeps the headings and themes, and keeps the sorted notes,
+without their stars, as last month. Unsorted notes are dropped. Only one month is kept, and if nothing
+is sorted, the one that's there stays as it is.
+- The dialog gives both numbers, and warns if an older month will go. If another tab makes that untrue
+  while it's open, it asks again. So does "Forget last month".
+- Last month survives a reload, reaches other tabs and travels in a copy. "Start over" erases it, and
+  opening a copy replaces it. Work that was saved without one opens without one.
+- It counts as work even with no headings or notes left, so the first screen doesn't come back.
+
+**It teaches** its headings just as placed notes do, and adds to the words that they show. It plays no
+part in splits, proposed themes, the question about repeats or "Download the notes".
+
+**It follows the headings.** Its notes stay with a heading that's renamed or moved, and go to the parent
+of one that's removed.
+- Those directly under a removed top heading stop teaching, and are listed nowhere. They still count in
+  last month's total and its themes. Only Undo puts them back under a heading.
+- A heading's pane lists its branch's, folded away. They're ticked, dragged and moved like any note, to
+  another heading or a new one, and can go together with this month's.
+- They can't be starred, unsorted or deleted. So a selection that has one has no Delete, and can't go
+  back to be sorted.
+
+**The report compares** each heading's branch, as the outline stands now, and each followed theme.
+- A heading that was made since the month closed says "new heading", until its branch has one of last
+  month's notes. It goes by the heading and not its name, so one that's removed and made again is new.
+- With "Compare with last month" unticked, the report is just what it would be with no last month. The
+  box is ticked whenever it appears, and keeps its setting when one last month replaces another.
 
 ## Pasting
 
