@@ -62,6 +62,7 @@ wordiest. If the text is altered so that the chosen column has gone, it returns 
   count towards the wordiest. A column with a blank title keeps its number.
 - A row that's blank in the chosen column makes no note, and the form says how many there are. One
   that's blank all the way across isn't a row, so it's neither counted nor taken for the titles.
+- A long list of columns scrolls, so that Add and Cancel stay in view.
 - The choices start afresh after adding, emptying the box, closing the form or a reload.
 
 **Repeats.** Words can't tell a new call from a repeated paste. So if a pasted note has exactly the

@@ -152,6 +152,40 @@ test "a wide spreadsheet's form fits a phone" {
   expect not tab.overflows_horizontally(css("dialog"))
 }
 
+fn is_in_window(tab: BrowserTab, target: Str, height: F64 = 680.0) -> Bool {
+  box = tab.bounding_box(target)
+
+  // A dialog stops short of the window's edge.
+  box.y >= 0.0 and box.y + box.height <= height - 15.0
+}
+
+test "Add and Cancel stay in view with 16 columns, and each column can be reached" {
+  set_time_limit(120s)
+  is_first_screen = each(true, false)
+  tab = if is_first_screen { open_tab("/") } else { open_with(["Flat by noon"]) }
+  tab.resize(1280, 680)
+  if not is_first_screen { tab.click("Paste notes") }
+  start = "17\t".repeat(15)
+  tab.paste("Call notes", "{start}\n{"{start}Flat by noon\n".repeat(30)}")
+  expect tab.count(css(".column")) == 16
+  expect is_in_window(tab, css("footer .primary")) and is_in_window(tab, css(".blanks"))
+  if not is_first_screen {
+    expect is_in_window(tab, "Cancel") and is_in_window(tab, "These are all new calls")
+  }
+
+  tab.focus("Column 1")
+  for number in 2..=16 {
+    tab.press("down")
+    (column, list) = (tab.bounding_box("Column {number}"), tab.bounding_box(css(".choices")))
+    expect tab.is_checked("Column {number}") and list.y <= column.y < list.y + list.height
+    expect is_in_window(tab, css("footer .primary"))
+  }
+
+  // The browser's own bars may take some of the window.
+  tab.resize(1280, 500)
+  expect is_in_window(tab, css("footer .primary"), height: 500.0)
+}
+
 // The cases are drawn here, in one tab, since opening Chromium for each would take minutes.
 test "any column of any spreadsheet can be taken, and gives just its own cells" {
   set_time_limit(180s)

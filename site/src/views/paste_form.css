@@ -19,3 +19,28 @@ fieldset { min-width: 0; }
 .column { display: grid; grid-template-columns: auto minmax(0, 1fr) minmax(0, 2.5fr); }
 .sample { font-family: var(--font-quote); font-weight: normal; }
 .blanks { margin: 0; }
+
+/* The box and the list of columns share what the rest of the form leaves of the window. */
+form:has(.choices) textarea { min-height: 0; height: clamp(4rem, 50dvh - 17rem, 11rem); }
+
+.choices {
+  display: grid;
+  gap: 0.6rem;
+  max-height: max(8.5rem, 50dvh - 12.75rem, 100dvh - 41rem);
+  margin: -0.25rem;
+  padding: 0.25rem;
+  overflow-y: auto;
+}
+
+.column:has(:checked) { scroll-initial-target: nearest; }
+
+/* If the form still doesn't fit, its buttons stick to the edge of the dialog or the first screen. */
+footer {
+  position: sticky;
+  bottom: calc(-1 * var(--outer-padding, 1.5rem));
+  margin-bottom: -1rem;
+  padding-bottom: 1rem;
+  background: var(--outer-background, var(--popover));
+}
+
+input, select, .choices { scroll-margin-bottom: 4.5rem; }

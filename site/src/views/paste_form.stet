@@ -55,21 +55,23 @@ view ColumnChoice() {
     if adding.columns.size > 1 {
       <fieldset>
         <legend>"Which column has the notes?"</legend>
-        for at, column in adding.columns key at {
-          <label class="column">
-            // Unlike a change, a click also makes a choice of the column that it starts at.
-            <input
-              type="radio"
-              name="column"
-              aria-label={column.name}
-              aria-describedby="sample-{at}"
-              checked={at == adding.column_at}
-              on.click={adding.set_column(at)}
-            />
-            <span class="name">{column.name}</span>
-            <span class="sample muted" id="sample-{at}">{column.sample()}</span>
-          </label>
-        }
+        <div class="choices">
+          for at, column in adding.columns key at {
+            <label class="column">
+              // Unlike a change, a click also makes a choice of the column that it starts at.
+              <input
+                type="radio"
+                name="column"
+                aria-label={column.name}
+                aria-describedby="sample-{at}"
+                checked={at == adding.column_at}
+                on.click={adding.set_column(at)}
+              />
+              <span class="name">{column.name}</span>
+              <span class="sample muted" id="sample-{at}">{column.sample()}</span>
+            </label>
+          }
+        </div>
       </fieldset>
     }
     if blanks > 0 {

@@ -1,10 +1,12 @@
 .welcome {
+  --outer-padding: 2rem;
+  --outer-background: var(--slip);
   display: grid;
   grid-template-columns: repeat(auto-fit, minmax(min(24rem, 100%), 1fr));
   align-content: safe center;
   align-items: center;
   gap: 2rem 4rem;
-  padding: 2rem max(1.25rem, 50% - 35rem);
+  padding: var(--outer-padding) max(1.25rem, 50% - 35rem);
   overflow: auto;
 }
 
