@@ -23,13 +23,42 @@ pub fn file_under(edit outline: Outline, heading: HeadingId, texts: [Text]) {
   for text in texts { outline.place([outline.add_note(text)], heading) }
 }
 
+// The month that the tests of last month begin with.
+pub fn january() -> Outline {
+  var outline = Outline()
+  power = add_heading(edit outline, "Power")
+  battery = add_heading(edit outline, "Battery", parent: power)
+  charging = add_heading(edit outline, "Charging", parent: power)
+  screen = add_heading(edit outline, "Screen")
+  orders = add_heading(edit outline, "Orders")
+  file_under(edit outline, battery, ["Flat by noon", "Flat since the update"])
+  file_under(edit outline, charging, ["Won't charge"])
+  file_under(edit outline, screen, ["Dim since the update", "Cracked glass"])
+  file_under(edit outline, orders, ["Courier lost my parcel"])
+  outline.add_note("Cracked glass, zebra")
+  outline
+}
+
+pub fn titled(outline: Outline, title: Str) -> HeadingId {
+  outline.tree.headings.keys().first_where(id => outline.tree.title(id) == title)
+    else panic("there's a heading called {title}")
+}
+
+// Each of last month's notes, such as "Power › Battery: Flat by noon".
+pub fn last_month_of(outline: Outline) -> List<Text> {
+  outline.last_month().map(
+    (_, note) => "{note.home.map(id => outline.tree.path(id)) else "Nowhere"}: {note.text}"
+  )
+}
+
 // All that a person can see of an outline.
-pub fn contents(outline: Outline) -> (List<Text>, List<(Text, Text?, Bool)>) {
+pub fn contents(outline: Outline) -> (List<(Text, Bool)>, List<(Text, Text?, Bool)>, List<Text>) {
   tree = outline.tree
   (
-    (tree.below(none) + tree.headings.keys().sorted()).map(id => tree.path(id)),
+    (tree.below(none) + tree.headings.keys().sorted()).map(id => (tree.path(id), outline.is_old(id))),
     outline.notes.map(
       (_, note) => (note.text, note.home.map(id => tree.path(id)), note.is_starred)
     ),
+    last_month_of(outline),
   )
 }

@@ -8,18 +8,31 @@ pub type NoteId = distinct Int
 // A note has at most one home. One that's starred is quoted ahead of the others.
 pub data Note { text: Text, home: HeadingId? = none, is_starred: Bool = false }
 
+// One of last month's notes. It only lacks a home if its top heading has since been removed.
+pub data KeptNote { text: Text, home: HeadingId? }
+
+// `kept_notes` are last month's, and `old_headings` are those that were there when it closed.
 pub type Outline {
   pub readonly tree: Tree = Tree(),
   pub readonly notes: Map<NoteId, Note> = Map(),
+  kept_notes: Map<NoteId, KeptNote> = Map(),
+  old_headings: List<HeadingId> = [],
   next_id: Int = 1,
 }
   // No note is ever lost under a heading that has gone.
   claim every _, note in @notes { @tree.has_place(note.home) }
   claim every id, _ in @notes { Int(id) < @next_id }
+  claim every _, note in @kept_notes { @tree.has_place(note.home) }
+  // No note is in both months, and no heading that's yet to be made is an old one.
+  claim every id, _ in @kept_notes { Int(id) < @next_id and not @notes.has(id) }
+  claim every id in @old_headings { @tree.has_used(id) }
   // A new note or heading never gets an id that has been used.
   claim every method {
     @keeps_ids_of(old self)
       and every id, _ in @notes { (old @notes).has(id) or not (old self).has_used(id) }
+  }
+  claim every method {
+    every id, _ in @kept_notes { (old @kept_notes).has(id) or not (old self).has_used(id) }
   }
   claim every method {
     every id, _ in @tree.headings { (old @tree).has(id) or not (old @tree).has_used(id) }
@@ -44,7 +57,7 @@ pub type Outline {
     }
   }
   // No note appears, goes or is starred unasked.
-  claim every method except [add_note, remove_notes] {
+  claim every method except [add_note, remove_notes, close_month] {
     every id: NoteId { @notes.has(id) == (old @notes).has(id) }
   }
   claim every method except [set_starred] {
@@ -56,6 +69,16 @@ pub type Outline {
   claim every method except [move_heading, remove_heading] {
     every id, heading in old @tree.headings { @tree.has(id) and @tree.parent(id) == heading.parent }
   }
+  // No rearranging changes last month's total or its words, or which headings are new.
+  claim every method except [close_month, forget_last_month] {
+    @kept_notes.values().map(note => note.text) == (old @kept_notes).values().map(note => note.text)
+      and @old_headings == old @old_headings
+  }
+  // Nor does a split, a suggestion or anything else that's done to this month move one of its
+  // notes.
+  claim every method except [close_month, forget_last_month, remove_heading] {
+    identical(@kept_notes, old @kept_notes)
+  }
 
 pub Outline is Json
 
@@ -64,6 +87,14 @@ pub fn Outline.new() -> Outline { Outline {} }
 pub fn Outline.home(self, id: NoteId) -> HeadingId? { (try @notes.get(id)).home }
 
 pub fn Outline.text(self, id: NoteId) -> Text { @notes.get(id)?.text else "" }
+
+// Other modules can only read last month through this, so a `never uses` can rule it out.
+pub fn Outline.last_month(self) -> read Map<NoteId, KeptNote> { @kept_notes }
+
+pub fn Outline.has_last_month(self) -> Bool { not @last_month().is_empty() }
+
+// Whether a heading was there when last month closed.
+pub fn Outline.is_old(self, id: HeadingId) -> Bool { @old_headings.has(id) }
 
 // Whether an id has been given out, even to a note that has since gone.
 pub fn Outline.has_used(self, id: NoteId) -> Bool { Int(id) < @next_id }
@@ -74,6 +105,9 @@ pub fn Outline.keeps_ids_of(self, earlier: Outline) -> Bool {
   @next_id >= earlier.next_id
     and @tree.keeps_ids_of(earlier.tree)
     and @notes.all((id, note) => not earlier.notes.has(id) or earlier.text(id) == note.text)
+    and @kept_notes.all(
+      (id, note) => (earlier.kept_notes.get(id)?.text else note.text) == note.text
+    )
 }
 
 // The notes that are directly under a heading, or with none, those that are still to sort.
@@ -193,12 +227,22 @@ pub fn Outline.move_heading(edit self, id: HeadingId, parent: HeadingId?, before
   _ = @tree.move(id, parent, before)
 }
 
-// The heading's notes go up to its parent, or back to be sorted if it was at the top.
+// The heading's notes go up to its parent. If it was at the top, this month's go back to be sorted,
+// and last month's are left under no heading.
 pub fn Outline.remove_heading(edit self, removed: HeadingId) {
   claim every id, note in old @notes {
     @notes.get(id)
       == if note.home == removed {
         Note { ..note, home: (old @tree).parent(removed) }
+      } else {
+        note
+      }
+  }
+
+  claim every id, note in old @kept_notes {
+    @kept_notes.get(id)
+      == if note.home == removed {
+        KeptNote { ..note, home: (old @tree).parent(removed) }
       } else {
         note
       }
@@ -218,7 +262,49 @@ pub fn Outline.remove_heading(edit self, removed: HeadingId) {
     if note.home == removed { note.home = parent }
   }
 
+  for _, edit note in @kept_notes {
+    if note.home == removed { note.home = parent }
+  }
+
   @tree.remove(removed)
+}
+
+// The sorted notes become last month, unless there are none, and the rest are dropped.
+pub fn Outline.close_month(edit self) {
+  spec was_sorted = (old @notes).values().filter(note => note.home is not none)
+  claim @notes.is_empty() and identical(@tree, old @tree)
+  claim if was_sorted.is_empty() {
+    identical(@kept_notes, old @kept_notes) and @old_headings == old @old_headings
+  } else {
+    @kept_notes.values() == was_sorted.map(note => KeptNote { text: note.text, home: note.home })
+      and every id: HeadingId { @is_old(id) == @tree.has(id) }
+  }
+
+  sorted = @notes.values().filter(note => note.home is not none)
+  @notes = Map()
+  if sorted.is_empty() { return }
+
+  // They get new ids, so nothing that was meant for this month's notes can reach them.
+  @kept_notes = numbered_from(@next_id, sorted.map(it => KeptNote { text: it.text, home: it.home }))
+  @next_id += sorted.size
+  @old_headings = @tree.headings.keys()
+}
+
+fn numbered_from(first: Int, notes: [KeptNote]) -> Map<NoteId, KeptNote> {
+  claim result.values() == notes
+  claim every id, _ in result { first <= Int(id) < first + notes.size }
+
+  var numbered = Map<NoteId, KeptNote>()
+  for i, note in notes { numbered[NoteId(first + i)] = note }
+  numbered
+}
+
+pub fn Outline.forget_last_month(edit self) {
+  claim not @has_last_month()
+  claim identical(@notes, old @notes) and identical(@tree, old @tree)
+
+  @kept_notes = Map()
+  @old_headings = []
 }
 
 // Makes sure that no later note or heading gets an id that `other` has used.
@@ -233,10 +319,13 @@ pub fn Outline.retire_ids_of(edit self, other: Outline) {
 // The same outline, with ids that `other` has never used.
 pub fn Outline.renumbered_past(self, other: Outline) -> Outline {
   claim result.notes.values().map(note => note.text) == @notes.values().map(note => note.text)
+  claim result.kept_notes.values().map(note => note.text)
+    == @kept_notes.values().map(note => note.text)
   claim result.keeps_ids_of(other)
-  claim result.next_id == other.next_id + @notes.size
+  claim result.next_id == other.next_id + @notes.size + @kept_notes.size
   claim result.tree.next_id == other.tree.next_id + @tree.headings.size
   claim every id, _ in result.notes { not other.has_used(id) }
+  claim every id, _ in result.kept_notes { not other.has_used(id) }
   claim every id, _ in result.tree.headings { not other.tree.has_used(id) }
 
   tree = @tree.renumbered_past(other.tree)
@@ -251,5 +340,17 @@ pub fn Outline.renumbered_past(self, other: Outline) -> Outline {
     notes[NoteId(other.next_id + i)] = Note { ..note, home }
   }
 
-  Outline { tree, notes, next_id: other.next_id + @notes.size }
+  kept = @kept_notes.values().map(note => {
+    KeptNote { ..note, home: note.home.map(id => @tree.id_past(id, other.tree)) }
+  })
+
+  Outline {
+    tree,
+    notes,
+    kept_notes: numbered_from(other.next_id + @notes.size, kept),
+    old_headings: @old_headings
+      .filter(id => @tree.has(id))
+      .map(id => @tree.id_past(id, other.tree)),
+    next_id: other.next_id + @notes.size + kept.size,
+  }
 }

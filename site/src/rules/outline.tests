@@ -1,5 +1,5 @@
 import ../samples/samples { Sample }
-import ./helpers { add_heading, contents }
+import ./helpers { add_heading, contents, file_under, january, last_month_of, titled }
 
 test "a suggestion that's out of date doesn't move a note that has been placed since" {
   var outline = Outline()
@@ -70,4 +70,59 @@ test "an outline is the same once it's renumbered, and doing it again doesn't in
   for _ in 0..70 { outline = outline.renumbered_past(outline) }
   expect contents(outline) == contents(original)
   expect outline.renumbered_past(Outline()).notes.keys().first() == NoteId(1)
+}
+
+test "closing a month keeps its sorted notes, unless it has none" {
+  var outline = january()
+  outline.close_month()
+  expect outline.notes.is_empty()
+  expect last_month_of(outline) == [
+    "Power › Battery: Flat by noon",
+    "Power › Battery: Flat since the update",
+    "Power › Charging: Won't charge",
+    "Screen: Dim since the update",
+    "Screen: Cracked glass",
+    "Orders: Courier lost my parcel",
+  ]
+
+  sound = add_heading(edit outline, "Sound")
+  before = contents(outline)
+  outline.add_note("Hiss")
+  outline.close_month()
+  expect contents(outline) == before and not outline.is_old(sound)
+
+  file_under(edit outline, sound, ["Hiss", "Hiss"])
+  outline.close_month()
+  expect last_month_of(outline) == ["Sound: Hiss", "Sound: Hiss"] and outline.is_old(sound)
+  outline.forget_last_month()
+  expect not outline.has_last_month()
+}
+
+fn rearranged() -> Outline {
+  var outline = january()
+  outline.close_month()
+  outline.rename_heading(titled(outline, "Screen"), "Display")
+  outline.move_heading(titled(outline, "Display"), titled(outline, "Battery"), none)
+  outline.remove_heading(titled(outline, "Charging"))
+  outline.remove_heading(titled(outline, "Orders"))
+  file_under(edit outline, add_heading(edit outline, "Orders"), ["Late"])
+  outline
+}
+
+test "last month's notes follow their headings" {
+  expect last_month_of(rearranged()) == [
+    "Power › Battery: Flat by noon",
+    "Power › Battery: Flat since the update",
+    "Power: Won't charge",
+    "Power › Battery › Display: Dim since the update",
+    "Power › Battery › Display: Cracked glass",
+    "Nowhere: Courier lost my parcel",
+  ]
+}
+
+test "last month, and which headings are new, outlast saving and renumbering" {
+  outline = rearranged()
+  expect json.try_decode<Outline>(json.encode(outline)) == outline
+  other = each(Outline(), Sample.english.outline(), rearranged())
+  expect contents(outline.renumbered_past(other)) == contents(outline)
 }
