@@ -34,7 +34,9 @@ claim never uses Outline.place except [notes.place, headings.add, Sample.outline
 claim never uses Outline.split_off except [SplitDialog]
 claim never uses Outline.move_heading except [OutlinePane, heading_pane.HeadingMenu]
 claim never uses Outline.remove_heading except [heading_pane.HeadingMenu]
-claim never uses Outline.remove_notes except [SelectionBar, keeping.start_next_month]
+claim never uses Outline.remove_notes except [SelectionBar]
+claim never uses Outline.close_month except [keeping.start_next_month]
+claim never uses Outline.forget_last_month except [keeping.forget_last_month]
 
 // These replace the work as a whole, which the claims on Outline's methods don't cover.
 claim never uses desk.restore except [TopBar, commands.press]

@@ -1,5 +1,6 @@
 import json
 import test_tabs { BrowserTab, css, open_tab }
+import ./rules/helpers as building
 import ./rules/outline { Outline }
 import ./state/desk { Work }
 
@@ -34,6 +35,10 @@ pub fn open_sample() -> BrowserTab {
   tab
 }
 
+pub fn open_january() -> BrowserTab {
+  open_saved(Work { outline: building.january(), themes: ["update"] })
+}
+
 pub fn saved_work(tab: BrowserTab) -> Work {
   saved = tab.stored(:unsent, "work") else panic("the work is saved")
   json.try_decode<Work>(saved) else panic("the saved work can be read")
@@ -56,6 +61,11 @@ pub fn change_unheard(tab: BrowserTab, change: fn(edit Outline)) {
 pub fn choose_from_menu(tab: BrowserTab, item: Str) {
   tab.click("More")
   tab.click(item)
+}
+
+pub fn close_month(tab: BrowserTab) {
+  choose_from_menu(tab, "Start the next month")
+  tab.click("Close this month")
 }
 
 pub fn open_copy(tab: BrowserTab, text: Str) {

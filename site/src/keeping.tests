@@ -119,7 +119,7 @@ test "the next month keeps the headings, and starting over keeps nothing until U
   tab = open_sample()
   tab.click("More")
   tab.click("Start the next month")
-  tab.click("Clear the notes")
+  tab.click("Close this month")
   expect counted(tab)[..2] == ["Battery 0", "Drains quickly 0"]
   expect tab.is_visible("Paste this month's notes to begin.")
 

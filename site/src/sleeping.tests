@@ -66,7 +66,7 @@ fn use_control(tab: BrowserTab, control: Control) {
     :subheadings => tab.click("Show subheadings")
     :next_month => {
       choose_from_menu(tab, "Start the next month")
-      tab.click("Clear the notes")
+      tab.click("Close this month")
     }
   }
 }

@@ -84,7 +84,7 @@ test "the next month, in a tab that was asleep, keeps a heading that another tab
   tab = open_two()
   change_unheard(tab, outline => { _ = outline.add_heading("Sound", none) })
   choose_from_menu(tab, "Start the next month")
-  tab.click("Clear the notes")
+  tab.click("Close this month")
   expect counted(tab) == ["Safety 0", "Battery 0", "Sound 0"]
 }
 

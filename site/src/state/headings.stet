@@ -59,7 +59,15 @@ pub fn remove(id: HeadingId) {
   parent = @tree.parent(id)
   held = desk.outline.notes_at(id).size
   place = if parent is some(above) { "up to {@tree.title(above)}" } else { "back to be sorted" }
+  kept = desk.outline.last_month().count((_, note) => note.home == id)
+  kept_place = if parent is some(above) { @tree.title(above) } else { "no heading" }
   desk.change(work => work.outline.remove_heading(id))
-  if held == 0 { return toasts.show("Removed {title}.") }
-  toasts.show("Removed {title}. Its {held.with_noun("note", "notes")} went {place}.")
+
+  var message = "Removed {title}."
+  if held > 0 { message.add(" Its {held.with_noun("note", "notes")} went {place}.") }
+  if kept > 0 {
+    message.add(" Last month's {kept.with_noun("note", "notes")} will count under {kept_place}.")
+  }
+
+  toasts.show(message)
 }

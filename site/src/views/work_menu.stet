@@ -42,6 +42,16 @@ pub view WorkMenu() {
     </button>
     <button
       class="ghost"
+      disabled={not desk.outline.has_last_month()}
+      on.click={
+        menus.close_popover()
+        keeping.forget_last_month()
+      }
+    >
+      <Icon name={icons.calendar_x}/>"Forget last month"
+    </button>
+    <button
+      class="ghost"
       disabled={desk.is_blank}
       on.click={
         menus.close_popover()
