@@ -13,10 +13,12 @@ pub fn open_with(notes: [Text]) -> BrowserTab {
   tab
 }
 
-pub fn paste_one_more(tab: BrowserTab, text: Str) {
+pub fn paste_one_more(tab: BrowserTab, text: Str) { paste_more(tab, [text]) }
+
+pub fn paste_more(tab: BrowserTab, texts: [Text]) {
   tab.click("Paste notes")
-  tab.type("Call notes", text)
-  tab.click("Add 1 note")
+  tab.type("Call notes", texts.join("\n"))
+  tab.click("Add {texts.size.with_noun("note", "notes")}")
 }
 
 // Opens the page on work that was saved earlier.

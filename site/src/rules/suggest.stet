@@ -6,7 +6,7 @@ import ./tree { HeadingId, Tree }
 import ./words { Word }
 
 // All that a heading learns from: its name, those of the branches that it's in, and the notes that
-// a person has put directly under it.
+// a person has put directly under it, last month or this.
 pub data Lesson { heading: HeadingId, name: Text, branch_names: List<Text>, texts: List<Text> }
 
 pub fn lessons(outline: Outline) -> List<Lesson> {
@@ -15,20 +15,31 @@ pub fn lessons(outline: Outline) -> List<Lesson> {
     lesson.name == name_to_learn(outline.tree, lesson.heading)
       and lesson.branch_names == branch_names(outline.tree, lesson.heading)
       and lesson.texts
-        == outline.notes.values().filter(note => note.home == lesson.heading).map(note => note.text)
+        == outline.last_month().values().filter(it => it.home == lesson.heading).map(it => it.text)
+          + outline.notes.values()
+            .filter(note => note.home == lesson.heading)
+            .map(note => note.text)
   }
 
+  kept = outline.last_month().values()
   outline.tree.headings.keys().map(heading => Lesson {
     heading,
     name: name_to_learn(outline.tree, heading),
     branch_names: branch_names(outline.tree, heading),
-    texts: outline.notes.values().filter(note => note.home == heading).map(note => note.text),
+    texts: kept.filter(note => note.home == heading).map(note => note.text)
+      + outline.notes.values().filter(note => note.home == heading).map(note => note.text),
   })
+}
+
+// The texts of last month that still teach. One under no heading doesn't even say what's rare.
+pub fn last_months_examples(outline: Outline) -> List<Text> {
+  outline.last_month().values().filter(note => note.home is not none).map(note => note.text)
 }
 
 // Whatever is still to sort, and wherever it might go, the same placed notes teach the same.
 pub proof fn only_placed_notes_teach(a: Outline, b: Outline) {
   require identical(a.tree, b.tree) and placed_notes(a) == placed_notes(b)
+  require a.last_month().values() == b.last_month().values()
   claim if lessons(a) returns first {
     if lessons(b) returns second { first == second }
   }

@@ -11,10 +11,16 @@ import ./notes
 
 // Moving a note doesn't change these, so it doesn't rebuild the corpus either.
 live texts = desk.outline.notes.map((_, note) => note.text)
+live kept_texts = desk.outline.last_month().map((_, note) => note.text)
+live examples = suggest.last_months_examples(desk.outline)
 
+// Quotations and splits go by this month's words alone, and only suggestions by last month's too.
 pub live corpus = Corpus(@texts)
-pub live book = PhraseBook(@texts)
-pub live suggestions = suggest.suggest(desk.outline, @corpus)
+live corpus_of_both = if @examples.is_empty() { @corpus } else { Corpus(@examples + @texts) }
+
+// A book only saves working out phrases again, so what it holds alters no answer.
+pub live book = PhraseBook(@kept_texts + @texts)
+pub live suggestions = suggest.suggest(desk.outline, @corpus_of_both)
 
 // For each heading, the notes that are suggested for somewhere in its branch.
 pub live waiting = Map.of(headings.tree.headings.keys(), id => (id, suggested_for(id)))
@@ -30,6 +36,18 @@ pub fn vocabulary(ids: [NoteId], most: Size) -> List<phrases.Tally> {
   chosen = Set.of(ids)
   others = desk.outline.notes.filter((id, note) => note.home is not none and not chosen.has(id))
   @book.telling(ids.map(id => desk.outline.text(id)), others.map((_, note) => note.text), most)
+}
+
+// The phrases that set a branch's notes apart from the other placed notes, in both months.
+pub fn learned_by(branch: HeadingId, most: Size) -> List<phrases.Tally> {
+  var inside = List<Text>(), others = List<Text>()
+  for (text, place) in desk.outline.last_month().map((_, note) => (note.text, note.home))
+      + desk.outline.notes.map((_, note) => (note.text, note.home)) {
+    home = place else continue
+    if headings.tree.is_within(home, branch) { inside.push(text) } else { others.push(text) }
+  }
+
+  @book.telling(inside, others, most)
 }
 
 pub fn kind(id: NoteId) -> Kind { @suggestions.get(id)?.kind() else :no_match }

@@ -14,7 +14,7 @@ import ./suggested_card { SuggestedCard }
 // One heading, with the notes in its branch.
 pub view HeadingPane(id: HeadingId) {
   live held = counts.notes_in_branch(desk.outline, id)
-  live vocabulary = learning.vocabulary(@held, 8)
+  live vocabulary = learning.learned_by(id, 8)
 
   <section class="pane opened tint-{headings.tint(id)}" aria-label="Open heading">
     <header>

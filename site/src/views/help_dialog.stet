@@ -16,6 +16,9 @@ pub view HelpDialog() {
       <li>
         "The report counts each note once under every heading above it, and quotes word for word."
       </li>
+      <li>
+        "Starting the next month keeps the sorted notes as last month, and they go on teaching."
+      </li>
     </ol>
     <shortcuts.Sheet commands={commands.all}/>
     <footer><button on.click={commands.set_help(false)}>"Close"</button></footer>
