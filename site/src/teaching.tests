@@ -58,8 +58,9 @@ fn all_that_is_learned(tab: BrowserTab) -> List<Text> {
   shown
 }
 
-test "last month teaches exactly what its notes would if they were still placed" (sample: Sample) {
+test "last month teaches exactly what its notes would if they were still placed" {
   set_time_limit(180s)
+  sample = each(Sample.english, Sample.japanese)
   tab = open_saved(Work { outline: continued(sample, false) })
   tab.resize(1360, 7000)
   expected = all_that_is_learned(tab)
