@@ -41,6 +41,13 @@ pub fn open_january() -> BrowserTab {
   open_saved(Work { outline: building.january(), themes: ["update"] })
 }
 
+// January has been closed, and five notes sorted since. The report has no quotations.
+pub fn open_february() -> BrowserTab {
+  var work = Work { outline: building.february(), themes: ["update"] }
+  work.options.quotes_each = 0
+  open_saved(work)
+}
+
 pub fn saved_work(tab: BrowserTab) -> Work {
   saved = tab.stored(:unsent, "work") else panic("the work is saved")
   json.try_decode<Work>(saved) else panic("the saved work can be read")
@@ -68,6 +75,12 @@ pub fn choose_from_menu(tab: BrowserTab, item: Str) {
 pub fn close_month(tab: BrowserTab) {
   choose_from_menu(tab, "Start the next month")
   tab.click("Close this month")
+}
+
+// The report's text, from the screen that's showing it.
+pub fn report_text(tab: BrowserTab) -> Text {
+  tab.click("Download the report")
+  tab.downloads().last()?.text() else panic("the report is downloaded")
 }
 
 pub fn open_copy(tab: BrowserTab, text: Str) {

@@ -1,8 +1,8 @@
 import json
-import test_tabs { BrowserTab, open_tab }
+import test_tabs { open_tab }
 import ./helpers {
   add_heading, choose_from_menu, counted, open_copy, open_sample, open_saved, paste_one_more,
-  save_heard, saved_work,
+  report_text, save_heard, saved_work,
 }
 import ./rules/helpers as building
 import ./rules/outline { NoteId, Outline }
@@ -21,11 +21,6 @@ test "a saved copy brings back the work in another browser" {
   other.resize(1360, 900)
   open_copy(other, tab.downloads()[0].text())
   expect counted(other) == counted(tab) and other.is_visible("47 of 110 sorted")
-}
-
-fn report_text(tab: BrowserTab) -> Text {
-  tab.click("Download the report")
-  tab.downloads().last()?.text() else panic("the report is downloaded")
 }
 
 test "a saved copy brings back the themes, the title and the report's options" {

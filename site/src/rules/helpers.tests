@@ -39,6 +39,21 @@ pub fn january() -> Outline {
   outline
 }
 
+pub fn february() -> Outline {
+  var outline = january()
+  outline.close_month()
+  for (title, text) in february_notes { file_under(edit outline, titled(outline, title), [text]) }
+  outline
+}
+
+pub const february_notes: List<(Text, Text)> = [
+  ("Battery", "Drains overnight"),
+  ("Charging", "Won't charge"),
+  ("Charging", "Loose port"),
+  ("Charging", "Slow since the update"),
+  ("Screen", "Flickers since the update"),
+]
+
 pub fn titled(outline: Outline, title: Str) -> HeadingId {
   outline.tree.headings.keys().first_where(id => outline.tree.title(id) == title)
     else panic("there's a heading called {title}")

@@ -12,6 +12,7 @@ pub data Options {
   quotes_each: QuoteCount = 2,
   is_largest_first: Bool = true,
   has_subheadings: Bool = true,
+  is_comparing: Bool = true,
 }
 
 pub Options is Json
@@ -56,6 +57,7 @@ pub fn lines(outline: Outline, corpus: Corpus, options: Options) -> List<Line> {
   // Each count is that of its branch, and each quotation is the exact text of a note in it.
   claim every line in result { is_faithful(outline, line) }
   claim every line in result { is_complete(outline, options, line) }
+  claim never uses Outline.last_month
 
   // No heading is left out, or reported twice.
   claim every id: HeadingId {

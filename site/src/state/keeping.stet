@@ -76,6 +76,9 @@ pub action start_next_month() {
 
   desk.change(work => {
     work.title = ""
+
+    // The report's box is ticked whenever it appears.
+    if not work.outline.has_last_month() { work.options.is_comparing = true }
     work.outline.close_month()
   })
 

@@ -32,6 +32,20 @@ h1 { margin: 0; font: 500 2.2rem/1.15 var(--font-quote); overflow-wrap: anywhere
 .share, .own { color: var(--muted-foreground); font-size: 0.85rem; }
 .own { margin: 0.2rem 0 0; }
 
+/* An arrow and a word tell a rise from a fall, and a rise is filled, so neither needs its color. */
+.compared { margin-top: 0.15rem; color: var(--muted-foreground); font-size: 0.85rem; text-align: end; }
+.change { display: inline-block; white-space: nowrap; }
+.change :global(svg) { width: 1em; height: 1em; margin-inline-end: 0.15rem; vertical-align: -0.15em; }
+.up, .down { padding: 0 0.45rem 0 0.3rem; border: 1px solid; border-radius: 0.7rem; font-weight: 600; }
+.down { color: light-dark(#1f62b0, #8dbcf5); }
+
+.up {
+  border-color: transparent;
+  background: light-dark(#a8480f, #f2a672);
+  color: var(--slip);
+  print-color-adjust: exact;
+}
+
 .bar {
   display: flex;
   flex: none;
@@ -57,6 +71,7 @@ blockquote::after { content: "”"; }
 .across small { color: var(--muted-foreground); font-size: 0.85rem; font-weight: 400; }
 .thread { margin-top: 1rem; break-inside: avoid; }
 .thread p { margin: 0 0 0.35rem; }
+.thread .compared { margin: -0.35rem 0 0.35rem; }
 
 @media (width < 900px) {
   .report-screen { grid-template-columns: minmax(0, 1fr); padding: 0.75rem; }

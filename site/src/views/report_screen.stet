@@ -1,4 +1,5 @@
 import icons { Icon }
+import ../rules/comparison { Change }
 import ../rules/counts
 import ../rules/exports
 import ../rules/report { Line, QuoteCount }
@@ -58,6 +59,16 @@ view Controls() {
       />
       "Show subheadings"
     </label>
+    if desk.outline.has_last_month() {
+      <label>
+        <input
+          type="checkbox"
+          checked={options.is_comparing}
+          on.change={reporting.change_options(it => it.is_comparing = checked)}
+        />
+        "Compare with last month"
+      </label>
+    }
     <div class="exports">
       <button class="primary" on.click={reporting.copy_text()}>
         <Icon name={icons.clipboard}/>"Copy as text"
@@ -80,6 +91,7 @@ view Sheet() {
   <article class="paper">
     <h1>{reporting.title}</h1>
     <p class="summary">{exports.summary(desk.outline)}</p>
+    if reporting.last_month is some(last) { <p class="summary">{last.summary()}</p> }
     if @whole == 0 {
       <p class="empty">"Put some notes under headings, and the report will write itself."</p>
     }
@@ -89,6 +101,9 @@ view Sheet() {
       for theme in ideas.followed_themes {
         <section class="thread">
           <p><strong>{theme.phrase}</strong> " " {theme.notes().size.with_noun("note", "notes")}</p>
+          if reporting.last_month?.themes.get(theme.phrase) is some(last) {
+            <Compared last={last} now={theme.notes().size}/>
+          }
           <Strands theme={theme}/>
         </section>
       }
@@ -110,7 +125,30 @@ view ReportLine(line: Line, whole: Int) {
       <b class="tally">{line.count}</b>
       <span class="share">{report.percent(line.count, whole)}</span>
     </header>
+    if reporting.last_month is some(last) {
+      <Compared last={last.branches.get(line.heading)} now={line.count}/>
+    }
     if 0 < line.own < line.count { <p class="own">"{line.own} of these under no subheading"</p> }
     for i, quote in line.quotes key i { <blockquote class="said">{quote}</blockquote> }
   </section>
+}
+
+// Last month's figure and the change, or with no figure, that the heading is new.
+view Compared(last: Int?, now: Int) {
+  <div class="compared">
+    if last is some(count) {
+      change = Change.between(count, now)
+      "last month {count}, "
+      <span class="change" class.up={change is :up(_)} class.down={change is :down(_)}>
+        match change {
+          :up(_) => <Icon name={icons.arrow_up}/>
+          :down(_) => <Icon name={icons.arrow_down}/>
+          :same => {}
+        }
+        {change.label()}
+      </span>
+    } else {
+      <span class="change">"new heading"</span>
+    }
+  </div>
 }

@@ -1,0 +1,82 @@
+// Last month's figures, to set beside this month's. They're kept apart from the report's lines, so
+// they can't alter those.
+import ./outline { KeptNote, Outline }
+import ./phrases { PhraseBook }
+import ./tree { HeadingId, is_under }
+
+// `homeless` is how many of the `total` are under headings since removed. `branches` has no figure
+// for a new heading.
+pub data Comparison {
+  total: Int,
+  homeless: Int,
+  branches: Map<HeadingId, Int>,
+  themes: Map<Text, Int>,
+}
+
+// How many of last month's notes are under a heading, as the outline stands now.
+spec fn kept_size(outline: Outline, heading: HeadingId) -> Int {
+  outline.last_month().values().count(
+    note => note.home is some(home) and is_under(outline.tree, home, heading)
+  )
+}
+
+pub fn compare(outline: Outline, book: PhraseBook, followed: [Text]) -> Comparison {
+  spec notes = outline.last_month().values()
+  claim result.total == notes.size and result.homeless == notes.count(note => note.home is none)
+
+  // A heading is only called new if it is, and that never hides any of last month's notes.
+  claim every id, _ in outline.tree.headings {
+    result.branches.get(id)
+      == if outline.is_old(id) or kept_size(outline, id) > 0 { some(kept_size(outline, id)) } else { none }
+  }
+
+  // A theme counts every note that has its phrase, even one that's under no heading.
+  claim every phrase in followed {
+    result.themes.get(phrase) == notes.count(note => book.mentions(note.text, phrases.key_of(phrase)))
+  }
+
+  kept = outline.last_month().values()
+  var branches = Map<HeadingId, Int>()
+  for id, _ in outline.tree.headings {
+    size = kept.count(note => note.home is some(home) and outline.tree.is_within(home, id))
+    if size > 0 or outline.is_old(id) { branches[id] = size }
+  }
+
+  Comparison {
+    total: kept.size,
+    homeless: kept.count(note => note.home is none),
+    branches,
+    themes: Map.of(followed, phrase => (phrase, mention_count(kept, book, phrase))),
+  }
+}
+
+fn mention_count(notes: [KeptNote], book: PhraseBook, phrase: Str) -> Int {
+  sought = phrases.key_of(phrase)
+  notes.count(note => book.mentions(note.text, sought))
+}
+
+pub fn Comparison.summary(self) -> Text {
+  sorted = "Last month: {@total.with_noun("note", "notes")} sorted"
+  if @homeless == 0 { return "{sorted}." }
+  "{sorted}, {@homeless} of them under headings since removed."
+}
+
+pub type Change = up(Int) | down(Int) | same
+
+pub fn Change.between(last: Int, now: Int) -> Change {
+  claim match result {
+    :up(rise) => rise > 0 and last + rise == now
+    :down(fall) => fall > 0 and last - fall == now
+    :same => last == now
+  }
+
+  if now > last { :up(now - last) } else if now < last { :down(last - now) } else { :same }
+}
+
+pub fn Change.label(self) -> Text {
+  match self {
+    :up(rise) => "up {rise}"
+    :down(fall) => "down {fall}"
+    :same => "no change"
+  }
+}
