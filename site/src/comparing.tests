@@ -106,6 +106,19 @@ test "last month is counted as the outline stands now" {
   expect tab.texts(css(".line")).last() == "2 Orders 0 0% new heading"
 }
 
+test "a new heading is compared once it has one of last month's notes" {
+  tab = open_february()
+  add_heading(tab, "Cracks", under: "Screen")
+  screen = "2 Screen: 1 (20%), last month 2, down 1"
+  expect report_lines(tab)[6..8] == [screen, "2.1 Cracks: 0 (0%), new heading"]
+  tab.click(heading("Screen"))
+  tab.click("Last month's notes 2")
+  tab.drag(css(".kept .said", text: "Cracked glass"), heading("Cracks"))
+  expect report_lines(tab)[6..8] == [screen, "2.1 Cracks: 0 (0%), last month 1, down 1"]
+  tab.click("Undo")
+  expect report_lines(tab)[6..8] == [screen, "2.1 Cracks: 0 (0%), new heading"]
+}
+
 test "only the latest month with sorted notes is compared" {
   tab = open_february()
   choose_from_menu(tab, "Start the next month")

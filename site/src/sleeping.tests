@@ -25,6 +25,9 @@ type Control =
   | largest_first
   | subheadings
   | next_month
+  | compare
+  | move_kept
+  | forget
 
 fn use_control(tab: BrowserTab, control: Control) {
   match control {
@@ -68,6 +71,20 @@ fn use_control(tab: BrowserTab, control: Control) {
       choose_from_menu(tab, "Start the next month")
       tab.click("Close this month")
     }
+    :compare => {
+      tab.click("Report")
+      tab.click("Compare with last month")
+    }
+    :move_kept => {
+      tab.click("Sort")
+      tab.click(heading("Sound"))
+      tab.click(css(".fold"))
+      tab.drag(css(".kept li:nth-child(1 of .note) .said"), heading("Screen"))
+    }
+    :forget => {
+      choose_from_menu(tab, "Forget last month")
+      tab.click("Forget")
+    }
   }
 }
 
@@ -100,6 +117,9 @@ test "a control changes only what it's for, and keeps the rest as another tab le
       options.quotes_each == their_options.quotes_each or control == :quotations,
       options.is_largest_first == their_options.is_largest_first or control == :largest_first,
       options.has_subheadings == their_options.has_subheadings or control == :subheadings,
+      options.is_comparing == their_options.is_comparing or control == :compare,
+      now.outline.last_month() == theirs.outline.last_month()
+        or control is :next_month | :move_kept | :forget,
     ]
     if kept.has(false) { lost.push(control.name) }
   }

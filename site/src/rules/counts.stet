@@ -31,6 +31,17 @@ pub fn notes_in_branch(outline: Outline, heading: HeadingId) -> List<NoteId> {
     .filter(id => outline.home(id) is some(home) and outline.tree.is_within(home, heading))
 }
 
+// Last month's notes in a heading's branch, as the outline stands now.
+pub fn kept_in_branch(outline: Outline, heading: HeadingId) -> List<NoteId> {
+  claim every id: NoteId {
+    result.has(id)
+      == (outline.last_month().get(id)?.home is some(home) and is_under(outline.tree, home, heading))
+  }
+
+  kept = outline.last_month()
+  kept.keys().filter(id => kept[id].home is some(home) and outline.tree.is_within(home, heading))
+}
+
 // The notes that are under any heading.
 pub fn sorted_count(outline: Outline) -> Int {
   claim result == outline.notes.values().count(note => note.home is not none)

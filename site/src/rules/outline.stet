@@ -76,7 +76,7 @@ pub type Outline {
   }
   // Nor does a split, a suggestion or anything else that's done to this month move one of its
   // notes.
-  claim every method except [close_month, forget_last_month, remove_heading] {
+  claim every method except [close_month, forget_last_month, move_kept, remove_heading] {
     identical(@kept_notes, old @kept_notes)
   }
 
@@ -152,6 +152,19 @@ pub fn Outline.place(edit self, ids: [NoteId], home: HeadingId?) {
 
   if not @tree.has_place(home) { return }
   for id, edit note in @notes {
+    if ids.has(id) { note.home = home }
+  }
+}
+
+// A move by hand of last month's notes, which can only go to another heading.
+pub fn Outline.move_kept(edit self, ids: [NoteId], home: HeadingId) {
+  claim identical(@notes, old @notes) and identical(@tree, old @tree)
+  claim every id, note in old @kept_notes {
+    @kept_notes.get(id) == if ids.has(id) and @tree.has(home) { KeptNote { ..note, home } } else { note }
+  }
+
+  if not @tree.has(home) { return }
+  for id, edit note in @kept_notes {
     if ids.has(id) { note.home = home }
   }
 }

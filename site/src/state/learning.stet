@@ -31,11 +31,11 @@ fn suggested_for(branch: HeadingId) -> List<NoteId> {
   })
 }
 
-// The phrases that set some notes apart from the other placed notes.
+// The phrases that set some notes apart from this month's other placed notes.
 pub fn vocabulary(ids: [NoteId], most: Size) -> List<phrases.Tally> {
   chosen = Set.of(ids)
   others = desk.outline.notes.filter((id, note) => note.home is not none and not chosen.has(id))
-  @book.telling(ids.map(id => desk.outline.text(id)), others.map((_, note) => note.text), most)
+  @book.telling(ids.map(id => notes.text(id)), others.map((_, note) => note.text), most)
 }
 
 // The phrases that set a branch's notes apart from the other placed notes, in both months.

@@ -1,4 +1,4 @@
-// Which notes are selected, and what a person does to notes by hand.
+// Which notes are selected, and what a person does to notes by hand. They may be of either month.
 import widgets/toasts
 import ../rules/outline { NoteId }
 import ../rules/tree { HeadingId }
@@ -9,7 +9,14 @@ var ticked = List<NoteId>()
 // The notes that the "Move to" dialog is open for.
 pub var moving: List<NoteId>? = none
 
-pub live selected = @ticked.filter(id => desk.outline.notes.has(id))
+pub live selected = @ticked.filter(id => desk.outline.notes.has(id) or kept_home(id) is not none)
+
+// Whether a note is last month's.
+pub fn is_kept(id: NoteId) -> Bool { desk.outline.last_month().has(id) }
+
+pub fn kept_home(id: NoteId) -> HeadingId? { desk.outline.last_month().get(id)?.home }
+
+pub fn text(id: NoteId) -> Text { desk.outline.last_month().get(id)?.text else desk.outline.text(id) }
 
 pub fn toggle(id: NoteId) {
   if @ticked.has(id) { deselect([id]) } else { @ticked.push(id) }
@@ -31,7 +38,11 @@ pub fn with_selection(id: NoteId) -> List<NoteId> {
 pub fn ask_where(ids: List<NoteId>?) { @moving = ids }
 
 pub fn place(ids: [NoteId], home: HeadingId?) {
-  desk.change(work => work.outline.place(ids, home))
+  desk.change(work => {
+    work.outline.place(ids, home)
+    if home is some(heading) { work.outline.move_kept(ids, heading) }
+  })
+
   deselect(ids)
 }
 

@@ -10,7 +10,8 @@ import ../state/notes
 pub view Card(id: NoteId, clues: [Word] = [], tint: Int? = none, children: view()) {
   var uid = page.uuid()
 
-  live text = desk.outline.text(id)
+  live text = notes.text(id)
+  live month = if notes.is_kept(id) { " last month's" } else { "" }
   live is_selected = notes.selected.has(id)
   live is_starred = desk.outline.notes.get(id)?.is_starred else false
   live is_held = carrying.held.has(id)
@@ -25,7 +26,7 @@ pub view Card(id: NoteId, clues: [Word] = [], tint: Int? = none, children: view(
     <input
       id="tick-{@uid}"
       type="checkbox"
-      aria-label="Select: {@text}"
+      aria-label="Select{@month}: {@text}"
       checked={@is_selected}
       on.change={notes.toggle(id)}
     />
@@ -46,7 +47,7 @@ pub view Card(id: NoteId, clues: [Word] = [], tint: Int? = none, children: view(
     }
     <button
       class="ghost icon small"
-      aria-label="Move: {@text}"
+      aria-label="Move{@month}: {@text}"
       data-tip="Move to…"
       on.click={notes.ask_where(notes.with_selection(id))}
     >
@@ -71,7 +72,7 @@ pub view Carried() {
     style.left="{carrying.pointer.x}px"
     style.top="{carrying.pointer.y}px"
   >
-    <p class="said">{desk.outline.text(first)}</p>
+    <p class="said">{notes.text(first)}</p>
     if carrying.held.size > 1 {
       <span class="badge primary">"+{carrying.held.size - 1}"</span>
     }
@@ -80,11 +81,13 @@ pub view Carried() {
 
 pub view SelectionBar() {
   if notes.selected.is_empty() { return }
+  kept = notes.selected.count(id => notes.is_kept(id))
 
   <div class="selection row" role="group" aria-label="Selected notes">
     <strong>"{notes.selected.size} selected"</strong>
+    if kept > 0 { <small class="muted">"{kept} from last month"</small> }
     <button class="primary" on.click={notes.ask_where(notes.selected)}>"Move to…"</button>
-    <button class="ghost" on.click={notes.delete(notes.selected)}>"Delete"</button>
+    if kept == 0 { <button class="ghost" on.click={notes.delete(notes.selected)}>"Delete"</button> }
     <button class="ghost icon" aria-label="Select none" on.click={notes.clear_selection()}>
       <Icon name={icons.x}/>
     </button>

@@ -7,6 +7,7 @@ import ../state/desk
 import ../state/headings
 import ../state/ideas
 import ../state/learning
+import ../state/notes
 import ./card { Card }
 import ./ideas_pane { SplitIdea }
 import ./suggested_card { SuggestedCard }
@@ -38,6 +39,7 @@ pub view HeadingPane(id: HeadingId) {
           }
         </ul>
       }
+      <LastMonth branch={id}/>
       <h3>"Placed here"</h3>
       <ul class="cards placed">
         for note in @held key note row_height 50 { <PlacedCard id={note} shown_under={id}/> }
@@ -50,8 +52,28 @@ pub view HeadingPane(id: HeadingId) {
   </section>
 }
 
+view LastMonth(branch: HeadingId) {
+  var is_open = false
+
+  live kept = counts.kept_in_branch(desk.outline, branch)
+
+  if @kept.is_empty() { return }
+
+  <h3>
+    <button class="plain fold" aria-expanded={@is_open} on.click={@is_open = not @is_open}>
+      <Icon name={if @is_open { icons.chevron_down } else { icons.chevron_right }}/>
+      "Last month's notes " <span class="count">{@kept.size}</span>
+    </button>
+  </h3>
+  if @is_open {
+    <ul class="cards kept">
+      for id in @kept key id row_height 50 { <PlacedCard id={id} shown_under={branch}/> }
+    </ul>
+  }
+}
+
 view PlacedCard(id: NoteId, shown_under: HeadingId) {
-  home = desk.outline.home(id) else return
+  home = desk.outline.home(id) else notes.kept_home(id) else return
 
   <Card id={id}>
     if home != shown_under { <small class="muted">{headings.tree.title(home)}</small> }

@@ -64,6 +64,7 @@ fn choices_for(typed: Str, ids: [NoteId]) -> List<Choice> {
     choices.push(:new_heading(title))
   }
 
-  if typed == "" and ids.any(id => desk.outline.home(id) is not none) { choices.push(:pile) }
+  can_unsort = ids.any(id => desk.outline.home(id) is not none) and not ids.any(id => notes.is_kept(id))
+  if typed == "" and can_unsort { choices.push(:pile) }
   choices
 }

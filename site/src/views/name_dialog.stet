@@ -2,16 +2,16 @@ import unicode
 import widgets/dialog
 import ../rules/phrases
 import ../rules/tree { Title }
-import ../state/desk
 import ../state/headings { Naming }
 import ../state/learning
+import ../state/notes
 
 // Several notes that share a phrase name their heading. One note alone says too little.
 fn first_name(naming: Naming) -> Text {
   match naming {
     :rename(id) => headings.tree.title(id)
-    :add(_, notes) if notes.size > 1 =>
-      phrases.as_title(learning.vocabulary(notes, 1).first()?.phrase.label else "")
+    :add(_, ids) if ids.size > 1 =>
+      phrases.as_title(learning.vocabulary(ids, 1).first()?.phrase.label else "")
     :add(_, _) => ""
   }
 }
@@ -37,7 +37,7 @@ pub view NameDialog(naming: Naming) {
     chosen = @title else return
     if @is_taken { return }
     match naming {
-      :add(parent, notes) => headings.add(chosen, parent, notes)
+      :add(parent, ids) => headings.add(chosen, parent, ids)
       :rename(id) => headings.rename(id, chosen)
     }
 
@@ -47,10 +47,10 @@ pub view NameDialog(naming: Naming) {
   <dialog.Dialog aria-label={@caption} on.close={close()}>
     <h2>{@caption}</h2>
     <form on.submit={save()}>
-      if naming is :add(_, notes) and notes.first() is some(first) {
+      if naming is :add(_, ids) and ids.first() is some(first) {
         <p class="said">
-          <q>{desk.outline.text(first)}</q>
-          if notes.size > 1 { <small class="muted">" and {notes.size - 1} more"</small> }
+          <q>{notes.text(first)}</q>
+          if ids.size > 1 { <small class="muted">" and {ids.size - 1} more"</small> }
         </p>
       }
       <label>"Name" <input autofocus autocomplete="off" value={edit @name}/></label>
