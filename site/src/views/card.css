@@ -42,6 +42,7 @@
   inset: auto 0 1rem;
   flex-wrap: nowrap;
   width: max-content;
+  max-width: 100%;
   margin-inline: auto;
   padding: 0.45rem 0.5rem 0.45rem 1rem;
   border: 1px solid var(--border);

@@ -12,5 +12,14 @@ h2 { color: var(--tint); overflow-wrap: anywhere; }
 .vocabulary li { margin: 0; border-radius: 4px; font: 1rem var(--font-quote); }
 .vocabulary small { color: inherit; font: 0.72rem var(--font-sans); }
 
-.fold { display: flex; flex: 1; align-items: center; gap: 0.3rem; min-height: 1.75rem; font: inherit; }
+.fold {
+  display: flex;
+  flex: 1;
+  align-items: center;
+  justify-content: start;
+  gap: 0.3rem;
+  min-height: 1.75rem;
+  font: inherit;
+}
+
 .kept { --slip: var(--desk); }

@@ -32,19 +32,20 @@ h1 { margin: 0; font: 500 2.2rem/1.15 var(--font-quote); overflow-wrap: anywhere
 .share, .own { color: var(--muted-foreground); font-size: 0.85rem; }
 .own { margin: 0.2rem 0 0; }
 
-/* An arrow and a word tell a rise from a fall, and a rise is filled, so neither needs its color. */
-.compared { margin-top: 0.15rem; color: var(--muted-foreground); font-size: 0.85rem; text-align: end; }
-.change { display: inline-block; white-space: nowrap; }
-.change :global(svg) { width: 1em; height: 1em; margin-inline-end: 0.15rem; vertical-align: -0.15em; }
-.up, .down { padding: 0 0.45rem 0 0.3rem; border: 1px solid; border-radius: 0.7rem; font-weight: 600; }
-.down { color: light-dark(#1f62b0, #8dbcf5); }
+.compared { color: var(--muted-foreground); font-size: 0.85rem; text-align: end; }
+.change { display: inline-block; margin-top: 0.15rem; white-space: nowrap; }
+.change :global(svg) { width: 1em; margin-inline-end: 0.15rem; vertical-align: -0.2em; }
 
-.up {
-  border-color: transparent;
-  background: light-dark(#a8480f, #f2a672);
-  color: var(--slip);
-  print-color-adjust: exact;
+/* Colors are for branches. Each change has an arrow and a word, and a rise is also filled. */
+.up, .down {
+  padding: 0 0.45rem 0 0.3rem;
+  border: 1px solid var(--foreground);
+  border-radius: 0.7rem;
+  color: var(--foreground);
+  font-weight: 600;
 }
+
+.up { background: var(--foreground); color: var(--slip); print-color-adjust: exact; }
 
 .bar {
   display: flex;
