@@ -3,9 +3,15 @@ import csv
 import test_tabs { BrowserTab, css, open_tab }
 import ./helpers {
   add_heading, change_heading, choose_from_menu, close_month, give_name, heading, note, open_copy,
-  open_february, open_january, paste_more, paste_one_more, report_text,
+  open_february, open_january, open_saved, paste_more, paste_one_more, report_text, save_heard,
 }
+import ./rules/corpus { Corpus }
 import ./rules/helpers as building
+import ./rules/phrases { PhraseBook }
+import ./rules/report { Options }
+import ./rules/splits
+import ./samples/samples { Sample }
+import ./state/desk { Work }
 
 with test_tabs
 
@@ -84,6 +90,40 @@ test "last month is never quoted or downloaded, and unticked it leaves no trace"
   tab.click("Forget")
   tab.click("Copy as text")
   expect tab.copied() == text and tab.texts(css(".paper")) == screen and not tab.is_visible(box)
+}
+
+// The page's ideas, and this month's part of its report.
+fn this_month(tab: BrowserTab) -> List<Text> {
+  ideas = tab.texts(css(".ideas .idea"))
+  tab.click("Report")
+  shown = tab.texts(css(".line header, .own, blockquote"))
+  tab.click("Sort")
+  ideas + shown
+}
+
+test "last month's words don't sway which notes are quoted, or how a heading could be split" {
+  alone = Sample.english.outline()
+  var outline = copy alone
+  outline.remove_notes(outline.notes.keys())
+  for (title, word) in [("Screen", "cracked glass"), ("Battery", "charge"), ("Sound", "left")] {
+    texts = List.filled_by(60, i => "{word} {i}")
+    building.file_under(edit outline, building.titled(outline, title), texts)
+  }
+
+  outline.close_month()
+  for _, it in alone.notes { outline.place([outline.add_note(it.text)], it.home) }
+
+  // These words would sway them, if they were let into the corpus.
+  (own, texts) = (building.corpus_of(outline), outline.notes.map((_, it) => it.text))
+  both = Corpus(outline.last_month().map((_, it) => it.text) + texts)
+  expect report.lines(outline, both, Options {}) != report.lines(outline, own, Options {})
+  (book, screen) = (PhraseBook(texts), building.titled(outline, "Screen"))
+  expect splits.propose(outline, both, book, screen) != splits.propose(outline, own, book, screen)
+
+  tab = open_saved(Work { outline: alone })
+  expected = this_month(tab)
+  save_heard(tab, Work { outline })
+  expect this_month(tab) == expected
 }
 
 test "last month is counted as the outline stands now" {

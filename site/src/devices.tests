@@ -1,5 +1,7 @@
 import test_tabs { css, role }
-import ./helpers { add_heading, counted, give_name, heading, note, open_sample, open_with }
+import ./helpers {
+  add_heading, counted, give_name, heading, note, open_february, open_sample, open_with,
+}
 
 with test_tabs
 
@@ -64,4 +66,12 @@ test "a long name doesn't spill out of a note" {
 test "nothing that's done at random makes the page panic" {
   set_time_limit(120s)
   open_sample().run_random_steps(60)
+}
+
+test "nor does anything that's done at random with a last month" {
+  set_time_limit(120s)
+  tab = open_february()
+  tab.click(heading("Power"))
+  tab.click(css(".fold"))
+  tab.run_random_steps(60)
 }

@@ -1,5 +1,6 @@
 import test_tabs { css }
-import ./helpers { counted, heading, open_saved }
+import ./helpers { close_month, counted, heading, open_saved }
+import ./rules/helpers as building
 import ./samples/samples { Sample }
 import ./state/desk { Work }
 
@@ -44,4 +45,32 @@ test "a spreadsheet of thousands of rows is matched against a busy month" with t
   tab.click("I've pasted some of these before")
   tab.click("Add 1,100 notes")
   expect tab.is_visible("470 of 2200 sorted")
+}
+
+test "a busy month is sorted and compared with a last month of over a thousand notes"
+    with test_tabs {
+  set_time_limit(180s)
+  var work = busy_month()
+  notes = work.outline.notes.values()
+  work.outline.place(work.outline.notes_at(none), building.titled(work.outline, "Refunds"))
+  work.outline.close_month()
+  for note in notes {
+    work.outline.place([work.outline.add_note("{note.text} Again.")], note.home)
+  }
+
+  tab = open_saved(work)
+  tab.click(heading("Orders"))
+  tab.click("Last month's notes 710")
+  expect tab.count(css(".kept .note")) < 100
+  for _ in 0..5 {
+    tab.drag(css(".kept li:nth-child(1 of .note) .said"), heading("Sound"))
+    tab.drag(css(".pile li:nth-child(1 of .note) .said"), heading("Refunds"))
+  }
+
+  tab.click("Report")
+  expect tab.texts(css(".top .compared"))[3..]
+    == ["last month 705, down 620", "last month 65, down 5"]
+  close_month(tab)
+  tab.click("Report")
+  expect tab.is_visible("Last month: 475 notes sorted.")
 }

@@ -15,9 +15,9 @@ pub data Comparison {
 
 // How many of last month's notes are under a heading, as the outline stands now.
 spec fn kept_size(outline: Outline, heading: HeadingId) -> Int {
-  outline.last_month().values().count(
-    note => note.home is some(home) and is_under(outline.tree, home, heading)
-  )
+  outline.last_month()
+    .values()
+    .count(note => note.home is some(home) and is_under(outline.tree, home, heading))
 }
 
 pub fn compare(outline: Outline, book: PhraseBook, followed: [Text]) -> Comparison {
@@ -27,12 +27,17 @@ pub fn compare(outline: Outline, book: PhraseBook, followed: [Text]) -> Comparis
   // A heading is only called new if it is, and that never hides any of last month's notes.
   claim every id, _ in outline.tree.headings {
     result.branches.get(id)
-      == if outline.is_old(id) or kept_size(outline, id) > 0 { some(kept_size(outline, id)) } else { none }
+      == if outline.is_old(id) or kept_size(outline, id) > 0 {
+        some(kept_size(outline, id))
+      } else {
+        none
+      }
   }
 
   // A theme counts every note that has its phrase, even one that's under no heading.
   claim every phrase in followed {
-    result.themes.get(phrase) == notes.count(note => book.mentions(note.text, phrases.key_of(phrase)))
+    result.themes.get(phrase)
+      == notes.count(note => book.mentions(note.text, phrases.key_of(phrase)))
   }
 
   kept = outline.last_month().values()
