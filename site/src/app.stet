@@ -32,6 +32,7 @@ import ./views/workspace { Workspace }
 claim never uses Outline.place except [carrying.put_down, MoveDialog, NameDialog, Sample.outline]
 claim never uses Outline.place except [notes.place, headings.add, Sample.outline]
 claim never uses Outline.move_kept except [carrying.put_down, MoveDialog, NameDialog]
+claim never uses Outline.move_kept except [notes.place, headings.add]
 claim never uses Outline.split_off except [SplitDialog]
 claim never uses Outline.move_heading except [OutlinePane, heading_pane.HeadingMenu]
 claim never uses Outline.remove_heading except [heading_pane.HeadingMenu]

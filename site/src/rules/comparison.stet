@@ -2,7 +2,7 @@
 // they can't alter those.
 import ./outline { KeptNote, Outline }
 import ./phrases { PhraseBook }
-import ./tree { HeadingId, is_under }
+import ./tree { HeadingId, Tree, is_below, is_under, one_branch_has }
 
 // `homeless` is how many of the `total` are under headings since removed. `branches` has no figure
 // for a new heading.
@@ -13,11 +13,13 @@ pub data Comparison {
   themes: Map<Text, Int>,
 }
 
+spec fn is_kept_in(tree: Tree, note: KeptNote, heading: HeadingId) -> Bool {
+  note.home is some(home) and is_under(tree, home, heading)
+}
+
 // How many of last month's notes are under a heading, as the outline stands now.
 spec fn kept_size(outline: Outline, heading: HeadingId) -> Int {
-  outline.last_month()
-    .values()
-    .count(note => note.home is some(home) and is_under(outline.tree, home, heading))
+  outline.last_month().values().count(note => is_kept_in(outline.tree, note, heading))
 }
 
 pub fn compare(outline: Outline, book: PhraseBook, followed: [Text]) -> Comparison {
@@ -58,6 +60,40 @@ pub fn compare(outline: Outline, book: PhraseBook, followed: [Text]) -> Comparis
 fn mention_count(notes: [KeptNote], book: PhraseBook, phrase: Str) -> Int {
   sought = phrases.key_of(phrase)
   notes.count(note => book.mentions(note.text, sought))
+}
+
+// A reader who adds up last month's figures finds no note twice, and none missing. The total is the
+// top headings' figures and the notes under headings since removed.
+pub proof fn last_month_adds_up(outline: Outline, place: HeadingId?) {
+  spec notes = outline.last_month().values()
+  spec own = notes.count(note => note.home == place)
+  spec below = outline.tree.children(place).sum(child => kept_size(outline, child))
+  claim own + below == if place is some(heading) { kept_size(outline, heading) } else { notes.size }
+
+  tree = outline.tree
+  children = tree.children(place)
+  prove every note in notes {
+    children.sum(child => Int(is_kept_in(tree, note, child)))
+      == Int(is_below(tree, note.home, place))
+  } by {
+    one_child_keeps(tree, note, place)
+  }
+
+  sum_by_rows_or_columns(
+    notes,
+    children,
+    (note, child) => Int(is_kept_in(tree, note, child)),
+    note => Int(is_below(tree, note.home, place)),
+    child => kept_size(outline, child),
+  )
+}
+
+proof fn one_child_keeps(tree: Tree, note: KeptNote, place: HeadingId?) {
+  require tree.has_place(note.home)
+  claim tree.children(place).sum(child => Int(is_kept_in(tree, note, child)))
+    == Int(is_below(tree, note.home, place))
+
+  if note.home is some(home) { one_branch_has(tree, home, place) }
 }
 
 pub fn Comparison.summary(self) -> Text {

@@ -35,7 +35,8 @@ pub fn notes_in_branch(outline: Outline, heading: HeadingId) -> List<NoteId> {
 pub fn kept_in_branch(outline: Outline, heading: HeadingId) -> List<NoteId> {
   claim every id: NoteId {
     result.has(id)
-      == (outline.last_month().get(id)?.home is some(home) and is_under(outline.tree, home, heading))
+      == (outline.last_month().get(id)?.home is some(home)
+        and is_under(outline.tree, home, heading))
   }
 
   kept = outline.last_month()

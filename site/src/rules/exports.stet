@@ -15,6 +15,11 @@ pub fn summary(outline: Outline) -> Text {
 }
 
 fn opening(title: Str, outline: Outline, comparison: Comparison?) -> Text {
+  claim result == match comparison {
+    some(last) => "{title}\n{summary(outline)}\n{last.summary()}\n"
+    none => "{title}\n{summary(outline)}\n"
+  }
+
   "{title}\n{summary(outline)}\n{comparison.map(it => "{it.summary()}\n") else ""}"
 }
 
@@ -25,6 +30,8 @@ fn compared(last: Int?, now: Int) -> Text {
 }
 
 fn line_ending(line: Line, comparison: Comparison?) -> Text {
+  claim if comparison is none { result == "" }
+
   figures = comparison else return ""
   compared(figures.branches.get(line.heading), line.count)
 }
@@ -73,14 +80,22 @@ fn theme_list(outline: Outline, themes: [Theme], comparison: Comparison?) -> Tex
   text
 }
 
-pub fn as_text(title: Str, outline: Outline, lines: [Line], themes: [Theme], comparison: Comparison?) -> Text {
+pub fn as_text(
+  title: Str,
+  outline: Outline,
+  lines: [Line],
+  themes: [Theme],
+  comparison: Comparison?,
+) -> Text {
   // So with no comparison, it's just what it would be with no last month.
   claim never uses Outline.last_month
 
   // It has every line in order, and nothing else between the summary and the themes.
   claim result
     == opening(title, outline, comparison).bytes
-      + lines.map(line => entry(line, sorted_count(outline), line_ending(line, comparison))).flat_map(text => text.bytes)
+      + lines
+        .map(line => entry(line, sorted_count(outline), line_ending(line, comparison)))
+        .flat_map(text => text.bytes)
       + theme_list(outline, themes, comparison).bytes
 
   // Whatever the layout, what a customer said can be found in it word for word.

@@ -61,16 +61,17 @@ pub fn titled(outline: Outline, title: Str) -> HeadingId {
 
 // Each of last month's notes, such as "Power › Battery: Flat by noon".
 pub fn last_month_of(outline: Outline) -> List<Text> {
-  outline.last_month().map(
-    (_, note) => "{note.home.map(id => outline.tree.path(id)) else "Nowhere"}: {note.text}"
-  )
+  outline.last_month()
+    .map((_, note) => "{note.home.map(id => outline.tree.path(id)) else "Nowhere"}: {note.text}")
 }
 
 // All that a person can see of an outline.
 pub fn contents(outline: Outline) -> (List<(Text, Bool)>, List<(Text, Text?, Bool)>, List<Text>) {
   tree = outline.tree
   (
-    (tree.below(none) + tree.headings.keys().sorted()).map(id => (tree.path(id), outline.is_old(id))),
+    (tree.below(none) + tree.headings.keys().sorted()).map(
+      id => (tree.path(id), outline.is_old(id))
+    ),
     outline.notes.map(
       (_, note) => (note.text, note.home.map(id => tree.path(id)), note.is_starred)
     ),

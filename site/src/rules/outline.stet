@@ -160,7 +160,8 @@ pub fn Outline.place(edit self, ids: [NoteId], home: HeadingId?) {
 pub fn Outline.move_kept(edit self, ids: [NoteId], home: HeadingId) {
   claim identical(@notes, old @notes) and identical(@tree, old @tree)
   claim every id, note in old @kept_notes {
-    @kept_notes.get(id) == if ids.has(id) and @tree.has(home) { KeptNote { ..note, home } } else { note }
+    @kept_notes.get(id)
+      == if ids.has(id) and @tree.has(home) { KeptNote { ..note, home } } else { note }
   }
 
   if not @tree.has(home) { return }
@@ -338,6 +339,10 @@ pub fn Outline.renumbered_past(self, other: Outline) -> Outline {
   claim result.next_id == other.next_id + @notes.size + @kept_notes.size
   claim result.tree.next_id == other.tree.next_id + @tree.headings.size
   claim every id, _ in result.notes { not other.has_used(id) }
+  claim every id, _ in @tree.headings {
+    result.is_old(@tree.id_past(id, other.tree)) == @is_old(id)
+  }
+
   claim every id, _ in result.kept_notes { not other.has_used(id) }
   claim every id, _ in result.tree.headings { not other.tree.has_used(id) }
 

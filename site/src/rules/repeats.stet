@@ -84,6 +84,7 @@ pub fn add_pasted(edit outline: Outline, pasted: [Text], answer: Answer?) {
   // No note that's there is moved, rewritten or removed.
   claim every id, note in (old outline).notes { outline.notes.get(id) == note }
   claim identical(outline.tree, (old outline).tree)
+  claim identical(outline.last_month(), (old outline).last_month())
 
   texts = notes_to_add(pasted, texts_in(outline), answer) else return
   for at, text in texts {

@@ -18,6 +18,7 @@ pub fn propose(
   book: PhraseBook,
   heading: HeadingId,
 ) -> List<Part> {
+  claim never uses Outline.last_month
   claim result.size != 1
   claim every part in result {
     every id in part.notes { outline.home(id) == heading }

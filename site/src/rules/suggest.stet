@@ -33,6 +33,11 @@ pub fn lessons(outline: Outline) -> List<Lesson> {
 
 // The texts of last month that still teach. One under no heading doesn't even say what's rare.
 pub fn last_months_examples(outline: Outline) -> List<Text> {
+  claim every text: Text {
+    result.has(text)
+      == any note in outline.last_month().values() { note.text == text and note.home is not none }
+  }
+
   outline.last_month().values().filter(note => note.home is not none).map(note => note.text)
 }
 
@@ -52,6 +57,22 @@ pub proof fn only_placed_notes_teach(a: Outline, b: Outline) {
     is_placed_if_under(a.notes.values(), heading)
     is_placed_if_under(b.notes.values(), heading)
   }
+}
+
+// Whatever was left unsorted when a month closed, what's kept to learn from is the same.
+pub proof fn dropped_notes_teach_nothing(a: Outline, b: Outline) {
+  require identical(a.tree, b.tree) and placed_notes(a) == placed_notes(b)
+  require a.last_month().values() == b.last_month().values()
+  claim if closed(a) returns first {
+    if closed(b) returns second {
+      first.notes.is_empty() and first.last_month().values() == second.last_month().values()
+    }
+  }
+}
+
+fn closed(take outline: Outline) -> Outline {
+  outline.close_month()
+  outline
 }
 
 proof fn is_placed_if_under(notes: [Note], heading: HeadingId) {

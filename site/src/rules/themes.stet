@@ -40,6 +40,7 @@ spec fn is_held(outline: Outline, id: NoteId, branch: HeadingId) -> Bool {
 pub fn trace(outline: Outline, book: PhraseBook, phrase: Str) -> Theme {
   spec sought = mentioning(outline, book, phrase)
   claim result.phrase == phrase
+  claim never uses Outline.last_month
 
   // A strand has just the notes in its branch that have the phrase.
   claim every strand in result.strands {
@@ -90,6 +91,8 @@ pub fn trace(outline: Outline, book: PhraseBook, phrase: Str) -> Theme {
 
 // Finds phrases that no one branch owns, apart from those that are followed already.
 pub fn propose(outline: Outline, book: PhraseBook, followed: [Text]) -> List<Theme> {
+  claim never uses Outline.last_month
+
   var taken = followed.map(phrase => phrases.key_of(phrase)), found = List<Theme>()
   for phrase in scattered(outline, book) {
     if found.size == most_proposed { break }

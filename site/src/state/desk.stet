@@ -22,7 +22,10 @@ live saved = storage.slot("work", Work {}, area: :unsent, on.outside_change: sta
 
 pub live work = @saved.value
 pub live outline = @work.outline
-pub live is_blank = @outline.notes.is_empty() and @outline.tree.headings.is_empty() and not @outline.has_last_month()
+
+pub live is_blank =
+  @outline.notes.is_empty() and @outline.tree.headings.is_empty() and not @outline.has_last_month()
+
 pub live is_unreadable = @saved.is_unreadable
 pub live can_undo = @history.can_undo()
 pub live can_redo = @history.can_redo()

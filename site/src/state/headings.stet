@@ -67,7 +67,10 @@ pub fn remove(id: HeadingId) {
   desk.change(work => work.outline.remove_heading(id))
 
   var message = "Removed {title}."
-  if held > 0 { message.add(" Its {held.with_noun("note", "notes")} went {place}.") }
+  if held > 0 {
+    message.add(" Its {held.with_noun("note", "notes")} went {place}.")
+  }
+
   if kept > 0 {
     message.add(" Last month's {kept.with_noun("note", "notes")} will count under {kept_place}.")
   }

@@ -49,11 +49,7 @@ pub action open_backup(file: File) {
 
   desk.catch_up()
   if desk.is_blank
-      or await confirm(
-        "Open this copy?",
-        "It takes the place of {all_the_work()}.",
-        "Open",
-      ) {
+      or await confirm("Open this copy?", "It takes the place of {all_the_work()}.", "Open") {
     replace_work(backup.what_customers_said)
   }
 }

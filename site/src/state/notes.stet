@@ -16,7 +16,9 @@ pub fn is_kept(id: NoteId) -> Bool { desk.outline.last_month().has(id) }
 
 pub fn kept_home(id: NoteId) -> HeadingId? { desk.outline.last_month().get(id)?.home }
 
-pub fn text(id: NoteId) -> Text { desk.outline.last_month().get(id)?.text else desk.outline.text(id) }
+pub fn text(id: NoteId) -> Text {
+  desk.outline.last_month().get(id)?.text else desk.outline.text(id)
+}
 
 pub fn toggle(id: NoteId) {
   if @ticked.has(id) { deselect([id]) } else { @ticked.push(id) }

@@ -81,13 +81,16 @@ pub view Carried() {
 
 pub view SelectionBar() {
   if notes.selected.is_empty() { return }
+
   kept = notes.selected.count(id => notes.is_kept(id))
 
   <div class="selection row" role="group" aria-label="Selected notes">
     <strong>"{notes.selected.size} selected"</strong>
     if kept > 0 { <small class="muted">"{kept} from last month"</small> }
     <button class="primary" on.click={notes.ask_where(notes.selected)}>"Move to…"</button>
-    if kept == 0 { <button class="ghost" on.click={notes.delete(notes.selected)}>"Delete"</button> }
+    if kept == 0 {
+      <button class="ghost" on.click={notes.delete(notes.selected)}>"Delete"</button>
+    }
     <button class="ghost icon" aria-label="Select none" on.click={notes.clear_selection()}>
       <Icon name={icons.x}/>
     </button>

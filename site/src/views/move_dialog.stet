@@ -64,7 +64,8 @@ fn choices_for(typed: Str, ids: [NoteId]) -> List<Choice> {
     choices.push(:new_heading(title))
   }
 
-  can_unsort = ids.any(id => desk.outline.home(id) is not none) and not ids.any(id => notes.is_kept(id))
+  can_unsort =
+    ids.any(id => desk.outline.home(id) is not none) and not ids.any(id => notes.is_kept(id))
   if typed == "" and can_unsort { choices.push(:pile) }
   choices
 }
