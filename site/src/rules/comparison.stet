@@ -58,6 +58,8 @@ pub fn compare(outline: Outline, book: PhraseBook, followed: [Text]) -> Comparis
 }
 
 fn mention_count(notes: [KeptNote], book: PhraseBook, phrase: Str) -> Int {
+  claim result == notes.count(note => book.mentions(note.text, phrases.key_of(phrase)))
+
   sought = phrases.key_of(phrase)
   notes.count(note => book.mentions(note.text, sought))
 }
