@@ -87,6 +87,7 @@ Identical notes within one paste are separate calls.
   refused, but moving or removing a heading can bring two together.
 - **A theme ignores regular plurals, and -ing, -ed, -er and -e.** So "charger" also counts "charging",
   while "drop" misses "dropped" and "TV" misses "TVs". A phrase that's cut by a line break is missed.
+- **An earlier version of the page drops last month** when it saves, so reload any tab that has one.
 - **Tabs have no lock.** If two save within about 5 ms, one change can be lost. The page only saves
   when a person acts, so one person is unlikely to meet that.
 
@@ -115,7 +116,8 @@ the quotations back.
 - Proved, of every method that changes an outline: a placed note keeps its heading unless it's moved
   by hand, split off or deleted, or its heading is removed. Each of those touches no other note. A
   split moves only the chosen notes of that heading, to a new child of it. A heading keeps its parent
-  unless it's moved, or that parent is removed.
+  unless it's moved, or that parent is removed. Closing a month keeps each placed note's heading, and
+  from then on only a move by hand, or removing that heading, changes it.
 - Checked by the compiler: only the controls that are for those changes can call those methods, or
   undo, or open other work, so a suggestion's button can't. No claim stops new code from building
   another outline and saving that.
@@ -128,12 +130,13 @@ the quotations back.
 
 **Unaccepted suggestions never influence later ones.**
 - Proved: every heading has one lesson, with just headings' names and the notes placed directly under
-  it, so the unsorted notes make no difference to the lessons. Every lesson's heading is scored, and
-  each suggestion is worked out from those lessons by itself. The saved work has no field for a
-  suggestion.
+  it, last month or this, so the unsorted notes make no difference to the lessons. Every lesson's
+  heading is scored, and each suggestion is worked out from those lessons by itself. The saved work has
+  no field for a suggestion.
 - Only tested: that the page shows those suggestions, the names that a heading is taught, and the
-  weighting. How rare a character sequence is comes from the text of all the notes, sorted or not. So
-  pasting more notes can alter a suggestion, though no suggestion can.
+  weighting. How rare a character sequence is comes from the text of all this month's notes, sorted or
+  not, and last month's that are under a heading. So pasting more notes can alter a suggestion, though
+  no suggestion can.
 
 **Every quotation in the report is the exact text of a note in that branch.**
 - Proved: that, for each of the report's lines, and that no change to the outline rewrites a note. A
@@ -171,8 +174,33 @@ the quotations back.
 - Only tested: the scores themselves, including that a parent's name favors none of its children, and
   that the page's buttons offer and accept that home.
 
+**Last month never alters this month's counts, shares, order or quotations.**
+- Checked by the compiler: the code that makes the report's lines, traces and proposes themes, proposes
+  splits, or writes the report's text or the spreadsheet can't read last month's notes from the outline.
+  The text is given last month's figures separately, or none.
+- Proved: moving or forgetting last month's notes leaves this month's, and the headings, as they were.
+- Only tested: that the page weighs quotations and splits by this month's words alone, and that with
+  the box unticked it passes no figures and shows none.
+
+**Each of last month's notes is counted once in last month's figure for every heading above it.**
+- Proved: a heading's figure is the number of last month's notes at or below it. That equals its own
+  plus its children's, and the top headings and those under no heading add up to the total. A figure is
+  only left out for a heading that's new and has none. A theme's is the number that have its phrase.
+- Proved: no method changes last month's total or its words, except closing a month and forgetting.
+  The size and direction of a rise or fall are right for the two figures that it's given.
+- Only tested: the wording, and that the screen and the text put each figure beside the right heading
+  or theme. A slow model checks the text after drawn runs of sorting, rearranging, closing and copying.
+
+**A note that was unsorted when its month closed teaches nothing.**
+- Proved: closing leaves no notes in this month, and last month is then just the sorted ones, with their
+  words and headings. If none was sorted, last month is as it was. So nothing is left of an unsorted
+  note, outside Undo.
+- Only tested: the dialog's wording, and that the page's suggestions and learned words are the same as
+  if last month's notes were still placed.
+
 **A saved copy brings back all the work.**
-- Proved: renumbering a copy's outline keeps every note's text, in order.
+- Proved: renumbering a copy's outline keeps every note's text, in order, in both months, and which
+  headings are new.
 - Only tested: the headings, each note's heading and star, the followed themes, the title and the
   report's options.
 
