@@ -20,7 +20,8 @@ has only been tried in Chromium.
    both of them beside it. A close call between top headings just offers the candidates. A note that
    has only a parent's name is suggested for the parent.
 4. **Look at Ideas** for headings that could be split, and themes that run across branches.
-5. **Print, copy or download the report.** It quotes starred notes first, and then typical ones.
+5. **Print, copy or download the report.** It quotes starred notes first, and then typical ones, and
+   leaves out those with a phone number or an email address.
 
 The ⋮ menu saves and opens copies, starts the next month, and forgets the last. Undo goes back 100
 steps, until a reload or a change in another tab.
@@ -36,8 +37,9 @@ is sorted, the one that's there stays as it is.
   opening a copy replaces it. Work that was saved without one opens without one.
 - It counts as work even with no headings or notes left, so the first screen doesn't come back.
 
-**It teaches** its headings just as placed notes do, and adds to the words that they show. It plays no
-part in splits, proposed themes, the question about repeats or "Download the notes".
+**It teaches** its headings just as placed notes do, and adds to the words that they show. A heading
+says so beneath those words if its branch has any of last month's notes. Last month plays no part in
+splits, proposed themes, the question about repeats or "Download the notes".
 
 **It follows the headings.** Its notes stay with a heading that's renamed or moved, and go to the parent
 of one that's removed.
@@ -53,6 +55,25 @@ of one that's removed.
   month's notes. It goes by the heading and not its name, so one that's removed and made again is new.
 - With "Compare with last month" unticked, the report is just what it would be with no last month. The
   box is ticked whenever it appears, and keeps its setting when one last month replaces another.
+
+## Contact details
+
+While "Keep contact details out" is ticked, the report quotes no note that has a phone number or an
+email address, even a starred one. It quotes the heading's other notes, starred ones first, so a heading
+may have fewer quotations, or none. Nothing is blacked out, and every note still counts.
+- **A phone number** is ten or more digits, with at most three spaces, dashes, dots or round brackets
+  between one digit and the next.
+- **An email address** is an @ with a Latin letter or a digit directly on each side.
+- Full-width forms count, and ー counts as a dash. So do ｰ, the minus sign and dashes such as – and —.
+  A tab or a line break counts as a space, and é as a Latin letter. Invisible characters are passed over.
+- **That's the whole test.** A long order number counts too, and **names and postal addresses aren't
+  looked for.** Nor is a shorter phone number, or one that's broken up by anything else, such as / or ・.
+- Your title, headings and themes aren't checked. The sorting screen, "Download the notes" and a saved
+  copy have every note in full.
+- Beside the box, ticked or not, is how many of this month's sorted notes have contact details, if any
+  has. That isn't part of the report.
+- The box is ticked at first, and for work or a copy that was saved before it was there. It's saved and
+  undone like the report's other options, and keeps its setting when a month closes.
 
 ## Pasting
 
