@@ -3,10 +3,12 @@ import test_tabs { BrowserTab, css, open_tab }
 import ./helpers { add_heading, heading, open_saved }
 import ./rules/helpers as building
 import ./rules/outline { Outline }
+import ./rules/report { Options }
 import ./state/desk { Work }
 
 with test_tabs
 
+// The first has ten digits in a row, so it's only quoted while contact details are let in.
 const awkward: List<Text> = [
   `All of ASCII: !"#$%&'()*+,-./0123456789:;<=>?@ABCDEFGHIJKLMNOPQRSTUVWXYZ[\]^_abcdefghijklmnopqrstuvwxyz{|}~`
     + "`",
@@ -21,7 +23,7 @@ const awkward: List<Text> = [
 ]
 
 // Each note has a heading of its own, inside the one before.
-fn open_report(texts: [Text]) -> BrowserTab {
+fn open_report(texts: [Text], hides_contacts: Bool = true) -> BrowserTab {
   var outline = Outline(), parent = building.add_chain(edit outline, 0)
   for text in texts {
     home = building.add_heading(edit outline, "Heading", parent: parent)
@@ -29,7 +31,7 @@ fn open_report(texts: [Text]) -> BrowserTab {
     parent = home
   }
 
-  tab = open_saved(Work { outline })
+  tab = open_saved(Work { outline, options: Options { hides_contacts } })
   tab.click("Report")
   tab
 }
@@ -42,20 +44,23 @@ fn drawn(tab: BrowserTab) -> List<Text> {
 }
 
 test "the screen and the printout have each quotation exactly" {
-  tab = open_report(awkward)
+  (hides_contacts, texts) = each((false, awkward[..]), (true, awkward[1..]))
+  tab = open_report(texts, hides_contacts: hides_contacts)
   tab.set_printing(each(false, true))
-  expect drawn(tab) == awkward
+  expect drawn(tab) == texts
 
   // This is the text as it's styled, so it would show a change of case.
-  expect tab.texts(css("blockquote"))[..3] == awkward[..3]
+  plain = if hides_contacts { 2 } else { 3 }
+  expect tab.texts(css("blockquote"))[..plain] == texts[..plain]
 }
 
 test "the copy and the download have each quotation exactly" {
-  tab = open_report(awkward)
+  (hides_contacts, texts) = each((false, awkward[..]), (true, awkward[1..]))
+  tab = open_report(texts, hides_contacts: hides_contacts)
   tab.click("Copy as text")
   tab.click("Download the report")
   copied = tab.copied() else ""
-  expect awkward.filter(text => not copied.contains("    “{text}”\n")) == []
+  expect texts.filter(text => not copied.contains("    “{text}”\n")) == []
   expect tab.downloads()[0].text() == copied
 }
 

@@ -54,6 +54,29 @@ pub const february_notes: List<(Text, Text)> = [
   ("Screen", "Flickers since the update"),
 ]
 
+// The month that the tests of contact details begin with.
+pub fn callbacks() -> Outline {
+  var outline = Outline()
+  battery = add_heading(edit outline, "Battery")
+  screen = add_heading(edit outline, "Screen")
+  file_under(edit outline, battery, [
+    "Flat by noon, call 07700 900123",
+    "Flat by noon, mail jo@example.com",
+    "Flat after an hour",
+    "Drains overnight",
+  ])
+  file_under(edit outline, screen, ["Dim outdoors", "Cracked glass"])
+  star(edit outline, "Cracked glass")
+  outline.add_note("Ring 07700 900456")
+  outline
+}
+
+pub fn star(edit outline: Outline, text: Str) {
+  id = outline.notes.keys().first_where(it => outline.text(it) == text)
+    else panic("there's a note that says {text}")
+  outline.set_starred(id, true)
+}
+
 pub fn titled(outline: Outline, title: Str) -> HeadingId {
   outline.tree.headings.keys().first_where(id => outline.tree.title(id) == title)
     else panic("there's a heading called {title}")

@@ -1,5 +1,6 @@
 // The counted outline, with its quotations. The page and every export are drawn from these lines.
 import json { Json }
+import ./contacts
 import ./corpus { Corpus }
 import ./counts { branch_size, is_in_branch }
 import ./outline { Note, Outline }
@@ -13,6 +14,7 @@ pub data Options {
   is_largest_first: Bool = true,
   has_subheadings: Bool = true,
   is_comparing: Bool = true,
+  hides_contacts: Bool = true,
 }
 
 pub Options is Json
@@ -39,12 +41,25 @@ spec fn is_faithful(outline: Outline, line: Line) -> Bool {
     }
 }
 
-// A line accounts for the notes that no line below it does, and quotes some of them if it may.
+// Whether a note is in a heading's branch, and under none of the lines below that heading's.
+spec fn is_own(tree: Tree, note: Note, heading: HeadingId, has_subheadings: Bool) -> Bool {
+  if has_subheadings { note.home == heading } else { is_in_branch(tree, note, heading) }
+}
+
+// A line accounts for the notes that no line below it does, and quotes as many of them as it may.
 spec fn is_complete(outline: Outline, options: Options, line: Line) -> Bool {
   directly_under = outline.notes.values().count(note => note.home == line.heading)
   line.own == (if options.has_subheadings { directly_under } else { line.count })
-    and line.quotes.size <= options.quotes_each
-    and line.quotes.is_empty() == (line.own == 0 or options.quotes_each == 0)
+    and line.quotes.size <= min(options.quotes_each, line.own)
+    and (line.quotes.size == options.quotes_each or every note in outline.notes.values() {
+      if is_own(outline.tree, note, line.heading, options.has_subheadings) {
+        line.quotes.has(note.text) or (options.hides_contacts and contacts.has_details(note.text))
+      }
+    })
+}
+
+spec fn shows_contacts(line: Line) -> Bool {
+  any quote in line.quotes { contacts.has_details(quote) }
 }
 
 // Whether a heading is below `place`, and at a level that the report shows.
@@ -57,6 +72,7 @@ pub fn lines(outline: Outline, corpus: Corpus, options: Options) -> List<Line> {
   // Each count is that of its branch, and each quotation is the exact text of a note in it.
   claim every line in result { is_faithful(outline, line) }
   claim every line in result { is_complete(outline, options, line) }
+  claim every line in result { not (options.hides_contacts and shows_contacts(line)) }
   claim never uses Outline.last_month
 
   // No heading is left out, or reported twice.
@@ -115,6 +131,7 @@ fn line_for(
 ) -> Line {
   claim result.heading == heading
   claim is_faithful(outline, result) and is_complete(outline, options, result)
+  claim not (options.hides_contacts and shows_contacts(result))
 
   own = own_notes(outline, heading, options.has_subheadings)
   Line {
@@ -124,7 +141,7 @@ fn line_for(
     depth: outline.tree.depth(heading),
     count: counts.count(outline, heading),
     own: own.size,
-    quotes: quotes.choose(corpus, own, options.quotes_each),
+    quotes: quotes.choose(corpus, own, options.quotes_each, options.hides_contacts),
   }
 }
 

@@ -1,4 +1,4 @@
-import ./helpers { add_heading, corpus_of, file_under }
+import ./helpers { add_heading, callbacks, corpus_of, file_under, star }
 
 fn month() -> Outline {
   var outline = Outline()
@@ -106,6 +106,64 @@ test "each line comes under its parent's, and is numbered on from its siblings" 
     expect path.last()?.0.heading == outline.tree.parent(line.heading)
     path.push((line, position))
     expect line.number == path.map(step => "{step.1}").join(".")
+  }
+}
+
+test "a starred note with contact details is passed over, and the other starred ones come first" {
+  var outline = callbacks()
+  other = each("Flat after an hour", "Drains overnight")
+  star(edit outline, "Flat by noon, call 07700 900123")
+  star(edit outline, other)
+  expect report(outline, Options { quotes_each: 1 })[0].quotes == [other]
+}
+
+test "a heading whose own notes all have contact details is counted, and isn't quoted" {
+  var outline = Outline()
+  orders = add_heading(edit outline, "Orders")
+  late = add_heading(edit outline, "Late", parent: orders)
+  file_under(edit outline, orders, ["Order 1234567890", "Mail jo@example.com"])
+  file_under(edit outline, late, ["Still waiting", "Call 07700 900123"])
+  expect rows(report(outline, Options {})) == ["1 Orders 4/2", "1.1 Late 2/2"]
+  expect report(outline, Options {}).map(line => line.quotes) == [[], ["Still waiting"]]
+  expect report(outline, Options { has_subheadings: false })[0].quotes == ["Still waiting"]
+}
+
+const endings: List<Text> = ["", " again", ", call 07700 900123", ", mail jo@example.com"]
+
+fn is_private(text: Str) -> Bool { text.contains("900123") or text.contains("@") }
+
+// Each of the `calls` has a number that chooses its heading, one for its words, and its star.
+test "keeping contact details out only replaces the quotations that have them" (
+  shape: Shape,
+  calls: List<(u8, u8, Bool)>,
+  options: Options,
+) {
+  var outline = shaped(shape)
+  homes = outline.tree.headings.keys()
+  for (home, words, is_starred) in calls {
+    id = outline.add_note("Fault {Int(words) / 4 % 3}{endings[Int(words) % 4]}")
+    outline.place([id], homes.get(Int(home) % (homes.size + 1)).map(it => it))
+    outline.set_starred(id, is_starred)
+  }
+
+  unticked = report(outline, Options { ..options, hides_contacts: false })
+  ticked = report(outline, Options { ..options, hides_contacts: true })
+  expect ticked.size == unticked.size
+  for i, line in ticked {
+    expect line == Line { ..unticked[i], quotes: line.quotes }
+    expect not line.quotes.any(quote => is_private(quote))
+    if not unticked[i].quotes.any(quote => is_private(quote)) { expect line == unticked[i] }
+
+    others = outline.notes.values().filter(note => {
+      note.home is some(home)
+        and (home == line.heading
+          or (not options.has_subheadings and outline.tree.top(home) == line.heading))
+        and not is_private(note.text)
+    })
+
+    expect line.quotes.size == min(options.quotes_each, Set.of(others.map(it => it.text)).size)
+    starred = Set.of(others.filter(it => it.is_starred).map(it => it.text))
+    expect line.quotes[..min(starred.size, line.quotes.size)].all(quote => starred.has(quote))
   }
 }
 

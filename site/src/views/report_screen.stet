@@ -69,6 +69,14 @@ view Controls() {
         "Compare with last month"
       </label>
     }
+    <label>
+      <input
+        type="checkbox"
+        checked={options.hides_contacts}
+        on.change={reporting.change_options(it => it.hides_contacts = checked)}
+      />
+      "Keep contact details out"
+    </label>
     <div class="exports">
       <button class="primary" on.click={reporting.copy_text()}>
         <Icon name={icons.clipboard}/>"Copy as text"

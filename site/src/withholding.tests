@@ -1,0 +1,191 @@
+// The report's box that keeps customers' contact details out of its quotations.
+import csv
+import test_tabs { BrowserTab, css, open_tab }
+import ./helpers {
+  add_heading, choose_from_menu, close_month, heading, note, open_copy, open_saved, paste_more,
+  report_text,
+}
+import ./rules/helpers as building
+import ./rules/outline { Outline }
+import ./state/desk { Work }
+
+with test_tabs
+
+const box = "Keep contact details out"
+const with_phone = "Flat by noon, call 07700 900123"
+
+fn open_report(outline: Outline) -> BrowserTab {
+  tab = open_saved(Work { outline, themes: ["noon"] })
+  tab.click("Report")
+  tab
+}
+
+// The quotations on the screen, which have to be those of the printout, the copy and the download.
+fn quoted(tab: BrowserTab) -> List<Text> {
+  shown = tab.texts(css("blockquote"))
+  tab.set_printing(true)
+  expect tab.texts(css("blockquote")) == shown
+  tab.set_printing(false)
+
+  tab.click("Copy as text")
+  text = report_text(tab)
+  expect tab.copied() == text
+  expect text.lines().filter_map(line => Text(try line.trim().strip_prefix("“")))
+    == shown.map(quote => "{quote}”")
+  shown
+}
+
+fn report_quoting(first: Str, second: Str) -> Text {
+  """
+    What customers said
+    6 of 7 notes sorted. The counts and shares leave out the rest.
+
+    1 Battery: 4 (67%)
+        “{first}”
+        “{second}”
+
+    2 Screen: 2 (33%)
+        “Cracked glass”
+        “Dim outdoors”
+
+    Across the branches, and already counted above
+        noon: 2 notes (Battery 2)
+
+    """
+}
+
+test "the box is ticked at first, and a heading's other notes are quoted" {
+  tab = open_report(building.callbacks())
+  expect tab.is_checked(box)
+  quotes = quoted(tab)
+  expect quotes[..2].sorted() == ["Drains overnight", "Flat after an hour"]
+  expect report_text(tab) == report_quoting(quotes[0], quotes[1])
+}
+
+test "unticked, the report quotes contact details as it always did, until one Undo" {
+  tab = open_report(building.callbacks())
+  ticked = quoted(tab)
+  tab.click(box)
+  expect quoted(tab) == [with_phone, "Flat after an hour", "Cracked glass", "Dim outdoors"]
+  expect report_text(tab) == report_quoting(with_phone, "Flat after an hour")
+  tab.click("Undo")
+  expect tab.is_checked(box) and quoted(tab) == ticked
+}
+
+test "brackets, dashes, full-width forms and long order numbers are all kept out, and counted" {
+  var outline = building.callbacks()
+  building.file_under(edit outline, building.titled(outline, "Battery"), [
+    "(555) 010-4477",
+    "+44 (0) 20 - 7946 0018",
+    "折り返しは０９０ー００００ー１２３４まで",
+    "ｊｏ＠ｅｘａｍｐｌｅ．ｃｏｍに返信",
+    "Order 1234567890",
+  ])
+  tab = open_report(outline)
+  expect tab.texts(css(".line header")) == ["1 Battery 9 82%", "2 Screen 2 18%"]
+  tab.type("Quotations for each heading", each("2", "5"))
+  expect quoted(tab).sorted()
+    == ["Cracked glass", "Dim outdoors", "Drains overnight", "Flat after an hour"]
+}
+
+test "shorter numbers, dates and a lone @ are quoted" {
+  var outline = building.callbacks()
+  texts: List<Text> = [
+    "Order 123456789",
+    "Down to 5% @ noon",
+    "Bought 2026-12-24, model X200",
+    "Errors 12345, 67890",
+  ]
+  building.file_under(edit outline, building.add_heading(edit outline, "One"), texts[..2])
+  building.file_under(edit outline, building.add_heading(edit outline, "Another"), texts[2..])
+  tab = open_report(outline)
+  expect quoted(tab)[4..].sorted() == texts.sorted()
+}
+
+test "the spreadsheet and the sorting screen have every note in full" {
+  outline = building.callbacks()
+  texts = outline.notes.map((_, it) => it.text)
+  tab = open_report(outline)
+  tab.click("Download the notes")
+  expect csv.rows(tab.downloads()[0].text(), ',')[1..].map(row => row[0]) == texts
+  tab.click("Sort")
+  tab.click(heading("Battery"))
+  expect tab.texts(css(".placed .said")) == texts[..4]
+  expect tab.texts(css(".pile .said")) == ["Ring 07700 900456"]
+}
+
+test "the title, the headings and the themes are reported as they were typed" {
+  var outline = building.callbacks()
+  outline.rename_heading(building.titled(outline, "Screen"), "Part 1234567890")
+  tab = open_saved(Work { outline, title: "From desk@example.com", themes: ["07700 900123"] })
+  tab.click("Report")
+  lines = report_text(tab).lines().map(line => Text(line.trim()))
+  expect lines[0] == "From desk@example.com" and lines.has("2 Part 1234567890: 2 (33%)")
+  expect lines.last() == "07700 900123: 1 note (Battery 1)"
+}
+
+test "the box outlasts a reload, reaches other tabs and travels in a copy" {
+  tab = open_report(building.callbacks())
+  beside = open_tab("/")
+  beside.click("Report")
+  tab.click(box)
+  tab.reload()
+  tab.click("Report")
+  choose_from_menu(tab, "Save a copy")
+
+  other = open_tab("/", browser: "home")
+  open_copy(other, tab.downloads()[0].text())
+  other.click("Report")
+  for shown in [tab, beside, other] {
+    expect not shown.is_checked(box) and shown.texts(css("blockquote"))[0] == with_phone
+  }
+}
+
+// This is just what the page wrote before it had the box.
+const old_work = `{"outline":{"tree":{"headings":[[1,{"title":"Sound","depth":0}]],"order":[1],`
+  + `"next_id":2},"notes":[[1,{"text":"Hiss, call 07700 900123","home":1,"is_starred":true}],`
+  + `[2,{"text":"Too quiet","home":1,"is_starred":false}]],"kept_notes":[],"old_headings":[],`
+  + `"next_id":3},"themes":[],"title":"","options":{"quotes_each":2,"is_largest_first":true,`
+  + `"has_subheadings":true,"is_comparing":true}}`
+
+test "the box is ticked for work or a copy that was saved before it was there" {
+  tab = open_report(building.callbacks())
+  tab.click(box)
+  if each(true, false) {
+    open_copy(tab, "\{\"what_customers_said\":{old_work}}")
+    tab.click("Open")
+  } else {
+    tab.store(:unsent, "work", old_work)
+    tab.reload()
+  }
+
+  tab.click("Report")
+  expect tab.is_checked(box) and quoted(tab) == ["Too quiet"]
+}
+
+test "the box keeps its setting when a month closes, and alters no comparison" {
+  is_ticked = each(true, false)
+  tab = open_report(building.callbacks())
+  if not is_ticked { tab.click(box) }
+  close_month(tab)
+  tab.click("Report")
+  expect tab.is_checked(box) == is_ticked
+  expect report_text(tab).lines().has("1 Battery: 0 (0%), last month 4, down 4")
+
+  tab.click("Sort")
+  add_heading(tab, "Swelling", under: "Battery")
+  paste_more(tab, ["Back is bulging", "Flat again"])
+  tab.drag(note("Back is bulging"), heading("Swelling"))
+  tab.drag(note("Flat again"), heading("Battery"))
+  tab.click("Report")
+  expect tab.texts(css(".line"))[..2] == [
+    "1 Battery 2 100% last month 4, down 2 1 of these under no subheading Flat again",
+    "1.1 Swelling 1 50% new heading Back is bulging",
+  ]
+  expect report_text(tab).lines()[4..8] == [
+    "1 Battery: 2 (100%), last month 4, down 2",
+    "    “Flat again”",
+    "    1.1 Swelling: 1 (50%), new heading",
+    "        “Back is bulging”",
+  ]
+}
