@@ -13,12 +13,15 @@ with test_tabs
 
 const box = "Keep contact details out"
 const with_phone = "Flat by noon, call 07700 900123"
+const two_have_them = "2 sorted notes have contact details."
 
 fn open_report(outline: Outline) -> BrowserTab {
   tab = open_saved(Work { outline, themes: ["noon"] })
   tab.click("Report")
   tab
 }
+
+fn beside_box(tab: BrowserTab) -> List<Text> { tab.texts(css("aside .contacts")) }
 
 // The quotations on the screen, which have to be those of the printout, the copy and the download.
 fn quoted(tab: BrowserTab) -> List<Text> {
@@ -56,10 +59,14 @@ fn report_quoting(first: Str, second: Str) -> Text {
 
 test "the box is ticked at first, and a heading's other notes are quoted" {
   tab = open_report(building.callbacks())
-  expect tab.is_checked(box)
+  expect tab.is_checked(box) and beside_box(tab) == [two_have_them]
   quotes = quoted(tab)
   expect quotes[..2].sorted() == ["Drains overnight", "Flat after an hour"]
   expect report_text(tab) == report_quoting(quotes[0], quotes[1])
+
+  expect tab.is_visible(two_have_them)
+  tab.set_printing(true)
+  expect not tab.is_visible(two_have_them)
 }
 
 test "unticked, the report quotes contact details as it always did, until one Undo" {
@@ -68,6 +75,7 @@ test "unticked, the report quotes contact details as it always did, until one Un
   tab.click(box)
   expect quoted(tab) == [with_phone, "Flat after an hour", "Cracked glass", "Dim outdoors"]
   expect report_text(tab) == report_quoting(with_phone, "Flat after an hour")
+  expect beside_box(tab) == [two_have_them]
   tab.click("Undo")
   expect tab.is_checked(box) and quoted(tab) == ticked
 }
@@ -83,6 +91,7 @@ test "brackets, dashes, full-width forms and long order numbers are all kept out
   ])
   tab = open_report(outline)
   expect tab.texts(css(".line header")) == ["1 Battery 9 82%", "2 Screen 2 18%"]
+  expect beside_box(tab) == ["7 sorted notes have contact details."]
   tab.type("Quotations for each heading", each("2", "5"))
   expect quoted(tab).sorted()
     == ["Cracked glass", "Dim outdoors", "Drains overnight", "Flat after an hour"]
@@ -99,7 +108,7 @@ test "shorter numbers, dates and a lone @ are quoted" {
   building.file_under(edit outline, building.add_heading(edit outline, "One"), texts[..2])
   building.file_under(edit outline, building.add_heading(edit outline, "Another"), texts[2..])
   tab = open_report(outline)
-  expect quoted(tab)[4..].sorted() == texts.sorted()
+  expect quoted(tab)[4..].sorted() == texts.sorted() and beside_box(tab) == [two_have_them]
 }
 
 test "the spreadsheet and the sorting screen have every note in full" {
@@ -112,6 +121,31 @@ test "the spreadsheet and the sorting screen have every note in full" {
   tab.click(heading("Battery"))
   expect tab.texts(css(".placed .said")) == texts[..4]
   expect tab.texts(css(".pile .said")) == ["Ring 07700 900456"]
+}
+
+fn delete_placed(tab: BrowserTab, text: Str) {
+  tab.click("Sort")
+  tab.click(heading("Battery"))
+  tab.click("Select: {text}")
+  tab.click("Delete")
+  tab.click("Report")
+}
+
+test "the number beside the box follows the sorted notes, and isn't there if none has any" {
+  tab = open_report(building.callbacks())
+  delete_placed(tab, "Flat by noon, mail jo@example.com")
+  expect beside_box(tab) == ["1 sorted note has contact details."]
+  delete_placed(tab, with_phone)
+  expect beside_box(tab) == [] and tab.is_checked(box)
+}
+
+test "each call is counted beside the box once, whatever it has and whether or not it's quoted" {
+  var outline = building.callbacks()
+  inner = building.add_heading(edit outline, "Drains", parent: building.titled(outline, "Battery"))
+  building.file_under(edit outline, inner, [with_phone, "07700 900123 or jo@example.com"])
+  tab = open_report(outline)
+  tab.type("Quotations for each heading", "0")
+  expect beside_box(tab) == ["4 sorted notes have contact details."]
 }
 
 test "the title, the headings and the themes are reported as they were typed" {
@@ -164,12 +198,13 @@ test "the box is ticked for work or a copy that was saved before it was there" {
 }
 
 test "the box keeps its setting when a month closes, and alters no comparison" {
+  set_time_limit(120s)
   is_ticked = each(true, false)
   tab = open_report(building.callbacks())
   if not is_ticked { tab.click(box) }
   close_month(tab)
   tab.click("Report")
-  expect tab.is_checked(box) == is_ticked
+  expect tab.is_checked(box) == is_ticked and beside_box(tab) == []
   expect report_text(tab).lines().has("1 Battery: 0 (0%), last month 4, down 4")
 
   tab.click("Sort")

@@ -1,4 +1,5 @@
 // Each note is counted once under every heading above it.
+import ./contacts
 import ./outline { Note, NoteId, Outline }
 import ./tree { HeadingId, Tree, is_below, is_under, one_branch_has }
 
@@ -48,6 +49,15 @@ pub fn sorted_count(outline: Outline) -> Int {
   claim result == outline.notes.values().count(note => note.home is not none)
 
   outline.notes.count((_, note) => note.home is not none)
+}
+
+// This month's sorted notes that have contact details.
+pub fn contact_count(outline: Outline) -> Int {
+  claim result
+    == outline.notes.values().count(note => note.home is not none and contacts.has_details(note.text))
+  claim never uses Outline.last_month
+
+  outline.notes.count((_, note) => note.home is not none and contacts.has_details(note.text))
 }
 
 // A reader who adds up the report finds no note twice, and none missing. A heading's count is its

@@ -8,6 +8,7 @@
 }
 
 aside { position: sticky; top: 2rem; }
+.contacts { margin: -0.6rem 0 0 1.5rem; }
 .exports { display: grid; gap: 0.4rem; margin-top: 0.75rem; }
 .exports button { justify-content: start; }
 

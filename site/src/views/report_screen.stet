@@ -17,6 +17,8 @@ view Controls() {
   // The title is saved at each key, and undone as a whole.
   var is_typing_title = false
 
+  live with_contacts = counts.contact_count(desk.outline)
+
   options = reporting.options
 
   fn set_quotes(count: Int) {
@@ -77,6 +79,11 @@ view Controls() {
       />
       "Keep contact details out"
     </label>
+    if @with_contacts > 0 {
+      <small class="muted contacts">
+        "{@with_contacts.with_noun("sorted note has", "sorted notes have")} contact details."
+      </small>
+    }
     <div class="exports">
       <button class="primary" on.click={reporting.copy_text()}>
         <Icon name={icons.clipboard}/>"Copy as text"
