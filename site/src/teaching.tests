@@ -81,6 +81,39 @@ test "a heading's words come from both months together" {
   expect tab.texts(css(".vocabulary li")) == ["Flat ×3"]
 }
 
+const both_months = "These words and their counts include last month."
+
+test "a heading's words say that they include last month, until it's forgotten" {
+  tab = open_saved(Work { outline: building.callbacks() })
+  tab.click(heading("Battery"))
+  words = tab.texts(css(".vocabulary li"))
+  expect words.has("Flat ×3") and not tab.is_visible(both_months)
+
+  // The report's box has no say in what's learned.
+  close_month(tab)
+  tab.click("Report")
+  tab.click("Compare with last month")
+  tab.click("Sort")
+  tab.click(heading("Battery"))
+  expect tab.texts(css(".vocabulary li")) == words and tab.is_visible(both_months)
+
+  choose_from_menu(tab, "Forget last month")
+  tab.click("Forget")
+  expect not tab.is_visible(both_months)
+}
+
+test "only a branch that has some of last month's notes says that its words include them" {
+  var outline = building.february()
+  swelling =
+    building.add_heading(edit outline, "Swelling", parent: building.titled(outline, "Battery"))
+  building.file_under(edit outline, swelling, ["Back is bulging"])
+  tab = open_saved(Work { outline })
+  for (title, has_kept) in [("Power", true), ("Swelling", false), ("Battery", true)] {
+    tab.click(heading(title))
+    expect tab.count(css(".vocabulary li")) > 0 and tab.is_visible(both_months) == has_kept
+  }
+}
+
 test "last month's notes bring no split and no theme, and alter none of this month's" {
   tab = open_saved(Work { outline: Sample.english.outline() })
   ideas = tab.texts(css(".ideas .idea"))

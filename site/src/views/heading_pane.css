@@ -11,6 +11,7 @@ h2 { color: var(--tint); overflow-wrap: anywhere; }
 
 .vocabulary li { margin: 0; border-radius: 4px; font: 1rem var(--font-quote); }
 .vocabulary small { color: inherit; font: 0.72rem var(--font-sans); }
+.both-months { display: block; margin-top: 0.4rem; }
 
 .fold {
   display: flex;

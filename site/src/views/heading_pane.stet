@@ -15,6 +15,7 @@ import ./suggested_card { SuggestedCard }
 // One heading, with the notes in its branch.
 pub view HeadingPane(id: HeadingId) {
   live held = counts.notes_in_branch(desk.outline, id)
+  live kept = counts.kept_in_branch(desk.outline, id)
   live vocabulary = learning.learned_by(id, 8)
 
   <section class="pane opened tint-{headings.tint(id)}" aria-label="Open heading">
@@ -38,8 +39,11 @@ pub view HeadingPane(id: HeadingId) {
             <li class="tag">"{tally.phrase.label} " <small>"×{tally.uses}"</small></li>
           }
         </ul>
+        if not @kept.is_empty() {
+          <small class="muted both-months">"These words and their counts include last month."</small>
+        }
       }
-      <LastMonth branch={id}/>
+      <LastMonth branch={id} kept={@kept}/>
       <h3>"Placed here"</h3>
       <ul class="cards placed">
         for note in @held key note row_height 50 { <PlacedCard id={note} shown_under={id}/> }
@@ -52,22 +56,20 @@ pub view HeadingPane(id: HeadingId) {
   </section>
 }
 
-view LastMonth(branch: HeadingId) {
+view LastMonth(branch: HeadingId, kept: List<NoteId>) {
   var is_open = false
 
-  live kept = counts.kept_in_branch(desk.outline, branch)
-
-  if @kept.is_empty() { return }
+  if kept.is_empty() { return }
 
   <h3>
     <button class="plain fold" aria-expanded={@is_open} on.click={@is_open = not @is_open}>
       <Icon name={if @is_open { icons.chevron_down } else { icons.chevron_right }}/>
-      "Last month's notes " <span class="count">{@kept.size}</span>
+      "Last month's notes " <span class="count">{kept.size}</span>
     </button>
   </h3>
   if @is_open {
     <ul class="cards kept">
-      for id in @kept key id row_height 50 { <PlacedCard id={id} shown_under={branch}/> }
+      for id in kept key id row_height 50 { <PlacedCard id={id} shown_under={branch}/> }
     </ul>
   }
 }
