@@ -33,6 +33,27 @@ test "a month of over a thousand notes is sorted and reported" with test_tabs {
   expect tab.texts(css(".top .tally")) == ["120", "110", "100", "90", "60"]
 }
 
+test "a busy month with a starred callback for each sorted note quotes none of them"
+    with test_tabs {
+  set_time_limit(120s)
+  var work = busy_month()
+  for id, note in copy work.outline.notes {
+    home = note.home else continue
+    callback = work.outline.add_note("{note.text} Call 07700 9{Int(id).zero_pad(5)}.")
+    work.outline.place([callback], home)
+    work.outline.set_starred(callback, true)
+  }
+
+  tab = open_saved(work)
+  tab.click("Report")
+  expect tab.is_visible("470 sorted notes have contact details.")
+  quotes = tab.texts(css("blockquote"))
+  expect quotes.size >= 16 and not quotes.any(quote => quote.contains("07700"))
+  tab.click("Keep contact details out")
+  expect tab.texts(css("blockquote")).map(quote => quote.contains("07700"))
+    == List.filled(quotes.size, true)
+}
+
 test "a spreadsheet of thousands of rows is matched against a busy month" with test_tabs {
   set_time_limit(120s)
   month = busy_month()
