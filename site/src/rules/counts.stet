@@ -53,8 +53,8 @@ pub fn sorted_count(outline: Outline) -> Int {
 
 // This month's sorted notes that have contact details.
 pub fn contact_count(outline: Outline) -> Int {
-  claim result
-    == outline.notes.values().count(note => note.home is not none and contacts.has_details(note.text))
+  claim result == outline.notes.values()
+    .count(note => note.home is not none and contacts.has_details(note.text))
   claim never uses Outline.last_month
 
   outline.notes.count((_, note) => note.home is not none and contacts.has_details(note.text))

@@ -16,10 +16,9 @@ pub fn choose(corpus: Corpus, notes: [Note], most: Size, hides_contacts: Bool) -
   }
 
   // It only falls short when there's nothing else that it may quote.
-  claim result.size == most
-    or every note in notes {
-      result.has(note.text) or (hides_contacts and contacts.has_details(note.text))
-    }
+  claim result.size == most or every note in notes {
+    result.has(note.text) or (hides_contacts and contacts.has_details(note.text))
+  }
 
   // A note that can't be quoted still helps to say what's typical.
   center = corpus.center(notes.map(note => note.text))

@@ -50,7 +50,8 @@ spec fn is_own(tree: Tree, note: Note, heading: HeadingId, has_subheadings: Bool
 spec fn is_complete(outline: Outline, options: Options, line: Line) -> Bool {
   directly_under = outline.notes.values().count(note => note.home == line.heading)
   line.own == (if options.has_subheadings { directly_under } else { line.count })
-    and line.quotes.size <= min(options.quotes_each, line.own)
+    and line.quotes.size <= options.quotes_each
+    and (line.own > 0 or line.quotes.is_empty())
     and (line.quotes.size == options.quotes_each or every note in outline.notes.values() {
       if is_own(outline.tree, note, line.heading, options.has_subheadings) {
         line.quotes.has(note.text) or (options.hides_contacts and contacts.has_details(note.text))

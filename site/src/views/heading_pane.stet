@@ -40,7 +40,9 @@ pub view HeadingPane(id: HeadingId) {
           }
         </ul>
         if not @kept.is_empty() {
-          <small class="muted both-months">"These words and their counts include last month."</small>
+          <small class="muted both-months">
+            "These words and their counts include last month."
+          </small>
         }
       }
       <LastMonth branch={id} kept={@kept}/>
