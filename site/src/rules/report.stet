@@ -64,9 +64,9 @@ spec fn shows_contacts(line: Line) -> Bool {
 }
 
 // Whether a heading is below `place`, and at a level that the report shows.
-spec fn is_reported(tree: Tree, options: Options, place: HeadingId?, id: HeadingId) -> Bool {
+spec fn is_reported(tree: Tree, has_subheadings: Bool, place: HeadingId?, id: HeadingId) -> Bool {
   tree.has(id)
-    and if options.has_subheadings { is_below(tree, id, place) } else { tree.parent(id) == place }
+    and if has_subheadings { is_below(tree, id, place) } else { tree.parent(id) == place }
 }
 
 pub fn lines(outline: Outline, corpus: Corpus, options: Options) -> List<Line> {
@@ -78,43 +78,58 @@ pub fn lines(outline: Outline, corpus: Corpus, options: Options) -> List<Line> {
 
   // No heading is left out, or reported twice.
   claim every id: HeadingId {
-    result.count(line => line.heading == id) == Int(is_reported(outline.tree, options, none, id))
+    result.count(line => line.heading == id)
+      == Int(is_reported(outline.tree, options.has_subheadings, none, id))
   }
 
-  numbered(outline, options, none, "")
+  numbered(outline, options.is_largest_first, options.has_subheadings, none, "")
     .map(((id, number)) => line_for(outline, corpus, options, id, number))
+}
+
+// Keeping contact details out alters nothing in the lines but their quotations.
+pub proof fn only_quotes_differ(outline: Outline, corpus: Corpus, options: Options) {
+  claim if lines(outline, corpus, Options { ..options, hides_contacts: true }) returns ticked {
+    if lines(outline, corpus, Options { ..options, hides_contacts: false }) returns unticked {
+      ticked.size == unticked.size
+        and every i, line in ticked { line == Line { ..unticked[i], quotes: line.quotes } }
+    }
+  }
 }
 
 // The headings below a place, in the order that they're reported.
 fn numbered(
   outline: Outline,
-  options: Options,
+  is_largest_first: Bool,
+  has_subheadings: Bool,
   place: HeadingId?,
   prefix: Str,
 ) -> List<(HeadingId, Text)> {
   claim every id: HeadingId {
-    result.count(entry => entry.0 == id) == Int(is_reported(outline.tree, options, place, id))
+    result.count(entry => entry.0 == id)
+      == Int(is_reported(outline.tree, has_subheadings, place, id))
   }
 
   var children = outline.tree.children(place), found = List<(HeadingId, Text)>()
-  if options.is_largest_first { children.sort_by(id => -counts.count(outline, id)) }
+  if is_largest_first { children.sort_by(id => -counts.count(outline, id)) }
   for i, id in children {
     invariant every inner: HeadingId {
-      found.count(entry => entry.0 == inner)
-        == children[..i].count(child => if options.has_subheadings {
-          is_under(outline.tree, inner, child)
-        } else {
-          inner == child
-        })
+      found.count(entry => entry.0 == inner) == children[..i].count(child => if has_subheadings {
+        is_under(outline.tree, inner, child)
+      } else {
+        inner == child
+      })
     }
 
     number = "{prefix}{i + 1}"
     found.push((id, number))
-    if options.has_subheadings { found.append(numbered(outline, options, id, "{number}.")) }
+    if has_subheadings {
+      found.append(numbered(outline, is_largest_first, has_subheadings, id, "{number}."))
+    }
   }
 
   prove every inner: HeadingId {
-    found.count(entry => entry.0 == inner) == Int(is_reported(outline.tree, options, place, inner))
+    found.count(entry => entry.0 == inner)
+      == Int(is_reported(outline.tree, has_subheadings, place, inner))
   } by {
     one_branch_has(outline.tree, inner, place)
     is_listed_once(outline.tree, inner, place)
