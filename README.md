@@ -108,7 +108,8 @@ Identical notes within one paste are separate calls.
   refused, but moving or removing a heading can bring two together.
 - **A theme ignores regular plurals, and -ing, -ed, -er and -e.** So "charger" also counts "charging",
   while "drop" misses "dropped" and "TV" misses "TVs". A phrase that's cut by a line break is missed.
-- **An earlier version of the page drops last month** when it saves, so reload any tab that has one.
+- **An earlier version of the page may quote contact details, and drop last month** when it saves, so
+  reload any tab that has one.
 - **Tabs have no lock.** If two save within about 5 ms, one change can be lost. The page only saves
   when a person acts, so one person is unlikely to meet that.
 
@@ -161,7 +162,8 @@ the quotations back.
 
 **Every quotation in the report is the exact text of a note in that branch.**
 - Proved: that, for each of the report's lines, and that no change to the outline rewrites a note. A
-  line has a quotation if any are asked for and it has notes that no line below it has.
+  line only has fewer quotations than are asked for if it has quoted the words of every note that no
+  line below it has, apart from those that are kept out for their contact details.
 - Proved: the text export has each line that it's given, in order, with that line's quotations beneath
   it, byte for byte.
 - Only tested: that the screen, the printout, the clipboard and the download have them unaltered, down
@@ -169,6 +171,21 @@ the quotations back.
   the space around a note, makes its line endings all alike, and takes off the marks that a spreadsheet
   puts round a cell with a line break, a tab or a quotation mark. The spreadsheet of notes isn't the
   report, and alters a note that could be run as a formula or read as a number.
+
+**While the box is ticked, no quotation shows a phone number or an email address.**
+- Proved: none of the report's lines then has a quotation with contact details. Given which characters
+  are digits, separators, Latin letters and @, a text has them just when it has one of the two shapes
+  above. The number for beside the box is that of this month's sorted notes that have them.
+- Only tested: which characters those are, including the full-width forms, and which are passed over.
+  So is that the box sets the option, and that the screen, the printout, the clipboard and the download
+  show those lines and no other note.
+
+**The box alters no count, share, comparison, suggestion or order of headings.**
+- Proved: ticked or not, the report has the same lines in the same order, with the same numbers, titles
+  and counts. Only their quotations can differ.
+- Only tested: the shares, the comparison and the themes, that a line keeps its quotations if none of
+  them has contact details, and that unticked it quotes what it did before there was a box. The code
+  for suggestions isn't given the report's options.
 
 **A pasted note is never left out as a repeat unasked, and never more with those words than are there.**
 - Proved: an answer is needed just when a pasted note has the text of one that's there. Without "I've
@@ -216,8 +233,8 @@ the quotations back.
 - Proved: closing leaves no notes in this month, and last month is then just the sorted ones, with their
   words and headings. If none was sorted, last month is as it was. So nothing is left of an unsorted
   note, outside Undo.
-- Only tested: the dialog's wording, and that the page's suggestions and learned words are the same as
-  if last month's notes were still placed.
+- Only tested: the dialog's wording, that the page's suggestions and learned words are the same as if
+  last month's notes were still placed, and when a heading says that its words include last month.
 
 **A saved copy brings back all the work.**
 - Proved: renumbering a copy's outline keeps every note's text, in order, in both months, and which
