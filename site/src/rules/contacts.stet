@@ -63,7 +63,6 @@ fn has_phone_number(kinds: [Kind]) -> Bool {
   var digits = 0, gap = 0
   for at, kind in kinds {
     invariant 0 <= digits < 10 and 0 <= gap <= 3
-    invariant every last in 0..at { not ends_digits(kinds, last, 10) }
 
     // A number that could go on has just `digits` digits so far, and then `gap` separators.
     invariant if digits > 0 {
