@@ -116,8 +116,10 @@ Identical notes within one paste are separate calls.
 ## The rules
 
 The claims are in site/src/rules and site/src/app.stet, and `stet prove --thorough` proves them. They
-don't say that a call can't panic, and none says what a view draws. So page tests read the figures and
-the quotations back.
+cover the code that works out each answer, and don't say that it can't stop with an error.
+
+**For every rule, the page itself is only tested:** that each control passes on the right notes, heading
+or option, and that the screen, the printout, the clipboard and the downloads show the answer unaltered.
 
 **Each note is counted once under every heading above it.**
 - Proved: a heading's count is the number of notes at or below it. That equals its own notes plus its
@@ -126,108 +128,105 @@ the quotations back.
 - Proved: the report has just one line for each heading, or for each top heading if subheadings are
   off. "Under no subheading" is the number of notes directly under the heading, and the "sorted"
   total is the number under any.
-- Proved: a theme counts each placed note that has its phrase once, in that note's top branch, and
-  no unsorted note. What it takes to have a phrase, such as which word endings are ignored, is only
+- Proved: a theme counts each sorted note that's found to have its phrase once, in that note's top
+  branch, and no unsorted note. Finding the phrase, such as which word endings are ignored, is only
   tested.
 - Only tested: the lines' order, numbering and shares, and the wording of the summary and the themes.
   Shares are of the sorted notes, and are rounded, so they may not add up to 100%.
 
 **Suggestions never move a note placed by hand.**
-- Proved: only unsorted notes get a suggestion. Accepting suggestions, even stale ones, leaves every
-  placed note as it was. A note whose suggestion was accepted counts as placed from then on.
-- Proved, of every method that changes an outline: a placed note keeps its heading unless it's moved
-  by hand, split off or deleted, or its heading is removed. Each of those touches no other note. A
-  split moves only the chosen notes of that heading, to a new child of it. A heading keeps its parent
-  unless it's moved, or that parent is removed. Closing a month keeps each placed note's heading, and
-  from then on only a move by hand, or removing that heading, changes it.
-- Checked by the compiler: only the controls that are for those changes can call those methods, or
-  undo, or open other work, so a suggestion's button can't. No claim stops new code from building
-  another outline and saving that.
-- Proved: no method gives a used id to a new note or heading, and a copy or a sample is renumbered
-  with unused ones, keeping every note's text. So a dialog or a tab that's out of date can't act on
-  something that it never showed. That no save frees an id, or gives a note's id to other words, is
-  checked on every call. The ids do start again if the browser's storage is erased or unreadable.
-- Only tested: that each control passes the right notes and heading, and keeps what other tabs have
-  saved. So is what Undo and the ⋮ menu bring back, including each note's heading in a copy.
+- Proved: only unsorted notes get a suggestion. Accepting suggestions, even ones that are out of date,
+  leaves every placed note as it was. A note whose suggestion was accepted counts as placed from then on.
+- Proved: a placed note keeps its heading unless it's moved by hand, split off or deleted, or its
+  heading is removed. Each of those touches no other note. A split moves only the chosen notes of that
+  heading, to a new child of it. A heading keeps its parent unless it's moved, or that parent is
+  removed. Last month's notes keep their headings too, unless they're moved by hand or the heading is
+  removed.
+- Checked by the compiler: a suggestion's button can't move, split off or delete a placed note, move or
+  remove a heading, undo, or open other work. Nothing stops new code from making that button start the
+  next month or forget the last, or from building another outline and saving that.
+- Proved: a note or heading that's new, or comes from a copy, never gets the id of an earlier one. So a
+  dialog or a tab that's out of date can't mistake one for the other. That no save frees an id, or gives
+  a note's id to other words, is checked on every call. The ids do start again if the browser's storage
+  is erased or unreadable.
+- Only tested: what Undo brings back, and that a change keeps what other tabs have saved. "Start over"
+  and opening a copy replace everything, even what another tab added while their dialog was open.
 
 **Unaccepted suggestions never influence later ones.**
-- Proved: every heading has one lesson, with just headings' names and the notes placed directly under
-  it, last month or this, so the unsorted notes make no difference to the lessons. Every lesson's
-  heading is scored, and each suggestion is worked out from those lessons by itself. The saved work has
-  no field for a suggestion.
-- Only tested: that the page shows those suggestions, the names that a heading is taught, and the
-  weighting. How rare a character sequence is comes from the text of all this month's notes, sorted or
-  not, and last month's that are under a heading. So pasting more notes can alter a suggestion, though
-  no suggestion can.
+- Proved: a heading learns only from headings' names and the notes placed directly under it, last month
+  or this. Each note's suggestion is worked out by itself, from what all the headings have learned and
+  from how rare each character sequence is. The saved work has no place for a suggestion.
+- Only tested: which names a heading learns, and how rarity is worked out. It comes from the text of all
+  this month's notes, sorted or not, and last month's that are under a heading. So pasting more notes
+  can alter a suggestion, though no suggestion can.
 
 **Every quotation in the report is the exact text of a note in that branch.**
-- Proved: that, for each of the report's lines, and that no change to the outline rewrites a note. A
-  line only has fewer quotations than are asked for if it has quoted the words of every note that no
-  line below it has, apart from those that are kept out for their contact details.
-- Proved: the text export has each line that it's given, in order, with that line's quotations beneath
-  it, byte for byte.
-- Only tested: that the screen, the printout, the clipboard and the download have them unaltered, down
-  to quotation marks, spaces and line breaks, and which notes are chosen. So is pasting, which drops
-  the space around a note, makes its line endings all alike, and takes off the marks that a spreadsheet
-  puts round a cell with a line break, a tab or a quotation mark. The spreadsheet of notes isn't the
-  report, and alters a note that could be run as a formula or read as a number.
+- Proved: each heading quotes only notes in its branch, exactly, and no change to the outline rewrites
+  a note.
+- Proved: a heading only has fewer quotations than you asked for if it has run out of different notes
+  to quote. It passes over those that belong to a subheading that's shown, and any that are kept out
+  for their contact details.
+- Proved: the report's text has every line in order, with its quotations beneath it, byte for byte.
+- Only tested: which notes are chosen, and that a note is what was pasted. Pasting drops the space
+  around a note, makes its line endings all alike, and takes off the marks that a spreadsheet puts round
+  a cell with a line break, a tab or a quotation mark.
+- "Download the notes" isn't the report, and alters a note that a spreadsheet could run as a formula or
+  read as a number.
 
-**While the box is ticked, no quotation shows a phone number or an email address.**
-- Proved: none of the report's lines then has a quotation with contact details. Given which characters
-  are digits, separators, Latin letters and @, a text has them just when it has one of the two shapes
-  above. The number for beside the box is that of this month's sorted notes that have them.
-- Only tested: which characters those are, including the full-width forms, and which are passed over.
-  So is that the box sets the option, and that the screen, the printout, the clipboard and the download
-  show those lines and no other note.
+**While "Keep contact details out" is ticked, no quotation shows a phone number or an email address.**
+- Proved: a note is taken to have contact details just when it has one of the two shapes under "Contact
+  details", and no such note is then quoted. The number beside the box counts this month's sorted notes
+  that have them.
+- Only tested: which characters count as a digit, a space, a dash, a dot, a bracket, a Latin letter or
+  an @, including the full-width forms, and which are passed over. The proof takes those as given.
 
-**The box alters no count, share, comparison, suggestion or order of headings.**
+**That box alters no count, share, comparison, suggestion or order of headings.**
 - Proved: ticked or not, the report has the same lines in the same order, with the same numbers, titles
   and counts. Only their quotations can differ.
 - Only tested: the shares, the comparison and the themes, that a line keeps its quotations if none of
   them has contact details, and that unticked it quotes what it did before there was a box. The code
   for suggestions isn't given the report's options.
 
-**A pasted note is never left out as a repeat unasked, and never more with those words than are there.**
+**A pasted note is never left out as a repeat unless you say so, and never more than you already have.**
 - Proved: an answer is needed just when a pasted note has the text of one that's there. Without "I've
-  pasted some of these before", nothing is left out. With it, the earliest with each text are, one for
-  each that's there, and the rest are added in order, unsorted.
-- Checked by the compiler: only that code and the samples can call the method that adds a note.
-- Only tested: that the form passes on the notes and the answer that it shows, the number that it says
-  are left out, and that an answer isn't kept for another paste.
+  pasted some of these before", nothing is left out. With it, each note that's there leaves out one
+  pasted note with the same text, earliest first. The rest are added in order, unsorted.
+- Checked by the compiler: only that code and the samples can add a note to an outline.
+- Only tested: the number that the form says are left out, and that an answer isn't kept for another
+  paste.
 
 **A spreadsheet's notes come from the column that's chosen.**
-- Proved: each of a column's cells is either a note or counted as blank.
-- Only tested: cutting the text into columns, the titles, which is the wordiest, and that the form
-  takes the one that's chosen.
+- Proved: a column's number of notes and its number of blank cells add up to its number of cells.
+- Only tested: cutting the text into rows and cells, that each note is its cell's text, the titles, and
+  which column is the wordiest. So it isn't proved that every row you paste is accounted for.
 
 **Pasting never moves, rewrites or removes a note that's there.**
 - Proved: adding a paste leaves each note that's there, and every heading, as it was.
-- Only tested: that the Add button does nothing else to the work.
 
-**It stops at a parent when its children are too close to call.**
-- Proved, of each suggestion and at every level: it only goes into a branch that scores over a third
-  more than each of its siblings. It does go into such a branch, unless that's a faint match or the
-  parent's own notes match as well. At a close call, the children that it offers are just those that
-  no sibling leads by over a third, and it's never classed as strong.
-- Only tested: the scores themselves, including that a parent's name favors none of its children, and
-  that the page's buttons offer and accept that home.
+**A suggestion stops at a parent when its children are too close to call.**
+- Proved, at every level: it only goes into a branch that scores over a third more than each of its
+  siblings. It does go into such a branch, unless that's a faint match or the parent itself scores at
+  least as well. At a close call, it offers just the children that no sibling leads by over a third,
+  and it's never classed as strong.
+- Only tested: the scores themselves, including what a parent's name adds to them, and how low a score
+  is faint.
 
 **Last month never alters this month's counts, shares, order or quotations.**
-- Checked by the compiler: the code that makes the report's lines, traces and proposes themes, proposes
-  splits, or writes the report's text or the spreadsheet can't read last month's notes from the outline.
-  The text is given last month's figures separately, or none.
+- Checked by the compiler: the code for the report's lines and text, themes, splits and "Download the
+  notes" can't read last month's notes from the outline. The text is given last month's figures
+  separately, or none.
 - Proved: moving or forgetting last month's notes leaves this month's, and the headings, as they were.
-- Only tested: that the page weighs quotations and splits by this month's words alone, and that with
-  the box unticked it passes no figures and shows none.
+- Only tested: that quotations and splits are weighed by this month's words alone, and that no figure
+  of last month's shows with "Compare with last month" unticked.
 
 **Each of last month's notes is counted once in last month's figure for every heading above it.**
 - Proved: a heading's figure is the number of last month's notes at or below it. That equals its own
   plus its children's, and the top headings and those under no heading add up to the total. A figure is
-  only left out for a heading that's new and has none. A theme's is the number that have its phrase.
-- Proved: no method changes last month's total or its words, except closing a month and forgetting.
-  The size and direction of a rise or fall are right for the two figures that it's given.
-- Only tested: the wording, and that the screen and the text put each figure beside the right heading
-  or theme. A slow model checks the text after drawn runs of sorting, rearranging, closing and copying.
+  only left out for a heading that's new and has none. A theme's is the number found to have its phrase.
+- Proved: no sorting or rearranging changes last month's total or its words. The size and direction of
+  a rise or fall are right for the two figures that it's given.
+- Only tested: the wording, and that each figure is put beside the right heading or theme. A slow model
+  checks the text after random runs of sorting, rearranging, closing and copying.
 
 **A note that was unsorted when its month closed teaches nothing.**
 - Proved: closing leaves no notes in this month, and last month is then just the sorted ones, with their
@@ -237,10 +236,10 @@ the quotations back.
   last month's notes were still placed, and when a heading says that its words include last month.
 
 **A saved copy brings back all the work.**
-- Proved: renumbering a copy's outline keeps every note's text, in order, in both months, and which
-  headings are new.
-- Only tested: the headings, each note's heading and star, the followed themes, the title and the
-  report's options.
+- Proved: once a copy's file has been read, bringing it in keeps every note's text, in order, in both
+  months, and which headings are new.
+- Only tested: writing and reading the file, the headings, each note's heading and star, the followed
+  themes, the title and the report's options.
 
 Everything else is only tested, including dragging, double clicks, saving, and whether the suggestions,
 splits and themes are any good. On each sample, at least three quarters of the unsorted notes get the
