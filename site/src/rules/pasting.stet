@@ -63,6 +63,11 @@ pub fn Column.sample(self) -> Text {
 }
 
 pub fn columns_in(pasted: Str, has_titles: Bool) -> List<Column> {
+  // Nobody has said that any lines belong together, so no cell has more than one.
+  claim every column in result {
+    every cell in column.cells { not cell.has('\n') }
+  }
+
   var rows = rows_in(with_plain_line_breaks(pasted))
   width = rows.map(row => row.size).max() else 0
   titles: List<Text> = if has_titles and not rows.is_empty() { rows.remove(0) } else { [] }
