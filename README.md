@@ -77,8 +77,19 @@ may have fewer quotations, or none. Nothing is blacked out, and every note still
 
 ## Pasting
 
+**Joined lines.** A cell with line breaks looks just like calls between two stray quotation marks. So if
+reading spreadsheet rows would join lines, in any column, the form shows them and asks. Until it's told,
+it adds nothing, and has no columns, count or question about repeats.
+- "Keep these lines together" takes them for one row, and takes off the marks round the cell.
+- "Every line is its own call" makes each line a row. The marks that would have joined lines stay as
+  typed, with all that's between them.
+- **One answer covers the whole paste.** If it has both real cells with line breaks and stray marks,
+  paste those rows separately.
+- The answer is forgotten when the text is altered, or the form is closed.
+
 **Columns.** For spreadsheet rows, the form lists the columns with a sample of each, and starts at the
-wordiest. If the text is altered so that the chosen column has gone, it returns to the wordiest.
+wordiest. If the chosen column goes, with a change to the text or to that answer, it returns to the
+wordiest.
 - With "The first row is column titles" ticked, that row names the columns, makes no note, and doesn't
   count towards the wordiest. A column with a blank title keeps its number.
 - A row that's blank in the chosen column makes no note, and the form says how many there are. One
@@ -194,6 +205,12 @@ or option, and that the screen, the printout, the clipboard and the downloads sh
 - Checked by the compiler: only that code and the samples can add a note to an outline.
 - Only tested: the number that the form says are left out, and that an answer isn't kept for another
   paste.
+
+**Spreadsheet lines are never joined into one row unless you say so.**
+- Proved: without "Keep these lines together", no cell of any column has a line break in it. While lines
+  that were found to be joined await an answer, there are no columns to take notes from.
+- Only tested: finding those lines, that each line is then a row with its marks as typed, and when the
+  answer is forgotten.
 
 **A spreadsheet's notes come from the column that's chosen.**
 - Proved: a column's number of notes and its number of blank cells add up to its number of cells.

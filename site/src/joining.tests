@@ -120,3 +120,36 @@ test "the answer is forgotten when the text is altered or the form is closed, an
   tab.click("Paste notes")
   expect awaits_answer(tab)
 }
+
+test "the columns follow the answer, and a chosen one is kept until it has gone" {
+  tab = open_form(["Aiko\t\"Flat by noon", "Dim\"\t17", "Dev\tLate parcel\t18"])
+  expect tab.count(css(".column")) == 0
+  tab.click(together)
+  tab.click("Column 3")
+  tab.press_in("Call notes", "s")
+  tab.click(together)
+  expect tab.is_checked("Column 3")
+
+  tab.press_in("Call notes", "ctrl+a")
+  tab.paste("Call notes", "Aiko\t\"Flat by noon\nDim\"\t17")
+  tab.click(together)
+  expect tab.is_checked("Column 3")
+  tab.click(apart)
+  expect tab.count(css(".column")) == 2 and tab.is_checked("Column 2")
+}
+
+test "lines are asked about though they'd be joined in a column that has no notes" {
+  tab = open_form(["\"Al\tBattery flat by noon", "Bo\"\tNo sound at all", "Cy\tLate parcel"])
+  tab.click(apart)
+  tab.click("Add 3 notes")
+  expect saved_texts(tab) == ["Battery flat by noon", "No sound at all", "Late parcel"]
+}
+
+test "each run of lines is shown by itself, and one answer covers them all" {
+  tab = open_form([`"Flat`, `by noon"`, "Late parcel", `"Dim`, `outdoors"`])
+  expect tab.texts(css("legend"))
+    == ["Quotation marks would join these lines, in 2 places. Which is it?"]
+  expect tab.texts(css(".joined li:last-child > div")) == [`"Dim`, `outdoors"`]
+  tab.click(together)
+  expect tab.is_enabled("Add 3 notes")
+}

@@ -7,22 +7,33 @@ pub table Layout | label: Str {
   rows           | "Each spreadsheet row"
 }
 
+// A cell with line breaks looks just like calls that have stray quotation marks, so the person says
+// which it is.
+pub table Joining | label: Str {
+  together        | "Keep these lines together"
+  apart           | "Every line is its own call"
+}
+
 // Reading rows drops all but one column, so that's only guessed if each has as many cells, as a
 // spreadsheet's do.
 pub fn guess_layout(pasted: Str) -> Layout {
-  rows = rows_in(with_plain_line_breaks(pasted))
+  rows = filled_rows(pasted, :together)
   is_table = rows.all(row => row.size == rows[0].size)
-  if is_table and notes_in(pasted, :rows) != notes_in(pasted, :lines) { :rows } else { :lines }
+  if is_table and notes_in(pasted, :rows, joining: :together) != notes_in(pasted, :lines) {
+    :rows
+  } else {
+    :lines
+  }
 }
 
 // Of rows, this takes the column that the form starts at.
-pub fn notes_in(pasted: Str, layout: Layout) -> List<Text> {
+pub fn notes_in(pasted: Str, layout: Layout, joining: Joining? = none) -> List<Text> {
   text = with_plain_line_breaks(pasted)
   notes_among(match layout {
     :lines => text.lines().map(line => Text(line))
     :paragraphs => paragraphs(text)
     :rows => {
-      columns = columns_in(pasted, false)
+      columns = columns_in(pasted, false, joining)
       if wordiest(columns) is some(at) { columns[at].cells } else { [] }
     }
   })
@@ -62,13 +73,24 @@ pub fn Column.sample(self) -> Text {
   notes.join(" · ")
 }
 
-pub fn columns_in(pasted: Str, has_titles: Bool) -> List<Column> {
-  // Nobody has said that any lines belong together, so no cell has more than one.
-  claim every column in result {
+// Each run of lines that quotation marks would make one row of, as it was typed.
+pub fn joins_in(pasted: Str) -> List<Text> {
+  rows_in(with_plain_line_breaks(pasted), :together)
+    .filter(row => row.typed.has('\n'))
+    .map(row => row.typed)
+}
+
+pub fn columns_in(pasted: Str, has_titles: Bool, joining: Joining?) -> List<Column> {
+  // No cell has more than one line, unless the person has said that they belong together.
+  claim joining == Joining.together or every column in result {
     every cell in column.cells { not cell.has('\n') }
   }
 
-  var rows = rows_in(with_plain_line_breaks(pasted))
+  // Nor are lines parted unasked. Until there's an answer, there's nothing to add.
+  claim if joining is none and not joins_in(pasted).is_empty() { result.is_empty() }
+
+  if joining is none and not joins_in(pasted).is_empty() { return [] }
+  var rows = filled_rows(pasted, joining else :apart)
   width = rows.map(row => row.size).max() else 0
   titles: List<Text> = if has_titles and not rows.is_empty() { rows.remove(0) } else { [] }
   List.filled_by(width, at => {
@@ -95,18 +117,47 @@ fn wordiness(cell: Text) -> Int {
 
 const cell_ends = ascii_set("\t\n")
 
+// The cells of each row that isn't blank all the way across.
+fn filled_rows(pasted: Str, joining: Joining) -> List<List<Text>> {
+  claim joining == :together or every cells in result {
+    every cell in cells { not cell.has('\n') }
+  }
+
+  rows_in(with_plain_line_breaks(pasted), joining)
+    .map(row => row.cells)
+    .filter(cells => not cells.all(cell => cell.is_blank()))
+}
+
+data Row { typed: Text, cells: List<Text> }
+
 // What a spreadsheet copies isn't CSV, since most cells' quotation marks are left as they are.
-fn rows_in(text: Str) -> List<List<Text>> {
-  var rows: List<List<Text>> = [[]], at = 0
+fn rows_in(text: Str, joining: Joining) -> List<Row> {
+  claim joining == :together or every row in result {
+    every cell in row.cells { not cell.has('\n') }
+  }
+
+  var rows = List<Row>(), cells = List<Text>(), row_start = 0, at = 0, plain_until = 0
   while at <= text.size {
     rest = text[at..]
-    (cell, size) = quoted_cell(rest) else plain_cell(rest)
-    rows[rows.size - 1].push(cell)
-    if rest[size..].starts_with("\n") { rows.push([]) }
+    var quoted = if at < plain_until { none } else { quoted_cell(rest) }
+    if joining == :apart and quoted is some((joined, length)) and joined.has('\n') {
+      // All of it stays as typed, so its closing mark can't open another cell.
+      plain_until = at + length
+      quoted = none
+    }
+
+    (cell, size) = quoted else plain_cell(rest)
+    cells.push(cell)
+    if not rest[size..].starts_with("\t") {
+      rows.push(Row { typed: text[row_start..at + size], cells })
+      cells = []
+      row_start = at + size + 1
+    }
+
     at += size + 1
   }
 
-  rows.filter(row => not row.all(cell => cell.is_blank()))
+  rows
 }
 
 // These two return the cell at the start of `text`, and how many bytes it takes up there.

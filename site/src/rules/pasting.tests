@@ -6,20 +6,26 @@ expect notes_in("", :lines) == [] and notes_in("\n", :rows) == []
 test "a spreadsheet's notes are in its wordiest column" {
   pasted = "2027-01-04 09:15\t\"Said \"\"no\"\",\ntwice\"\tAl\n2027-01-05 10:30\tDim\tBo\n"
   expect guess_layout(pasted) == :rows
-  expect notes_in(pasted, :rows) == ["Said \"no\",\ntwice", "Dim"]
+  expect notes_in(pasted, :rows, joining: :together) == ["Said \"no\",\ntwice", "Dim"]
 }
 
 expect notes_in("1\t\"No\" she said\n2\tDim\n3", :rows) == ["\"No\" she said", "Dim"]
 expect guess_layout("\tFlat, dim\nLoud") == :lines
 
-test "a note is never blank, and a line is never reworded" (pasted: Text, layout: Layout) {
-  for note in notes_in(pasted, layout) {
+test "a note is never blank, and a line is never reworded" (
+  pasted: Text,
+  layout: Layout,
+  joining: Joining,
+) {
+  for note in notes_in(pasted, layout, joining: joining) {
     expect not note.is_blank()
     if layout == :lines { expect pasted.contains(note) }
   }
 }
 
-fn as_guessed(pasted: Str) -> List<Text> { notes_in(pasted, guess_layout(pasted)) }
+fn as_guessed(pasted: Str) -> List<Text> {
+  notes_in(pasted, guess_layout(pasted), joining: :together)
+}
 
 // A spreadsheet only puts quotation marks round a cell that has a line break or a tab.
 test as_guessed {
@@ -66,7 +72,7 @@ test "a spreadsheet's notes come back exactly" (calls: Calls, columns: Columns, 
 
   pasted = rows.join("").replace("\n", if is_windows { "\r\n" } else { "\n" })
   notes = calls.map(call => spelled(call.said))
-  expect notes_in(pasted, :rows) == notes and as_guessed(pasted) == notes
+  expect notes_in(pasted, :rows, joining: :together) == notes and as_guessed(pasted) == notes
 }
 
 test "plain lines come back exactly, though some have tabs" (calls: Calls) {
@@ -75,15 +81,15 @@ test "plain lines come back exactly, though some have tabs" (calls: Calls) {
 }
 
 // Rows may be of different lengths, and a cell that's none is blank.
-type Row = List<Piece?> where it.size <= 4
-type Sheet = List<Row> where it.size <= 5
+type Cells = List<Piece?> where it.size <= 4
+type Sheet = List<Cells> where it.size <= 5
 
 test "every column comes back exactly, under its title" (sheet: Sheet, has_titles: Bool) {
   written = sheet.map(row => row.map(cell => Text(cell?.text else "")))
   pasted = written.map(row => row.map(cell => as_cell(cell)).join("\t")).join("\n")
   rows = written.filter(row => row.any(cell => cell != ""))
 
-  columns = columns_in(pasted, has_titles)
+  columns = columns_in(pasted, has_titles, :together)
   expect columns.size == (rows.map(row => row.size).max() else 0)
   for at, column in columns {
     var cells = rows.map(row => Text(row.get(at) else ""))
@@ -92,4 +98,57 @@ test "every column comes back exactly, under its title" (sheet: Sheet, has_title
     expect column.notes() == cells.filter(cell => cell != "")
     expect column.blank_count() == cells.count(cell => cell == "")
   }
+}
+
+test "just the rows that have a cell of several lines are asked about" (sheet: Sheet) {
+  typed = sheet.map(row => row.map(cell => as_cell(cell?.text else "")).join("\t"))
+  expect joins_in(typed.join(each("\n", "\r\n"))) == typed.filter(row => row.has('\n'))
+}
+
+// What an agent may type in a cell. No two of these marks belong together.
+table Stray | text: Str {
+  plain     | "No sound"
+  opening   | "\"Never again"
+  inches    | "Cracked her 13\""
+  ditto     | "\""
+}
+
+type Strays = List<Stray> where it.size <= 8
+
+test "kept apart, each line is a row, and its stray marks are as typed" (strays: Strays) {
+  said = strays.map(stray => Text(stray.text))
+  pasted = said.map(text => "Aiko\t{text}\tLogged\n").join("")
+  expect columns_in(pasted, false, :apart).map(column => column.cells)
+    == if said.is_empty() {
+      []
+    } else {
+      [said.map(_ => Text("Aiko")), copy said, said.map(_ => Text("Logged"))]
+    }
+}
+
+table Key | text: Str {
+  letter  | "a"
+  mark    | "\""
+  tab     | "\t"
+  enter   | "\n"
+}
+
+test "whatever is typed, no line is lost or joined, and a needless answer alters nothing" (
+  keys: List<Key>,
+) {
+  pasted = keys.map(key => key.text).join("")
+  expect rows_in(pasted, :apart).map(row => row.typed)
+    == pasted.split('\n').list().map(line => Text(line))
+  if joins_in(pasted).is_empty() {
+    expect columns_in(pasted, false, none) == columns_in(pasted, false, :together)
+  }
+}
+
+fn cells_apart(pasted: Str) -> List<List<Text>> { filled_rows(pasted, :apart) }
+
+// Marks within one line are read as ever, but not one that would have joined lines.
+test cells_apart {
+  "\"a\nb\"\t\"\"\"c\"\"\"" => [["\"a"], ["b\"", "\"c\""]]
+  "\"a\n\"\tb\""            => [["\"a"], ["\"", "b\""]]
+  "\"a \"\"b\"\"\nc\""      => [["\"a \"\"b\"\""], ["c\""]]
 }

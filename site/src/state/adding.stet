@@ -2,13 +2,14 @@
 // another tab's notes can take the first screen away.
 import storage
 import widgets/toasts
-import ../rules/pasting { Column, Layout }
+import ../rules/pasting { Column, Joining, Layout }
 import ../rules/repeats { Answer }
 import ./desk
 
 // What the person has said about this paste, and no other.
 data Choices {
   layout: Layout? = none,
+  joining: Joining? = none,
   has_titles: Bool = false,
   column: Int? = none,
   answer: Answer? = none,
@@ -23,12 +24,15 @@ live there = repeats.texts_in(desk.outline)
 
 pub live pasted = @draft.value
 pub live layout = @choices.layout else pasting.guess_layout(@pasted)
+pub live joining = @choices.joining
 pub live has_titles = @choices.has_titles
 pub live answer = @choices.answer
 
-// Only spreadsheet rows have columns.
+// Only spreadsheet rows join lines, or have columns.
+pub live joins = if @layout == :rows { pasting.joins_in(@pasted) } else { List<Text>() }
+
 pub live columns = if @layout == :rows {
-  pasting.columns_in(@pasted, @has_titles)
+  pasting.columns_in(@pasted, @has_titles, @joining)
 } else {
   List<Column>()
 }
@@ -37,7 +41,7 @@ pub live column_at = @choices.column else pasting.wordiest(@columns) else 0
 live column = @columns.get(@column_at)
 pub live blank_count = @column?.blank_count() else 0
 
-pub live found = @column?.notes() else pasting.notes_in(@pasted, @layout)
+pub live found = @column?.notes() else pasting.notes_in(@pasted, @layout, joining: @joining)
 pub live repeat_count = @found.size - repeats.unmatched(@found, @there).size
 pub live to_add = repeats.notes_to_add(@found, @there, @answer)
 
@@ -51,14 +55,24 @@ pub fn set_pasted(text: Str) {
 
   // Other text may be another paste, so an answer only stands for the text that it was given for.
   @choices.answer = none
-  if @choices.column is some(at) and at >= pasting.columns_in(text, false).size {
-    @choices.column = none
-  }
-
+  @choices.joining = none
+  forget_lost_column()
   if text.is_blank() { @choices = Choices {} }
 }
 
+// While an answer is awaited there are no columns, so it's too soon to say that one has gone.
+fn forget_lost_column() {
+  at = @choices.column else return
+  if @joining is none and not pasting.joins_in(@pasted).is_empty() { return }
+  if at >= pasting.columns_in(@pasted, false, @joining).size { @choices.column = none }
+}
+
 pub fn set_layout(layout: Layout) { @choices.layout = layout }
+
+pub fn set_joining(joining: Joining) {
+  @choices.joining = joining
+  forget_lost_column()
+}
 
 pub fn set_has_titles(has_titles: Bool) { @choices.has_titles = has_titles }
 

@@ -20,8 +20,22 @@ fieldset { min-width: 0; }
 .sample { font-family: var(--font-quote); font-weight: normal; }
 .blanks { margin: 0; }
 
-/* The box and the list of columns share what the rest of the form leaves of the window. */
-form:has(.choices) textarea { min-height: 0; height: clamp(4rem, 50dvh - 17rem, 11rem); }
+.joined { display: grid; gap: 0.5rem; max-height: 7.5rem; margin: 0; padding: 0; overflow-y: auto; }
+
+.joined li {
+  display: block;
+  margin: 0;
+  padding-inline-start: 0.6rem;
+  border-inline-start: 3px solid var(--tint);
+  font-family: var(--font-quote);
+  white-space: pre-wrap;
+  overflow-wrap: anywhere;
+}
+
+.joined div { min-height: 1lh; }
+
+/* The box and the lists share what the rest of the form leaves of the window. */
+form:has(.choices, .joined) textarea { min-height: 0; height: clamp(4rem, 50dvh - 17rem, 11rem); }
 
 .choices {
   display: grid;

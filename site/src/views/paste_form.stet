@@ -1,4 +1,4 @@
-import ../rules/pasting { Layout }
+import ../rules/pasting { Joining, Layout }
 import ../rules/repeats { Answer }
 import ../state/adding
 
@@ -24,6 +24,7 @@ pub view PasteForm(children: view()) {
           <p class="first muted">"The first: " <q>{first}</q></p>
         }
       </div>
+      if not adding.joins.is_empty() { <JoiningQuestion/> }
       if adding.layout == :rows { <ColumnChoice/> }
     }
     if adding.repeat_count > 0 { <RepeatsQuestion/> }
@@ -38,6 +39,32 @@ pub view PasteForm(children: view()) {
       </button>
     </footer>
   </form>
+}
+
+view JoiningQuestion() {
+  <fieldset>
+    <legend>
+      "Quotation marks would join these lines"
+      if adding.joins.size > 1 { ", in {adding.joins.size.with_commas()} places" }
+      ". Which is it?"
+    </legend>
+    <ul class="joined" aria-label="Lines that would be joined" tabindex="0">
+      for at, typed in adding.joins key at {
+        <li>for number, line in typed.lines() key number { <div>{line}</div> }</li>
+      }
+    </ul>
+    for joining in Joining.all {
+      <label>
+        <input
+          type="radio"
+          name="joining"
+          checked={adding.joining == joining}
+          on.change={adding.set_joining(joining)}
+        />
+        {joining.label}
+      </label>
+    }
+  </fieldset>
 }
 
 view ColumnChoice() {
