@@ -1,7 +1,7 @@
 import test_tabs { BrowserTab, css }
 import ./helpers {
-  add_heading, change_unheard, counted, heading, note, open_sample, open_saved, open_with, placed,
-  saved_work,
+  add_heading, change_unheard, counted, heading, note, open_sample, open_saved, open_with,
+  paste_one_more, placed, saved_work,
 }
 import ./rules/helpers as building
 import ./rules/outline { NoteId, Outline }
@@ -188,4 +188,48 @@ test "a note that only has a parent's name isn't put under one of its children" 
   tab = open_saved(Work { outline })
   expect tab.texts(css(".pile .tag:not(.rival)"))
     == ["Battery", "Battery › Won't charge", "Battery › Won't charge"]
+}
+
+fn strong_notes(tab: BrowserTab) -> List<Text> {
+  tab.click(css(".segmented button:nth-of-type(2)"))
+  tab.texts(css(".pile .said"))
+}
+
+test "notes that share only an ending with a heading's name aren't strong for it" {
+  var outline = Outline()
+  billing = building.add_heading(edit outline, "Billing")
+  battery = building.add_heading(edit outline, "Battery")
+  building.file_under(edit outline, billing, ["Charged twice for one order"])
+  building.file_under(edit outline, battery, ["Battery flat by noon"])
+  for text in ["Screen flickering", "Speaker buzzing", "Not pairing", "Late parcel"] {
+    outline.add_note(text)
+  }
+
+  tab = open_saved(Work { outline })
+  expect strong_notes(tab) == []
+  paste_one_more(tab, "Billing error")
+  expect strong_notes(tab) == ["Billing error"] and offers(tab) == ["Billing"]
+}
+
+test "nor is a note that shares only one kanji with it" {
+  var outline = Outline()
+  _ = building.add_heading(edit outline, "発熱")
+  building.file_under(edit outline, building.add_heading(edit outline, "画面"), ["画面が割れた"])
+  outline.add_note("発送が遅い")
+
+  tab = open_saved(Work { outline })
+  expect strong_notes(tab) == []
+  paste_one_more(tab, "発熱がひどい")
+  expect strong_notes(tab) == ["発熱がひどい"] and offers(tab) == ["発熱"]
+}
+
+test "a new heading in the sample month is strong for its own word, and not for a few letters" {
+  tab = open_sample()
+  add_heading(tab, "Overheating")
+  add_heading(tab, "Pricing")
+  paste_one_more(tab, "Overheats in the car")
+  tab.click(css(".pile header .primary"))
+  expect counted(tab)[11..] == ["Overheating 1", "Pricing 0"]
+  tab.click(heading("Overheating"))
+  expect tab.texts(css(".placed .said")) == ["Overheats in the car"]
 }

@@ -147,3 +147,14 @@ test "a note that has only a heading's name goes to that heading, whatever is be
   expect suggestion.home == named
   expect suggestion.clues.map(word => word.folded) == [name.lower_ascii()]
 }
+
+test "in the sample month, a few letters of a new heading's name make no note strong for it" {
+  (title, text) = each(
+    (Title.of("Overheating"), "Loses about 30% overnight on standby."),
+    (Title.of("Pricing"), "Just rang to thank Priya for her patience."),
+  )
+  var outline = Sample.english.outline()
+  added = add_heading(edit outline, title else panic("it has a word"))
+  found = suggestions(outline).filter((id, _) => outline.text(id) == text).values()
+  expect found.map(it => it.home == added and it.kind() == :strong) == [false]
+}
