@@ -158,3 +158,68 @@ test "in the sample month, a few letters of a new heading's name make no note st
   found = suggestions(outline).filter((id, _) => outline.text(id) == text).values()
   expect found.map(it => it.home == added and it.kind() == :strong) == [false]
 }
+
+// A word is made of the first of `letters`, and `others` is a run of different ones.
+table Alphabet | letters: Str                   | others: Str {
+  latin        | "bcdfghjklmnpqr"               | "xz"
+  katakana     | "アイウエオカキクケコサシスセ" | "ワン"
+  kanji        | "発熱異常画面故障配送返金充電" | "遅延"
+}
+
+type WordSize = Size where 2 <= it <= 14
+
+// Some letters in a row from a word, with or without others round them.
+data Scrap { start: u8, size: u8, has_before: Bool, has_after: Bool }
+type Scraps = List<Scrap> where 1 <= it.size <= 4
+
+fn letters_of(alphabet: Alphabet, from: Int, to: Int) -> Text {
+  alphabet.letters.chars.list()[from..to].map(c => "{c}").join("")
+}
+
+// It has under half of the word, or just one letter.
+fn scrap_of(alphabet: Alphabet, word_size: WordSize, scrap: Scrap) -> Text {
+  size = 1 + Int(scrap.size) % max(1, (word_size - 1) / 2)
+  start = Int(scrap.start) % (word_size - size + 1)
+  before = if scrap.has_before { alphabet.others } else { "" }
+  after = if scrap.has_after { alphabet.others } else { "" }
+  "{before}{letters_of(alphabet, start, start + size)}{after}"
+}
+
+test "scraps of a word in a name are never strong, however many, and the word itself is" (
+  alphabet: Alphabet,
+  word_size: WordSize,
+  scraps: Scraps,
+  has_more_words: Bool,
+  has_note: Bool,
+  is_parent: Bool,
+  has_word: Bool,
+) {
+  word = letters_of(alphabet, 0, word_size)
+  title = Title.of(if has_more_words { "Noisy {word}" } else { word }) else panic("it has a word")
+  var outline = Outline()
+  named = add_heading(edit outline, title, parent: add_chain(edit outline, scraps.size % 3))
+  if has_note { file_under(edit outline, named, ["Swollen"]) }
+  if is_parent { _ = add_heading(edit outline, "Video", parent: named) }
+  scrappy = outline.add_note(scraps.map(scrap => scrap_of(alphabet, word_size, scrap)).join(" "))
+  whole = if has_word { some(outline.add_note(word)) } else { none }
+
+  found = suggestions(outline)
+  expect found[scrappy].kind() != :strong
+  if whole is some(id) {
+    expect found[id].kind() == :strong and found[id].home == named
+  }
+}
+
+// How many notes get the home that a person chose, and how many of those are strong.
+fn marks_for(sample: Sample) -> (Int, Int) {
+  outline = sample.outline()
+  answers = Map.of(sample.read().1, remark => (remark.text, remark.answer))
+  right = suggestions(outline).filter((id, it) => it.home == answers[outline.text(id)])
+  (right.size, right.count((_, it) => it.kind() == :strong))
+}
+
+// A change to the scores may raise these, but mustn't lower them.
+test marks_for {
+  :english  => (51, 37)
+  :japanese => (30, 26)
+}
