@@ -115,6 +115,8 @@ Identical notes within one paste are separate calls.
   theme moves nothing.
 - **Unsorted notes' words help to say which words are rare,** though their suggestions never affect
   another. With the other unsorted notes deleted, 7 of the samples' 94 would get a different answer.
+- **Part of a word in a heading's name is at most a weak match,** if it's under half of that word or is
+  a single kanji. A longer likeness may still mislead, as "came" does for Camera.
 - **Two headings that come to stand side by side with one name stay separate.** Typing such a name is
   refused, but moving or removing a heading can bring two together.
 - **A theme ignores regular plurals, and -ing, -ed, -er and -e.** So "charger" also counts "charging",
@@ -225,8 +227,8 @@ or option, and that the screen, the printout, the clipboard and the downloads sh
   siblings. It does go into such a branch, unless that's a faint match or the parent itself scores at
   least as well. At a close call, it offers just the children that no sibling leads by over a third,
   and it's never classed as strong.
-- Only tested: the scores themselves, including what a parent's name adds to them, and how low a score
-  is faint.
+- Only tested: the scores themselves, including what a parent's name adds to them, how low a score is
+  faint, and that a small part of a name's word is never a strong match.
 
 **Last month never alters this month's counts, shares, order or quotations.**
 - Checked by the compiler: the code for the report's lines and text, themes, splits and "Download the

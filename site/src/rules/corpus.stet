@@ -27,8 +27,9 @@ pub fn Corpus.new(texts: [Text]) -> Corpus {
   Corpus { numbers, rarities, vectors: plain }
 }
 
-fn sequences_of(text: Str) -> List<words.Sequence> {
-  pieces = words.split(text)
+fn sequences_of(text: Str) -> List<words.Sequence> { sequences_in(words.split(text)) }
+
+fn sequences_in(pieces: [Word]) -> List<words.Sequence> {
   List.filled_by(pieces.size, i => i).flat_map(i => words.sequences_at(pieces, i))
 }
 
@@ -55,14 +56,25 @@ pub fn Corpus.vector(self, text: Str) -> Vector {
   vector
 }
 
+// The part of a text's vector that comes from some of its words.
+pub fn Corpus.part_of(self, vector: Vector, pieces: [Word]) -> Vector {
+  numbers = sequences_in(pieces).filter_map(sequence => @numbers.get(sequence.text))
+  vector.filter((number, _) => numbers.has(number))
+}
+
 // The middle of some texts, which is near what they have in common.
 pub fn Corpus.center(self, texts: [Text]) -> Vector {
+  var center = @sum(texts)
+  normalize(edit center)
+  center
+}
+
+pub fn Corpus.sum(self, texts: [Text]) -> Vector {
   var sum = Vector()
   for text in texts {
     for number, weight in @vector(text) { sum.get_or_insert(number, 0.0) += weight }
   }
 
-  normalize(edit sum)
   sum
 }
 
@@ -76,8 +88,10 @@ pub fn Corpus.shares(self, text: Str, target: Vector) -> List<(Word, F64)> {
   })
 }
 
-fn normalize(edit vector: Vector) {
-  length = likeness(vector, vector).sqrt()
+pub fn length_of(vector: Vector) -> F64 { likeness(vector, vector).sqrt() }
+
+pub fn normalize(edit vector: Vector) {
+  length = length_of(vector)
   for _, edit weight in vector { weight /= length }
 }
 

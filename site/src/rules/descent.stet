@@ -6,7 +6,7 @@ pub type Score = Int where 0 <= it <= 1000
 pub type Scores = Map<HeadingId, Score>
 
 // Anything less than this is chance.
-const least_score = 120
+pub const least_score = 120
 
 // `home` is none if there's nothing to suggest. `rivals` are the children that were too close to
 // call, with the best first.

@@ -99,7 +99,6 @@ fn is_topic(word: Word) -> Bool {
     and letters >= if word.script == :spaced { 3 } else { 2 }
 }
 
-const particles = "がをにはのでともへやか"
 const verb_endings = "くぐむぶつ"
 
 fn label_at(text: Str, pieces: [Word], index: Size) -> Text? {
@@ -107,12 +106,7 @@ fn label_at(text: Str, pieces: [Word], index: Size) -> Text? {
   if is_topic(word) { return text[word.from..word.to] }
   if word.is_filler() { return none }
 
-  // A lone kanji needs the kana after it to be read as a word, as in 割れ.
-  if word.script == :kanji and pieces.get(index + 1) is some(next) {
-    kana = "{try next.folded.chars.next()}"
-    is_stem = next.script == :hiragana and next.gap == :nothing and not particles.contains(kana)
-    return if is_stem { "{word.folded}{kana}" } else { none }
-  }
+  if word.script == :kanji { return words.with_its_kana(pieces, index) }
 
   // A run of hiragana is mostly grammar, but it may end with a verb such as ちらつく.
   letters = word.folded.chars.list().map(c => "{c}")

@@ -1,6 +1,7 @@
 // Learns each heading's vocabulary from the notes that are placed, and suggests homes for the rest.
-import ./corpus { Corpus, Vector, likeness }
-import ./descent { Scores, Verdict, is_clearly_reached, stops_at }
+import ./corpus { Corpus, Vector, length_of, likeness, normalize }
+import ./descent { Score, Scores, Verdict, is_clearly_reached, least_score, stops_at }
+import ./names { Name }
 import ./outline { Note, NoteId, Outline }
 import ./tree { HeadingId, Tree }
 import ./words { Word }
@@ -98,16 +99,20 @@ fn branch_names(tree: Tree, heading: HeadingId) -> List<Text> {
 
 const branch_name_weight = 0.5
 
-// `examples` lists, for each character sequence, the examples that have it and its weight in each.
+// `share` is how much of the heading's center its own name is.
+data Names { own: Name, share: F64, of_branches: List<Name> }
+
+// `examples` lists, for each character sequence, the placed notes that have it and its weight in
+// each.
 pub type Model {
   centers: Map<HeadingId, Vector> = Map(),
-  branch_names: Map<HeadingId, List<Vector>> = Map(),
+  names: Map<HeadingId, Names> = Map(),
   examples: Map<Int, List<(Size, F64)>> = Map(),
   example_homes: List<HeadingId> = [],
 }
 
 spec fn example_count(lessons: [Lesson], heading: HeadingId) -> Int {
-  lessons.sum(lesson => if lesson.heading == heading { 1 + lesson.texts.size } else { 0 })
+  lessons.sum(lesson => if lesson.heading == heading { lesson.texts.size } else { 0 })
 }
 
 pub fn learn(corpus: Corpus, lessons: [Lesson]) -> Model {
@@ -115,7 +120,14 @@ pub fn learn(corpus: Corpus, lessons: [Lesson]) -> Model {
     result.centers.has(heading) == any lesson in lessons { lesson.heading == heading }
   }
 
-  // Each name and each note becomes an example of its own heading.
+  // Each name is learned by its own heading, and each note becomes an example of its own.
+  claim every heading: HeadingId { result.names.has(heading) == result.centers.has(heading) }
+  claim every heading, learned in result.names {
+    any lesson in lessons {
+      lesson.heading == heading and identical(learned.own, Name(corpus, lesson.name))
+    }
+  }
+
   claim every heading: HeadingId {
     result.example_homes.count(home => home == heading) == example_count(lessons, heading)
   }
@@ -126,10 +138,16 @@ pub fn learn(corpus: Corpus, lessons: [Lesson]) -> Model {
       model.example_homes.count(home => home == heading) == example_count(lessons[..done], heading)
     }
 
-    texts = [lesson.name] + lesson.texts
-    model.centers[lesson.heading] = corpus.center(texts)
-    model.branch_names[lesson.heading] = lesson.branch_names.map(name => corpus.vector(name))
-    for added, text in texts {
+    var center = corpus.sum([lesson.name] + lesson.texts)
+    model.names[lesson.heading] = Names {
+      own: Name(corpus, lesson.name),
+      share: if center.is_empty() { 0.0 } else { 1.0 / length_of(center) },
+      of_branches: lesson.branch_names.map(name => Name(corpus, name)),
+    }
+
+    normalize(edit center)
+    model.centers[lesson.heading] = center
+    for added, text in lesson.texts {
       invariant every heading: HeadingId {
         model.example_homes.count(home => home == heading)
           == example_count(lessons[..done], heading)
@@ -147,24 +165,48 @@ pub fn learn(corpus: Corpus, lessons: [Lesson]) -> Model {
   model
 }
 
-// A score is half the likeness to a heading's notes as a whole, and half that to the nearest one.
-// The first is steadier, and the second finds a small subject in a large, mixed heading. Each
-// branch's name that the note has then makes up part of what the score lacks.
-fn Model.scores(self, vector: Vector) -> Scores {
+// Scraps of a name only raise a score this far, so they can't make or rival a strong match.
+const scrap_ceiling = least_score
+
+fn Model.scores(self, corpus: Corpus, text: Str) -> Scores {
   claim every heading: HeadingId { result.has(heading) == @centers.has(heading) }
 
+  vector = corpus.vector(text)
   nearest = @nearest(vector)
   var scores = Scores()
-  for heading, center in @centers {
-    var blend = (likeness(vector, center) + (nearest.get(heading) else 0.0)) / 2.0
-    for name in @branch_names[heading] {
-      blend += (1.0 - blend) * branch_name_weight * likeness(name, vector)
+  for heading, _ in @centers {
+    near = nearest.get(heading) else 0.0
+    loose = @score(heading, vector, near, name => likeness(name.vector, vector))
+    scores[heading] = if loose <= scrap_ceiling {
+      loose
+    } else {
+      max(scrap_ceiling, @score(heading, vector, near, name => name.firm_likeness(corpus, text)))
     }
-
-    scores[heading] = (blend * 1000.0).to_int_clamped(0, 1000)
   }
 
   scores
+}
+
+// A score is half the likeness to a heading's name and notes as a whole, and half that to the
+// nearest of them. The first is steadier, and the second finds a small subject in a large, mixed
+// heading. Each branch's name that the note has then makes up part of what the score lacks.
+fn Model.score(
+  self,
+  heading: HeadingId,
+  vector: Vector,
+  nearest_note: F64,
+  likeness_to: fn(Name) -> F64,
+) -> Score {
+  learned = @names[heading]
+  own = likeness_to(learned.own)
+  left_out = likeness(learned.own.vector, vector) - own
+  whole = likeness(vector, @centers[heading]) - learned.share * left_out
+  var blend = (whole + max(nearest_note, own)) / 2.0
+  for name in learned.of_branches {
+    blend += (1.0 - blend) * branch_name_weight * likeness_to(name)
+  }
+
+  (blend * 1000.0).to_int_clamped(0, 1000)
 }
 
 fn Model.nearest(self, vector: Vector) -> Map<HeadingId, F64> {
@@ -220,7 +262,7 @@ spec fn follows_scores(
 ) -> Bool {
   opaque
 
-  scores = model.scores(corpus.vector(text))
+  scores = model.scores(corpus, text)
   is_clearly_reached(tree, scores, suggestion.home)
     and stops_at(tree, scores, suggestion.home, suggestion.rivals)
 }
@@ -228,7 +270,7 @@ spec fn follows_scores(
 fn Model.judge(self, corpus: Corpus, tree: Tree, text: Str) -> Suggestion {
   claim follows_scores(self, corpus, tree, text, result)
 
-  scores = @scores(corpus.vector(text))
+  scores = @scores(corpus, text)
   Verdict { home, rivals } = descent.descend(tree, scores)
   (best, score) = scores.into_list().max_by(entry => entry.1)
     else return Suggestion { home, rivals, is_strong: false, clues: [] }
@@ -240,8 +282,8 @@ fn Model.judge(self, corpus: Corpus, tree: Tree, text: Str) -> Suggestion {
 
 fn Model.vocabulary(self, heading: HeadingId) -> Vector {
   var sum = copy @centers[heading]
-  for name in @branch_names[heading] {
-    for number, weight in name {
+  for name in @names[heading].of_branches {
+    for number, weight in name.vector {
       sum.get_or_insert(number, 0.0) += branch_name_weight * weight
     }
   }

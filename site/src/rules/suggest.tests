@@ -210,6 +210,29 @@ test "scraps of a word in a name are never strong, however many, and the word it
   }
 }
 
+// What a note gets when it's alone with an empty heading.
+fn kind_for(title: Title, text: Str) -> Kind {
+  var outline = Outline()
+  _ = add_heading(edit outline, title)
+  note = outline.add_note(text)
+  suggestions(outline)[note].kind()
+}
+
+test kind_for {
+  "Billing", "Billed twice"              => :strong
+  "Billing", "Calling about the buzzing" => :weak
+  "Touchscreen", "Touch is slow"         => :weak
+  "Headphones", "Phone"                  => :strong
+  "Bluetooth", "Blutooth"                => :strong
+  "Billing error", "Buzzing"             => :weak
+  "音", "音が出ない"                     => :strong
+  "音の問題", "音が出ない"               => :strong
+  "割れ", "画面が割れた"                 => :strong
+  "割れ", "割引が効かない"               => :weak
+  "配送の遅延", "起動の遅さ"             => :weak
+  "発熱", "熱い"                         => :weak
+}
+
 // How many notes get the home that a person chose, and how many of those are strong.
 fn marks_for(sample: Sample) -> (Int, Int) {
   outline = sample.outline()

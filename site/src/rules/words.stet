@@ -80,6 +80,17 @@ fn word_size(text: Str, script: Script) -> Size {
   text.size
 }
 
+const particles = "がをにはのでともへやか"
+
+// A lone kanji may need the kana after it to be read as a word, as in 割れ.
+pub fn with_its_kana(words: [Word], index: Size) -> Text? {
+  (word, next) = (words[index], try words.get(index + 1))
+  if word.script != :kanji or word.folded.char_count() > 1 { return none }
+  kana = "{try next.folded.chars.next()}"
+  is_stem = next.script == :hiragana and next.gap == :nothing and not particles.contains(kana)
+  if is_stem { "{word.folded}{kana}" } else { none }
+}
+
 // A character sequence, and how much it says compared with a whole word.
 pub data Sequence { text: Text, weight: F64 }
 
@@ -114,7 +125,7 @@ fn spaced_sequences(word: Str) -> List<Sequence> {
   windows(letters, 4, 1.0 / F64(max(letters.size - 3, 1)).sqrt())
 }
 
-fn windows(letters: [Char], length: Size, weight: F64) -> List<Sequence> {
+pub fn windows(letters: [Char], length: Size, weight: F64) -> List<Sequence> {
   List.filled_by(max(letters.size - length + 1, 0), start => {
     Sequence { text: letters[start..start + length].map(c => "{c}").join(""), weight }
   })

@@ -50,7 +50,9 @@ view JoiningQuestion() {
     </legend>
     <ul class="joined" aria-label="Lines that would be joined" tabindex="0">
       for at, typed in adding.joins key at {
-        <li>for number, line in typed.lines() key number { <div>{line}</div> }</li>
+        <li>
+          for number, line in typed.lines() key number { <div>{line}</div> }
+        </li>
       }
     </ul>
     for joining in Joining.all {
