@@ -79,9 +79,7 @@ pub fn Corpus.sum(self, texts: [Text]) -> Vector {
 }
 
 // How much each word of a text adds to its likeness to `target`.
-pub fn Corpus.shares(self, text: Str, target: Vector) -> List<(Word, F64)> {
-  vector = @vector(text)
-  pieces = words.split(text)
+pub fn Corpus.shares(self, vector: Vector, pieces: [Word], target: Vector) -> List<(Word, F64)> {
   List.filled_by(pieces.size, i => {
     numbers = words.sequences_at(pieces, i).filter_map(sequence => @numbers.get(sequence.text))
     (pieces[i], numbers.sum(n => (vector.get(n) else 0.0) * (target.get(n) else 0.0)))

@@ -10,31 +10,29 @@ pub fn Name.new(corpus: Corpus, title: Str) -> Name {
 }
 
 // A note's likeness to just those words of the name that it has more than a scrap of.
-pub fn Name.firm_likeness(self, corpus: Corpus, text: Str) -> F64 {
-  vector = corpus.vector(text)
-  if likeness(@vector, vector) == 0.0 { return 0.0 }
-  said = words.split(text)
+pub fn Name.firm_likeness(self, corpus: Corpus, note: Vector, said: [Word]) -> F64 {
+  loose = likeness(@vector, note)
+  if loose == 0.0 { return 0.0 }
   var echoed = List<Word>()
   for at, word in @pieces {
-    is_firm = match words.with_its_kana(@pieces, at) {
-      some(whole) => words.fold(text).contains(whole)
-      none => is_echoed(word, said)
-    }
-
-    if is_firm { echoed.push(word) }
+    if @is_echoed(at, said) { echoed.push(word) }
   }
 
-  likeness(corpus.part_of(@vector, echoed), vector)
+  if echoed.size == @pieces.size { loose } else { likeness(corpus.part_of(@vector, echoed), note) }
 }
 
-// Whether one of the words that were said has at least half of `word`, and more than a single kanji
-// of it. A filler's letters are never compared, so "calling" says nothing for Billing.
-fn is_echoed(word: Word, said: [Word]) -> Bool {
+// Whether one of the words that were said has at least half of this one, and more than a single kanji.
+fn Name.is_echoed(self, at: Size, said: [Word]) -> Bool {
+  if words.with_its_kana(@pieces, at) is some(whole) {
+    return said.map(other => other.folded).join("").contains(whole)
+  }
+
+  word = @pieces[at]
+  if said.any(other => other.folded == word.folded) { return true }
   letters = word.folded.chars.list()
   half = max(letters.size.ceil_div(2), if word.script == :kanji { 2 } else { 1 })
   halves = words.windows(letters, min(half, letters.size), 1.0)
-  said.any(other => {
-    other.folded == word.folded
-      or (not other.is_filler() and halves.any(it => other.folded.contains(it.text)))
-  })
+
+  // A filler's letters are never compared, so "calling" says nothing for Billing.
+  said.any(other => not other.is_filler() and halves.any(it => other.folded.contains(it.text)))
 }

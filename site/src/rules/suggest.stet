@@ -168,10 +168,9 @@ pub fn learn(corpus: Corpus, lessons: [Lesson]) -> Model {
 // Scraps of a name only raise a score this far, so they can't make or rival a strong match.
 const scrap_ceiling = least_score
 
-fn Model.scores(self, corpus: Corpus, text: Str) -> Scores {
+fn Model.scores(self, corpus: Corpus, vector: Vector, said: [Word]) -> Scores {
   claim every heading: HeadingId { result.has(heading) == @centers.has(heading) }
 
-  vector = corpus.vector(text)
   nearest = @nearest(vector)
   var scores = Scores()
   for heading, _ in @centers {
@@ -180,7 +179,10 @@ fn Model.scores(self, corpus: Corpus, text: Str) -> Scores {
     scores[heading] = if loose <= scrap_ceiling {
       loose
     } else {
-      max(scrap_ceiling, @score(heading, vector, near, name => name.firm_likeness(corpus, text)))
+      max(
+        scrap_ceiling,
+        @score(heading, vector, near, name => name.firm_likeness(corpus, vector, said)),
+      )
     }
   }
 
@@ -262,7 +264,7 @@ spec fn follows_scores(
 ) -> Bool {
   opaque
 
-  scores = model.scores(corpus, text)
+  scores = model.scores(corpus, corpus.vector(text), words.split(text))
   is_clearly_reached(tree, scores, suggestion.home)
     and stops_at(tree, scores, suggestion.home, suggestion.rivals)
 }
@@ -270,13 +272,14 @@ spec fn follows_scores(
 fn Model.judge(self, corpus: Corpus, tree: Tree, text: Str) -> Suggestion {
   claim follows_scores(self, corpus, tree, text, result)
 
-  scores = @scores(corpus, text)
+  (vector, said) = (corpus.vector(text), words.split(text))
+  scores = @scores(corpus, vector, said)
   Verdict { home, rivals } = descent.descend(tree, scores)
   (best, score) = scores.into_list().max_by(entry => entry.1)
     else return Suggestion { home, rivals, is_strong: false, clues: [] }
 
   has_lead = home is not none or not rivals.is_empty()
-  clues = if has_lead { clues_in(corpus, text, @vocabulary(best)) } else { [] }
+  clues = if has_lead { clues_in(corpus, vector, said, @vocabulary(best)) } else { [] }
   Suggestion { home, rivals, is_strong: home is not none and score >= strong_score, clues }
 }
 
@@ -292,8 +295,8 @@ fn Model.vocabulary(self, heading: HeadingId) -> Vector {
 }
 
 // The words that did at least a third as much as the most telling one.
-fn clues_in(corpus: Corpus, text: Str, center: Vector) -> List<Word> {
-  shares = corpus.shares(text, center)
+fn clues_in(corpus: Corpus, vector: Vector, said: [Word], center: Vector) -> List<Word> {
+  shares = corpus.shares(vector, said, center)
   most = shares.map(share => share.1).max() else 0.0
   shares.filter(share => share.1 * 3.0 > most).map(share => share.0)
 }
