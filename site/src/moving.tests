@@ -1,4 +1,4 @@
-import test_tabs { BrowserTab, css }
+import test_tabs { BrowserTab, css, role }
 import ./helpers {
   add_heading, counted, give_name, heading, note, open_saved, open_with, placed, saved_work,
 }
@@ -175,4 +175,31 @@ test "a suggested note is placed by dragging it up to its heading's notes" {
   add_heading(tab, "Battery")
   tab.drag(css(".waiting .said"), css(".opened .empty"))
   expect counted(tab) == ["Battery 1"]
+}
+
+fn listed(tab: BrowserTab) -> List<Text> { tab.texts(role(:option)) }
+
+test "a heading whose whole name is typed is listed first, and takes the note" {
+  tab = open_with(["It's dead"])
+  add_heading(tab, "Headphones")
+  add_heading(tab, "Repairs")
+  add_heading(tab, "Phone", under: "Repairs")
+  tab.click(css(".pile input[type=checkbox]"))
+  tab.press("m")
+  for key in ["p", "h", "o", "n", "e"] { tab.press(key) }
+  expect listed(tab) == ["Repairs › Phone", "Headphones", "New heading: phone"]
+  tab.press("enter")
+  expect counted(tab) == ["Headphones 0", "Repairs 1", "Phone 1"]
+}
+
+test "part of a name lists the headings in the outline's order" {
+  tab = open_with(["It's dead"])
+  add_heading(tab, "Not charging")
+  add_heading(tab, "Charging")
+  tab.click("Move: It's dead")
+  tab.type("Heading", "charg")
+  expect listed(tab) == ["Not charging", "Charging", "New heading: charg"]
+  tab.type("Heading", "Charging")
+  tab.press("enter")
+  expect counted(tab) == ["Not charging 0", "Charging 1"]
 }
