@@ -21,7 +21,8 @@ pub fn Name.firm_likeness(self, corpus: Corpus, note: Vector, said: [Word]) -> F
   if echoed.size == @pieces.size { loose } else { likeness(corpus.part_of(@vector, echoed), note) }
 }
 
-// Whether one of the words that were said has at least half of this one, and more than a single kanji.
+// Whether one of the words that were said has at least half of this one, and more than a single
+// kanji.
 fn Name.is_echoed(self, at: Size, said: [Word]) -> Bool {
   if words.with_its_kana(@pieces, at) is some(whole) {
     return said.map(other => other.folded).join("").contains(whole)

@@ -1,9 +1,9 @@
 import unicode
 import widgets/combobox
 import widgets/dialog
+import ../rules/finding
 import ../rules/outline { NoteId }
 import ../rules/tree { HeadingId, Title }
-import ../rules/words
 import ../state/desk
 import ../state/headings
 import ../state/notes
@@ -52,14 +52,7 @@ pub view MoveDialog(ids: List<NoteId>) {
 }
 
 fn choices_for(typed: Str, ids: [NoteId]) -> List<Choice> {
-  sought = words.fold(typed)
-  matching =
-    headings.tree.below(none).filter(id => words.fold(headings.tree.path(id)).contains(sought))
-
-  // A heading whose own title matches comes before one that only has it in its path.
-  var choices = matching
-    .sorted_by(id => not words.fold(headings.tree.title(id)).contains(sought))
-    .map(id => Choice.heading(id))
+  var choices = finding.headings_for(headings.tree, typed).map(id => Choice.heading(id))
   if Title.of(typed) is some(title) and not headings.is_taken(title, none) {
     choices.push(:new_heading(title))
   }
