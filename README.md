@@ -110,6 +110,8 @@ Identical notes within one paste are separate calls.
 
 ## Other rules and limits
 
+- **"Move to" lists first any heading whose whole name was typed,** at any depth, ignoring case and
+  width. Next come those with the text in their name, and then those with it in their path.
 - **A split is the person's own move,** so it may move notes that were placed by hand. It's shown note
   by note, only the ticked notes move, and they only go one level down in the same branch. Following a
   theme moves nothing.
@@ -253,6 +255,10 @@ or option, and that the screen, the printout, the clipboard and the downloads sh
   note, outside Undo.
 - Only tested: the dialog's wording, that the page's suggestions and learned words are the same as if
   last month's notes were still placed, and when a heading says that its words include last month.
+
+**Typing a heading's whole name in "Move to" puts it first.**
+- Proved: the search's answer begins with all the headings of that name, in the outline's order.
+- Only tested: which differences of case and width are ignored, and the rest of the list.
 
 **A saved copy brings back all the work.**
 - Proved: once a copy's file has been read, bringing it in keeps every note's text, in order, in both

@@ -10,12 +10,14 @@ fn is_named(tree: Tree, id: HeadingId, typed: Str) -> Bool {
 
 pub fn headings_for(tree: Tree, typed: Str) -> List<HeadingId> {
   // The headings that have just that name come first, at any depth, in the outline's order.
-  spec named = tree.below(none).filter(id => is_named(tree, id, typed))
-  claim result.size >= named.size and result[..named.size] == named
+  spec exact = tree.below(none).filter(id => is_named(tree, id, typed))
+  claim result.size >= exact.size and result[..exact.size] == exact
 
   sought = words.fold(typed)
-  matching = tree.below(none).filter(id => words.fold(tree.path(id)).contains(sought))
+  all = tree.below(none)
+  named = all.filter(id => is_named(tree, id, typed))
+  others = all.filter(id => not named.has(id) and words.fold(tree.path(id)).contains(sought))
 
   // A heading whose own title matches comes before one that only has it in its path.
-  matching.sorted_by(id => not words.fold(tree.title(id)).contains(sought))
+  named + others.sorted_by(id => not words.fold(tree.title(id)).contains(sought))
 }
