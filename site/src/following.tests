@@ -1,0 +1,39 @@
+// Following themes, and what the report counts for them.
+import test_tabs { BrowserTab, css }
+import ./helpers { open_saved, save_unheard, saved_work }
+import ./rules/helpers as building
+import ./rules/outline { Outline }
+import ./state/desk { Work }
+
+with test_tabs
+
+fn open_screen(texts: [Text], themes: [Text]) -> BrowserTab {
+  var outline = Outline()
+  building.file_under(edit outline, building.add_heading(edit outline, "Screen"), texts)
+  open_saved(Work { outline, themes: copy themes })
+}
+
+fn follow(tab: BrowserTab, phrase: Str) {
+  tab.type("A theme of your own", phrase)
+  tab.click("Follow")
+}
+
+test "typing a theme that's followed already keeps the old one, and says so" {
+  tab = open_screen(["Galaxy S24 dim"], ["S24", "dim"])
+  follow(tab, "s24")
+  expect saved_work(tab).themes == ["S24", "dim"] and tab.is_disabled("Undo")
+  expect tab.is_visible("You already follow “S24”.")
+}
+
+test "so does typing one that another tab has just followed" {
+  tab = open_screen(["Galaxy S24 dim"], [])
+  save_unheard(tab, Work { ..saved_work(tab), themes: ["S24"] })
+  follow(tab, "s24")
+  expect saved_work(tab).themes == ["S24"] and tab.is_visible("You already follow “S24”.")
+}
+
+test "dropping a theme leaves one that's taken for the same" {
+  tab = open_screen(["Cracked glass"], ["crack", "cracks", "glass"])
+  tab.click("Report on cracks")
+  expect saved_work(tab).themes == ["crack", "glass"] and tab.count(css(".theme")) == 2
+}
