@@ -89,6 +89,21 @@ pub fn trace(outline: Outline, book: PhraseBook, phrase: Str) -> Theme {
   Theme { phrase, strands: strands.sorted_by(strand => -strand.notes.size) }
 }
 
+pub fn follow(edit followed: List<Text>, phrase: Str) {
+  // No theme is removed, respelled or moved.
+  claim followed == old followed or followed == old followed + [Text(phrase)]
+
+  unfollow(edit followed, phrase)
+  followed.push(phrase)
+}
+
+pub fn unfollow(edit followed: List<Text>, phrase: Str) {
+  // Every other theme stays, even one that counts just the same notes.
+  claim followed == (old followed).filter(theme => theme != phrase)
+
+  followed.retain(theme => phrases.key_of(theme) != phrases.key_of(phrase))
+}
+
 // Finds phrases that no one branch owns, apart from those that are followed already.
 pub fn propose(outline: Outline, book: PhraseBook, followed: [Text]) -> List<Theme> {
   claim never uses Outline.last_month

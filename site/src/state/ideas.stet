@@ -1,7 +1,6 @@
 // Proposals about the outline as a whole. They come from the placed notes alone.
 import widgets/toasts
 import ../rules/outline { NoteId }
-import ../rules/phrases
 import ../rules/splits { Part }
 import ../rules/themes
 import ../rules/tree { HeadingId, Title }
@@ -30,11 +29,10 @@ pub live all_themes =
 
 pub live count = @proposed_splits.size + @proposed_themes.size
 
-pub fn set_followed(phrase: Str, is_followed: Bool) {
-  desk.change(work => {
-    work.themes.retain(other => phrases.key_of(other) != phrases.key_of(phrase))
-    if is_followed { work.themes.push(phrase) }
-  })
+pub fn follow(phrase: Str) { desk.change(work => themes.follow(edit work.themes, phrase)) }
+
+pub fn unfollow(phrase: Str) {
+  desk.change(work => themes.unfollow(edit work.themes, phrase))
 }
 
 pub fn review(split: Split?) { @reviewing = split }

@@ -39,7 +39,7 @@ view OwnTheme() {
 
   fn follow() {
     if not @has_words { return }
-    ideas.set_followed(unicode.trim(@phrase), true)
+    ideas.follow(unicode.trim(@phrase))
     @phrase = ""
   }
 

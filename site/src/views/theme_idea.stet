@@ -19,7 +19,9 @@ pub view ThemeIdea(theme: Theme, is_followed: Bool) {
         class="small"
         aria-pressed={is_followed}
         aria-label="Report on {theme.phrase}"
-        on.click={ideas.set_followed(theme.phrase, not is_followed)}
+        on.click={
+          if is_followed { ideas.unfollow(theme.phrase) } else { ideas.follow(theme.phrase) }
+        }
       >
         if is_followed { <Icon name={icons.check}/>"In the report" } else { "Add to report" }
       </button>
