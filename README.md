@@ -121,6 +121,8 @@ Identical notes within one paste are separate calls.
   a single kanji. A longer likeness may still mislead, as "came" does for Camera.
 - **Two headings that come to stand side by side with one name stay separate.** Typing such a name is
   refused, but moving or removing a heading can bring two together.
+- **Typing a theme that you already follow,** or what the page takes for it, keeps the old one and says
+  so. Work that was saved with two such themes keeps both.
 - **A theme ignores regular plurals, and -ing, -ed, -er and -e.** So "charger" also counts "charging",
   while "drop" misses "dropped" and "TV" misses "TVs". A phrase that's cut by a line break is missed.
 - **An earlier version of the page may quote contact details, and drop last month** when it saves, so
@@ -255,6 +257,12 @@ or option, and that the screen, the printout, the clipboard and the downloads sh
   note, outside Undo.
 - Only tested: the dialog's wording, that the page's suggestions and learned words are the same as if
   last month's notes were still placed, and when a heading says that its words include last month.
+
+**Following or dropping a theme leaves every other followed theme in the report.**
+- Proved: following adds the phrase at the end, unless it's taken for a theme that's there, and then
+  nothing changes. Dropping removes only the theme with exactly that spelling.
+- Only tested: which phrases are taken for the same theme, the message, and that the report lists every
+  followed theme.
 
 **Typing a heading's whole name in "Move to" puts it first.**
 - Proved: the search's answer begins with all the headings of that name, in the outline's order.

@@ -54,9 +54,9 @@ test "a phrase of one's own is followed once, however it's spelled" {
     tab.click("Follow")
   }
 
-  expect tab.texts(css(".theme header p")).has("“earbuds” is in 3 sorted notes across 3 branches")
+  expect tab.texts(css(".theme header p")).has("“Earbud” is in 3 sorted notes across 3 branches")
   expect tab.count(css(".theme")) == 3
-  tab.click("Report on earbuds")
+  tab.click("Report on Earbud")
   expect tab.count(css(".theme")) == 2
 }
 

@@ -89,19 +89,25 @@ pub fn trace(outline: Outline, book: PhraseBook, phrase: Str) -> Theme {
   Theme { phrase, strands: strands.sorted_by(strand => -strand.notes.size) }
 }
 
-pub fn follow(edit followed: List<Text>, phrase: Str) {
-  // No theme is removed, respelled or moved.
-  claim followed == old followed or followed == old followed + [Text(phrase)]
+// If the phrase is taken for a theme that's followed already, that one is returned and stays.
+pub fn follow(edit followed: List<Text>, phrase: Str) -> Text? {
+  spec key = phrases.key_of(phrase)
+  claim (result is none) == (old followed).all(theme => phrases.key_of(theme) != key)
 
-  unfollow(edit followed, phrase)
+  // No theme is removed, respelled or moved.
+  claim followed == if result is none { old followed + [Text(phrase)] } else { old followed }
+
+  sought = phrases.key_of(phrase)
+  if followed.first_where(theme => phrases.key_of(theme) == sought) is some(same) { return same }
   followed.push(phrase)
+  none
 }
 
 pub fn unfollow(edit followed: List<Text>, phrase: Str) {
   // Every other theme stays, even one that counts just the same notes.
   claim followed == (old followed).filter(theme => theme != phrase)
 
-  followed.retain(theme => phrases.key_of(theme) != phrases.key_of(phrase))
+  followed.retain(theme => theme != phrase)
 }
 
 // Finds phrases that no one branch owns, apart from those that are followed already.

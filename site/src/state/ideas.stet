@@ -29,7 +29,11 @@ pub live all_themes =
 
 pub live count = @proposed_splits.size + @proposed_themes.size
 
-pub fn follow(phrase: Str) { desk.change(work => themes.follow(edit work.themes, phrase)) }
+pub fn follow(phrase: Str) {
+  var same: Text? = none
+  desk.change(work => same = themes.follow(edit work.themes, phrase))
+  if same is some(theme) { toasts.show("You already follow “{theme}”.") }
+}
 
 pub fn unfollow(phrase: Str) {
   desk.change(work => themes.unfollow(edit work.themes, phrase))
