@@ -1,6 +1,6 @@
 // Following themes, and what the report counts for them.
 import test_tabs { BrowserTab, css }
-import ./helpers { open_saved, save_unheard, saved_work }
+import ./helpers { open_saved, paste_one_more, report_text, save_unheard, saved_work }
 import ./rules/helpers as building
 import ./rules/outline { Outline }
 import ./state/desk { Work }
@@ -36,4 +36,36 @@ test "dropping a theme leaves one that's taken for the same" {
   tab = open_screen(["Cracked glass"], ["crack", "cracks", "glass"])
   tab.click("Report on cracks")
   expect saved_work(tab).themes == ["crack", "glass"] and tab.count(css(".theme")) == 2
+}
+
+fn reported(tab: BrowserTab) -> List<Text> {
+  tab.click("Report")
+  text = report_text(tab)
+  tab.click("Sort")
+  themes = text.cut_text("already counted above\n").1 else panic("the report has themes")
+  themes.lines().map(line => Text(line.trim()))
+}
+
+test "a theme with a + or a % is its own theme, and counts only notes with that sign" {
+  tab = open_screen(
+    [
+      "Galaxy S24+ cracked", "Galaxy S24 dim", "Galaxy S24 slow", "Stops at 80%",
+      "Waited 80 minutes", "Wants a refund of £80",
+    ],
+    [],
+  )
+  for phrase in ["S24", "S24+", "80%"] { follow(tab, phrase) }
+  expect reported(tab)
+    == ["S24: 3 notes (Screen 3)", "S24+: 1 note (Screen 1)", "80%: 1 note (Screen 1)"]
+
+  paste_one_more(tab, "Ｓ２４＋の画面")
+  tab.click("Move: Ｓ２４＋の画面")
+  tab.press("enter")
+  follow(tab, "s24")
+  expect tab.is_visible("You already follow “S24”.")
+  expect reported(tab)
+    == ["S24: 4 notes (Screen 4)", "S24+: 2 notes (Screen 2)", "80%: 1 note (Screen 1)"]
+
+  tab.click("Report on S24+")
+  expect reported(tab) == ["S24: 4 notes (Screen 4)", "80%: 1 note (Screen 1)"]
 }
