@@ -51,3 +51,58 @@ test "each character that's a form of a hyphen, an apostrophe or a space is read
 expect Set.of(
   ["glass", "glad", "less", "lens", "class", "clay", "press", "prey"].map(it => key_of(it))
 ).size == 8
+
+table Term | text: Str {
+  model    | "S24"
+  number   | "80"
+  screen   | "画面"
+}
+
+table Sign     | text: Str | meaning: Str {
+  unsigned     | ""        | ""
+  plus         | "+"       | "+"
+  wide_plus    | "＋"      | "+"
+  percent      | "%"       | "%"
+  wide_percent | "％"      | "%"
+}
+
+table Between | text: Str {
+  space       | " "
+  comma       | ", "
+  slash       | "/"
+  loose_plus  | " + "
+}
+
+data Token { term: Term, sign: Sign, after: Between }
+type Tokens = List<Token> where 1 <= it.size <= 3
+
+fn written(tokens: [Token]) -> Text {
+  tokens.map(it => "{it.term.text}{it.sign.text}{it.after.text}").join("")
+}
+
+// The ticket's rule for one word of a theme. Other punctuation is all alike, and a sign passes for
+// it.
+fn stands_for(sought: Token, found: Token, is_last: Bool) -> Bool {
+  if sought.term != found.term { return false }
+  if sought.sign != :unsigned { return sought.sign.meaning == found.sign.meaning }
+  if is_last { return true }
+  if sought.after == :space { return found.after == :space }
+  found.after != :space or found.sign != :unsigned
+}
+
+test "a theme's sign has to be in the note, and a note's needn't be in the theme" (
+  theme: Tokens,
+  others: Tokens,
+  start: Tokens,
+) {
+  // The note has the theme's words somewhere, with signs and punctuation of its own.
+  note = start
+    + List.filled_by(theme.size, i => Token { ..others[i % others.size], term: theme[i].term })
+  is_there = List
+    .filled_by(note.size - theme.size + 1, at => {
+      List.filled_by(theme.size, i => stands_for(theme[i], note[at + i], i == theme.size - 1))
+    })
+    .any(fits => not fits.has(false))
+
+  expect mentions(written(note), written(theme)) == is_there
+}
