@@ -123,6 +123,9 @@ Identical notes within one paste are separate calls.
   refused, but moving or removing a heading can bring two together.
 - **Typing a theme that you already follow,** or what the page takes for it, keeps the old one and says
   so. Work that was saved with two such themes keeps both.
+- **A + or % directly after a theme's word** has to be directly after it in the note too, full-width or
+  not. A theme without the sign counts notes with it or without. Other signs are all alike, so "2.1"
+  counts "2/1", and "C++" is taken for "C+".
 - **A theme ignores regular plurals, and -ing, -ed, -er and -e.** So "charger" also counts "charging",
   while "drop" misses "dropped" and "TV" misses "TVs". A phrase that's cut by a line break is missed.
 - **An earlier version of the page may quote contact details, and drop last month** when it saves, so
@@ -146,8 +149,8 @@ or option, and that the screen, the printout, the clipboard and the downloads sh
   off. "Under no subheading" is the number of notes directly under the heading, and the "sorted"
   total is the number under any.
 - Proved: a theme counts each sorted note that's found to have its phrase once, in that note's top
-  branch, and no unsorted note. Finding the phrase, such as which word endings are ignored, is only
-  tested.
+  branch, and no unsorted note. Finding the phrase, such as which endings and signs are ignored,
+  is only tested.
 - Only tested: the lines' order, numbering and shares, and the wording of the summary and the themes.
   Shares are of the sorted notes, and are rounded, so they may not add up to 100%.
 

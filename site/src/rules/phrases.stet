@@ -20,15 +20,59 @@ pub fn PhraseBook.new(texts: [Text]) -> PhraseBook {
   }
 }
 
-// One text's key contains another's if it has the same words in a row. A Japanese word can match
-// inside a longer one, but "app" doesn't match "happens".
+// A text's words, each followed by its + or % if it has one, and by | if other punctuation comes
+// before the next.
 pub fn key_of(text: Str) -> Text {
   pieces = words.split(text)
-  List
-    .filled_by(pieces.size, i => {
-      "{if i > 0 and pieces[i].gap == :punctuation { "|" } else { "" }}{word_key(pieces[i])}"
-    })
-    .join("")
+  var key = ""
+  for i, word in pieces {
+    next = pieces.get(i + 1)
+    (sign, rest) = cut_sign(text[word.to..(next?.from else text.size)])
+    is_broken = next is not none and not unicode.trim_where(rest, words.is_space).is_empty()
+    key.add("{word_key(word)}{sign}{if is_broken { "|" } else { "" }}")
+  }
+
+  key
+}
+
+fn cut_sign(gap: Str) -> (Text, Str) {
+  first = "{gap.chars.next() else return ("", gap)}"
+  sign = unicode.nfkc(first)
+  if sign is "+" | "%" { (sign, gap[first.size..]) } else { ("", gap) }
+}
+
+const gap_marks = ascii_set("+%|")
+
+// Whether a text has a phrase's words in a row, going by their keys. A Japanese word can match
+// inside a longer one, but "app" doesn't match "happens".
+fn has_phrase(text: Str, phrase: Str) -> Bool {
+  if text.contains(phrase) { return true }
+  if not (text.has('+') or text.has('%')) { return false }
+  for at in 0..text.size {
+    if starts_with_phrase(text.bytes[at..], phrase) { return true }
+  }
+
+  false
+}
+
+fn starts_with_phrase(text: [u8], phrase: [u8]) -> Bool {
+  var at = 0, sought = 0
+  while sought < phrase.size {
+    if text.get(at) != phrase[sought] { return false }
+    (gap_end, sought_end) = (text.skip(at + 1, gap_marks), phrase.skip(sought + 1, gap_marks))
+    gap = text[at + 1..gap_end]
+    fits = match phrase[sought + 1..sought_end] {
+      [] => sought_end == phrase.size or not gap.has('|')
+      ['|'] => not gap.is_empty()
+      [sign, ..] => gap.first() == sign
+    }
+
+    if not fits { return false }
+    at = gap_end
+    sought = sought_end
+  }
+
+  true
 }
 
 fn word_key(word: Word) -> Text {
@@ -53,9 +97,9 @@ fn without_ending(word: Str, endings: [Str]) -> Text {
 }
 
 pub fn PhraseBook.mentions(self, text: Str, key: Str) -> Bool {
-  claim result == (key != "" and key_of(text).contains(key))
+  claim result == (key != "" and has_phrase(key_of(text), key))
 
-  key != "" and (@entries.get(text)?.key else key_of(text)).contains(key)
+  key != "" and has_phrase(@entries.get(text)?.key else key_of(text), key)
 }
 
 // The words of a text that are part of a phrase, to highlight.

@@ -106,3 +106,15 @@ test "a theme's sign has to be in the note, and a note's needn't be in the theme
 
   expect mentions(written(note), written(theme)) == is_there
 }
+
+test mentions {
+  "Galaxy S24+ cracked", "S24 cracked" => true
+  "Galaxy S24 + case", "S24+"          => false
+  "Galaxy S24 + case", "S24 +"         => true
+  "Stops at 180%", "80%"               => false
+  "残量８０％から", "80%"              => true
+  "予備電池+ケース", "電池+"           => true
+  "電池切れ+", "電池+"                 => false
+  "Bought on 2/1", "2.1"               => true
+  "Waited 80 minutes", "£80"           => true
+}

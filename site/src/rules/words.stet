@@ -47,7 +47,7 @@ fn script_of(c: Char) -> Script? {
 
 fn is_mark(c: Char) -> Bool { Int(c) >= 128 and unicode.mark_category(c) is not none }
 
-fn is_space(c: Char) -> Bool { c == ' ' or unicode.category(c) == :space_separator }
+pub fn is_space(c: Char) -> Bool { c == ' ' or unicode.category(c) == :space_separator }
 
 pub fn split(text: Str) -> List<Word> {
   var words = List<Word>(), gap = Gap.punctuation, at = 0
