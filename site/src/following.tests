@@ -1,6 +1,6 @@
 // Following themes, and what the report counts for them.
 import test_tabs { BrowserTab, css }
-import ./helpers { open_saved, paste_one_more, report_text, save_unheard, saved_work }
+import ./helpers { close_month, open_saved, paste_one_more, report_text, save_unheard, saved_work }
 import ./rules/helpers as building
 import ./rules/outline { Outline }
 import ./state/desk { Work }
@@ -68,4 +68,28 @@ test "a theme with a + or a % is its own theme, and counts only notes with that 
 
   tab.click("Report on S24+")
   expect reported(tab) == ["S24: 4 notes (Screen 4)", "80%: 1 note (Screen 1)"]
+}
+
+test "a theme counts its word with -ing or -ed, in both months and in work that was saved before" {
+  tab = open_screen(
+    [
+      "Backlight bleed in one corner", "Backlight bleeding at the top", "It died overnight",
+      "It dies at noon", "Used it twice", "Rang us again",
+    ],
+    ["bleed", "bleeding", "die", "use"],
+  )
+  expect reported(tab) == [
+    "bleed: 2 notes (Screen 2)",
+    "bleeding: 2 notes (Screen 2)",
+    "die: 2 notes (Screen 2)",
+    "use: 1 note (Screen 1)",
+  ]
+
+  tab.click("Report on bleeding")
+  close_month(tab)
+  expect reported(tab) == [
+    "bleed: 0 notes, last month 2, down 2",
+    "die: 0 notes, last month 2, down 2",
+    "use: 0 notes, last month 1, down 1",
+  ]
 }
