@@ -118,3 +118,51 @@ test mentions {
   "Bought on 2/1", "2.1"               => true
   "Waited 80 minutes", "£80"           => true
 }
+
+// The spellings of a word with a plain -ing or -ed.
+fn forms_of(word: Str) -> List<Text> {
+  if word.ends_with("ee") { return ["{word}d", "{word}ing"] }
+  if word.strip_suffix("e") is some(start) { return ["{word}d", "{word}ing", "{start}ing"] }
+  ["{word}ed", "{word}ing"]
+}
+
+// These are put together, so that words often end as if they had an ending already.
+table Syllable | text: Str {
+  b            | "b"
+  str          | "str"
+  a            | "a"
+  e            | "e"
+  y            | "y"
+  ed           | "ed"
+  er           | "er"
+  ing          | "ing"
+  se           | "se"
+  ss           | "ss"
+  ias          | "ias"
+}
+
+type Syllables = List<Syllable> where 1 <= it.size <= 4
+
+test "a plain -ing or -ed doesn't alter a word's key" (syllables: Syllables) {
+  start = each("ab", "spr")
+  word = "{start}{syllables.map(it => it.text).join("")}"
+  expect forms_of(word).filter(form => key_of(form) != key_of(word)) == []
+}
+
+// Each line's words count together, and apart from those of every other line.
+const families: List<Text> = [
+  "use uses used using", "us", "user users", "die dies died", "dye dyed dyeing", "dying",
+  "tie tied", "age aged aging ageing", "owe owed owing", "eye eyed eyeing", "pee peed peeing",
+  "go going", "do doing", "be being", "bed", "cc cced ccing", "see seeing", "seed seeded",
+  "fee fees", "feed feeding feeder", "need needed needing", "bleed bleeds bleeding bleeder",
+  "speed speeding speeded", "agree agreed agreeing", "free freed freeing", "string stringing",
+  "ring ringing", "red", "the", "thing things", "she", "shed", "try tried trying",
+  "interfere interfered interfering", "precede preceded preceding", "focus focused focusing",
+  "charge charged charging charger", "setting settings", "settee", "car", "career", "engine",
+  "engineer engineered", "Japan", "Japanese",
+]
+
+test "real words count with their own forms, and not with words that only look like them" {
+  expect families.filter(it => Set.of(unicode.words(it).map(word => key_of(word))).size != 1) == []
+  expect Set.of(families.map(family => key_of(family.cut(' ').0))).size == families.size
+}
