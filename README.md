@@ -127,7 +127,8 @@ Identical notes within one paste are separate calls.
   not. A theme without the sign counts notes with it or without. Other signs are all alike, so "2.1"
   counts "2/1", and "C++" is taken for "C+".
 - **A theme ignores regular plurals, and -ing, -ed, -er and -e.** So "charger" also counts "charging",
-  while "drop" misses "dropped" and "TV" misses "TVs". A phrase that's cut by a line break is missed.
+  and "use" counts "used", though not "us". Irregular forms may be missed: "die" misses "dying", "drop"
+  misses "dropped" and "TV" misses "TVs". So is a phrase that's cut by a line break.
 - **An earlier version of the page may quote contact details, and drop last month** when it saves, so
   reload any tab that has one.
 - **Tabs have no lock.** If two save within about 5 ms, one change can be lost. The page only saves
@@ -266,6 +267,11 @@ or option, and that the screen, the printout, the clipboard and the downloads sh
   nothing changes. Dropping removes only the theme with exactly that spelling.
 - Only tested: which phrases are taken for the same theme, the message, and that the report lists every
   followed theme.
+
+**A plain -ing or -ed on a theme's word doesn't alter its count.**
+- Only tested, on generated words and a list of real ones. Where two words would share a form, it goes
+  to one of them, so "used" isn't a form of "us", nor "feed" of "fee". Words of two letters only take
+  an ending if they're on a short list, which has "go", "do" and "be".
 
 **Typing a heading's whole name in "Move to" puts it first.**
 - Proved: the search's answer begins with all the headings of that name, in the outline's order.

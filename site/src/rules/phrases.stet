@@ -1,5 +1,6 @@
 // Character sequences find what's alike, but nobody could read them. Phrases put it into words.
 import unicode
+import ./stems { stem }
 import ./words { Word }
 
 // `key` is the same for "Cracked glass" and "cracks glass", and `label` is as someone wrote it.
@@ -78,22 +79,6 @@ fn starts_with_phrase(text: [u8], phrase: [u8]) -> Bool {
 fn word_key(word: Word) -> Text {
   if word.script != :spaced { return word.folded }
   " {stem(word.folded)} "
-}
-
-// A plural's s comes off first, so "settings" goes the same way as "setting". The last two steps
-// bring "lenses" to "lens", and "battery" to "batteries".
-fn stem(word: Str) -> Text {
-  short = without_s(without_ending(without_ending(without_s(word), ["ing", "ed"]), ["er", "e"]))
-  if short.strip_suffix("y") is some(start) { "{start}i" } else { short }
-}
-
-fn without_s(word: Str) -> Text {
-  if word.ends_with("ss") { word } else { without_ending(word, ["s"]) }
-}
-
-fn without_ending(word: Str, endings: [Str]) -> Text {
-  ending = endings.first_where(it => word.ends_with(it) and word.size - it.size >= 3) else ""
-  word[..word.size - ending.size]
 }
 
 pub fn PhraseBook.mentions(self, text: Str, key: Str) -> Bool {
