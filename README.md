@@ -14,11 +14,13 @@ has only been tried in Chromium.
    cells. What's in the box outlasts a reload, but not closing the tab.
 2. **Drag** a few under headings of your own, and drag headings into each other to nest them.
    A note that's dropped back in its own list stays put. Without a mouse, tick notes and press M.
-   Press ? for the other keys.
+   Press ? for the other keys. M, N, / and ? do nothing while the outline has the focus, as it does
+   once a heading has been clicked. "Move to…" still works then.
 3. **Accept** the homes that are suggested for the rest, singly or together. The words that led to
    each are highlighted. When two subheadings are too close to call, their parent is suggested, with
    both of them beside it. A close call between top headings just offers the candidates. A note that
-   has only a parent's name is suggested for the parent.
+   has only a parent's name is suggested for the parent, unless a subheading's name or notes have that
+   word too. Then it may be suggested for the subheading, even strongly.
 4. **Look at Ideas** for headings that could be split, and themes that run across branches.
 5. **Print, copy or download the report.** It quotes starred notes first, and then typical ones, and
    leaves out those with a phone number or an email address.
@@ -124,8 +126,8 @@ Identical notes within one paste are separate calls.
 - **Typing a theme that you already follow,** or what the page takes for it, keeps the old one and says
   so. Work that was saved with two such themes keeps both.
 - **A + or % directly after a theme's word** has to be directly after it in the note too, full-width or
-  not. A theme without the sign counts notes with it or without. Other signs are all alike, so "2.1"
-  counts "2/1", and "C++" is taken for "C+".
+  not. A theme without the sign counts notes with it or without. Other signs aren't told apart, so
+  "2.1" counts "2/1", "£80" counts "80", and "C++" is taken for "C+".
 - **A theme ignores regular plurals, and -ing, -ed, -er and -e.** So "charger" also counts "charging",
   and "use" counts "used", though not "us". Irregular forms may be missed: "die" misses "dying", "drop"
   misses "dropped" and "TV" misses "TVs". So is a phrase that's cut by a line break.
@@ -133,6 +135,24 @@ Identical notes within one paste are separate calls.
   reload any tab that has one.
 - **Tabs have no lock.** If two save within about 5 ms, one change can be lost. The page only saves
   when a person acts, so one person is unlikely to meet that.
+
+## Known limits
+
+The reviews found these, and they stay as they are. REVIEWS.md has examples.
+- **Suggestions** pass over filler words, even ones that are the subject. "Can't make calls" has no match
+  for the heading Calls, and "Won't turn off" is strong for "Won't turn on".
+- **Ideas** never proposes a theme that's in over a third of the sorted notes, and a very mixed heading
+  may get no split.
+- **A theme** misses a word that a hyphen joins to another, as "USB" misses "USB-C". "Wi-Fi" misses
+  spellings with ー or a minus sign. It can count too much as well: "X200" counts "X200S", "car" counts
+  "care", and コード counts パスコード.
+- **Cancel keeps a paste,** so pasting again adds to it, with no question about the repeats.
+- **A ticked note that's out of sight** still moves with the rest of the selection.
+- **Two quotations** can be one remark in different spellings, such as "Won't charge" and "won't charge".
+- **Some contact details are still quoted,** such as 090。0000。1234, 555-0104 and jo_@example.com. And a
+  date with a time, such as 2027-01-04 09:15, is taken for a phone number.
+- **Closing a month** erases the report's title.
+- **"Start over"** erases what another tab added while its dialog was open. Undo brings that back.
 
 ## The rules
 
