@@ -95,3 +95,20 @@ test "a busy month is sorted and compared with a last month of over a thousand n
   tab.click("Report")
   expect tab.is_visible("Last month: 475 notes sorted.")
 }
+
+test "thousands of rows with line breaks are asked about, and counted by the answer"
+    with test_tabs {
+  set_time_limit(120s)
+  rows = List.filled_by(2000, i => "Tanaka\t\"Flat by noon\nTicket {i}\"\tLogged\n")
+  tab = open_saved(busy_month())
+  tab.click("Paste notes")
+  tab.paste("Call notes", rows.join(""))
+  expect tab.count(css(".joined li")) == 2000 and tab.is_disabled("Add notes")
+  tab.click("Every line is its own call")
+  tab.click("Column 1")
+  expect tab.is_enabled("Add 4,000 notes")
+  tab.click("Keep these lines together")
+  tab.click("Column 2")
+  tab.click("Add 2,000 notes")
+  expect tab.is_visible("470 of 3100 sorted")
+}
