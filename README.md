@@ -19,8 +19,8 @@ has only been tried in Chromium.
 3. **Accept** the homes that are suggested for the rest, singly or together. The words that led to
    each are highlighted. When two subheadings are too close to call, their parent is suggested, with
    both of them beside it. A close call between top headings just offers the candidates. A note that
-   has only a parent's name is suggested for the parent, unless a subheading's name or notes have that
-   word too. Then it may be suggested for the subheading, even strongly.
+   has only a parent's name is suggested for the parent, unless a subheading's name or notes are like
+   it too. Then it may be suggested for the subheading, even strongly.
 4. **Look at Ideas** for headings that could be split, and themes that run across branches.
 5. **Print, copy or download the report.** It quotes starred notes first, and then typical ones, and
    leaves out those with a phone number or an email address.
@@ -90,8 +90,7 @@ it adds nothing, and has no columns, count or question about repeats.
 - The answer is forgotten when the text is altered, or the form is closed.
 
 **Columns.** For spreadsheet rows, the form lists the columns with a sample of each, and starts at the
-wordiest. If the chosen column goes, with a change to the text or to that answer, it returns to the
-wordiest.
+wordiest. It returns there if the chosen column has gone, after a change to the text or that answer.
 - With "The first row is column titles" ticked, that row names the columns, makes no note, and doesn't
   count towards the wordiest. A column with a blank title keeps its number.
 - A row that's blank in the chosen column makes no note, and the form says how many there are. One
@@ -130,7 +129,7 @@ Identical notes within one paste are separate calls.
   "2.1" counts "2/1", "£80" counts "80", and "C++" is taken for "C+".
 - **A theme ignores regular plurals, and -ing, -ed, -er and -e.** So "charger" also counts "charging",
   and "use" counts "used", though not "us". Irregular forms may be missed: "die" misses "dying", "drop"
-  misses "dropped" and "TV" misses "TVs". So is a phrase that's cut by a line break.
+  misses "dropped" and "TV" misses "TVs". A phrase that's cut by a line break is missed too.
 - **An earlier version of the page may quote contact details, and drop last month** when it saves, so
   reload any tab that has one.
 - **Tabs have no lock.** If two save within about 5 ms, one change can be lost. The page only saves

@@ -15,7 +15,8 @@ pub fn stem(word: Str) -> Text {
 }
 
 fn without_s(word: Str) -> Str {
-  if word.ends_with("ss") or word.size <= least_size { word } else { word.strip_suffix("s") else word }
+  start = word.strip_suffix("s") else return word
+  if start.ends_with("s") or start.size < least_size { word } else { start }
 }
 
 // A double e stays whole, so "agreed" meets "agree", and "settee" doesn't meet "setting".
