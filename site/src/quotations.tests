@@ -82,6 +82,7 @@ test "a pasted note reaches the report with only the space around it dropped" {
   tab.resize(1360, 900)
   tab.paste("Call notes", pasted)
   tab.type("A note is", layout)
+  if layout == "Each spreadsheet row" { tab.click("Keep these lines together") }
   tab.click("Add 1 note")
   add_heading(tab, "Refusals")
   tab.drag(css(".pile .said"), heading("Refusals"))
