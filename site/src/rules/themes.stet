@@ -82,11 +82,18 @@ pub fn trace(outline: Outline, book: PhraseBook, phrase: Str) -> Theme {
     notes.is_empty() or any strand in strands { strand.top == top }
   }
 
+  ranked = strands.sorted_by(strand => -strand.notes.size)
   prove every id in ids {
-    if outline.home(id) is some(home) { by_top[outline.tree.top(home)].has(id) }
+    outline.home(id) is none or any strand in ranked { is_held(outline, id, strand.top) }
+  } by {
+    if outline.home(id) is some(home) {
+      top = outline.tree.top(home)
+      prove by_top.has(top) and by_top[top].has(id) and is_held(outline, id, top)
+      prove any strand in ranked { strand.top == top }
+    }
   }
 
-  Theme { phrase, strands: strands.sorted_by(strand => -strand.notes.size) }
+  Theme { phrase, strands: ranked }
 }
 
 // If the phrase is taken for a theme that's followed already, that one is returned and stays.
