@@ -1,4 +1,5 @@
 import test_tabs { css, open_tab }
+import ./helpers { open_sample, open_with, paste_one_more }
 
 with test_tabs
 
@@ -13,9 +14,7 @@ test "pasted notes go on the pile, and are still there after a reload" {
 }
 
 test "notes that are pasted again are left out or added, as the person says" {
-  tab = open_tab("/")
-  tab.type("Call notes", "Flat\nDim")
-  tab.click("Add 2 notes")
+  tab = open_with(["Flat", "Dim"])
   tab.click("Paste notes")
   tab.type("Call notes", "Flat\nDim")
   tab.click("I've pasted some of these before")
@@ -26,9 +25,7 @@ test "notes that are pasted again are left out or added, as the person says" {
 }
 
 test "a paste that's closed by mistake is still there, and can be cut into paragraphs" {
-  tab = open_tab("/")
-  tab.type("Call notes", "Flat")
-  tab.click("Add 1 note")
+  tab = open_with(["Flat"])
   tab.click("Paste notes")
   tab.type("Call notes", "Dim\nat night\n\nLoud")
   tab.press("escape")
@@ -40,9 +37,7 @@ test "a paste that's closed by mistake is still there, and can be cut into parag
 }
 
 test "a search ignores case and width" {
-  tab = open_tab("/")
-  tab.type("Call notes", "Wi-Fi drops\nＷｉＦｉが遅い\nDim")
-  tab.click("Add 3 notes")
+  tab = open_with(["Wi-Fi drops", "ＷｉＦｉが遅い", "Dim"])
   tab.type("Search", "wifi")
   expect tab.texts(css(".pile .said")) == ["Wi-Fi drops", "ＷｉＦｉが遅い"]
   tab.type("Search", "loud")
@@ -50,18 +45,14 @@ test "a search ignores case and width" {
 }
 
 test "Undo takes back a step, but never another tab's work" {
-  tab = open_tab("/")
-  tab.click("Try a sample month")
+  tab = open_sample()
   tab.click("Undo")
   expect tab.is_visible("Paste this month's notes")
   tab.click("Redo")
   expect tab.texts(css(".pile h2")) == ["To sort 63"]
 
   tab.click("Select all")
-  other = open_tab("/")
-  other.click("Paste notes")
-  other.type("Call notes", "One more")
-  other.click("Add 1 note")
+  paste_one_more(open_tab("/"), "One more")
   expect tab.texts(css(".pile h2")) == ["To sort 64"] and tab.is_disabled("Undo")
   expect tab.count(css(".selection")) == 0
 }
@@ -76,9 +67,7 @@ test "work goes on when the browser's storage is full" {
 }
 
 test "a search ignores the wide space that a Japanese keyboard types" {
-  tab = open_tab("/")
-  tab.type("Call notes", "電池が熱い\n画面が暗い")
-  tab.click("Add 2 notes")
+  tab = open_with(["電池が熱い", "画面が暗い"])
   tab.type("Search", "電池\u{3000}")
   expect tab.texts(css(".pile .said")) == ["電池が熱い"]
 }

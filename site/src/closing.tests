@@ -2,15 +2,13 @@
 import test_tabs { BrowserTab, css, open_tab }
 import ./helpers {
   change_heading, change_unheard, choose_from_menu, close_month, counted, open_copy, open_january,
-  open_saved, paste_one_more, saved_work,
+  open_saved, paste_one_more, saved_last_month, saved_work,
 }
 import ./rules/helpers as building
 import ./rules/outline { Outline }
 import ./state/desk { Work }
 
 with test_tabs
-
-fn kept(tab: BrowserTab) -> List<Text> { building.last_month_of(saved_work(tab).outline) }
 
 fn question(tab: BrowserTab) -> Text { tab.texts(css("dialog.confirm p")).join("") }
 
@@ -32,9 +30,9 @@ test "the dialog gives both numbers, and closing is one step of Undo" {
 
   close_month(tab)
   expect counted(tab) == ["Power 0", "Battery 0", "Charging 0", "Screen 0", "Orders 0"]
-  expect kept(tab).size == 6
+  expect saved_last_month(tab).size == 6
   tab.click("Undo")
-  expect tab.is_visible("6 of 7 sorted") and kept(tab) == [] and tab.is_disabled("Undo")
+  expect tab.is_visible("6 of 7 sorted") and saved_last_month(tab) == [] and tab.is_disabled("Undo")
 }
 
 test "the dialog warns that an older month will go, unless nothing is sorted" {
@@ -45,7 +43,7 @@ test "the dialog warns that an older month will go, unless nothing is sorted" {
     "0 sorted notes are kept as last month, and 1 unsorted note is dropped. The last month that you have stays as it is."
   )
   tab.click("Close this month")
-  expect kept(tab) == ["Sound: Hiss"] and tab.is_visible("0 of 0 sorted")
+  expect saved_last_month(tab) == ["Sound: Hiss"] and tab.is_visible("0 of 0 sorted")
 
   paste_one_more(tab, "No sound")
   tab.click("Put under Sound: No sound")
@@ -54,7 +52,7 @@ test "the dialog warns that an older month will go, unless nothing is sorted" {
     "1 sorted note is kept as last month, and 0 unsorted notes are dropped. Only one month is kept, so the older month will go, with its 1 note."
   )
   tab.click("Close this month")
-  expect kept(tab) == ["Sound: No sound"]
+  expect saved_last_month(tab) == ["Sound: No sound"]
 }
 
 test "each way of erasing last month asks first, and is one step of Undo" {
@@ -62,7 +60,7 @@ test "each way of erasing last month asks first, and is one step of Undo" {
   button = each("Forget", "Erase", "Open")
   tab = open_saved(Work { outline: small_month() })
   for answer in ["Cancel", button] {
-    expect kept(tab) == ["Sound: Hiss"]
+    expect saved_last_month(tab) == ["Sound: Hiss"]
     match button {
       "Forget" => choose_from_menu(tab, "Forget last month")
       "Erase" => choose_from_menu(tab, "Start over")
@@ -73,16 +71,16 @@ test "each way of erasing last month asks first, and is one step of Undo" {
     tab.click(answer)
   }
 
-  expect kept(tab) == []
+  expect saved_last_month(tab) == []
   tab.click("Undo")
-  expect kept(tab) == ["Sound: Hiss"] and tab.is_disabled("Undo")
+  expect saved_last_month(tab) == ["Sound: Hiss"] and tab.is_disabled("Undo")
 }
 
 test "last month is work, even when it's all that's left" {
   tab = open_saved(Work { outline: small_month() })
   change_heading(tab, "Sound", "Remove, but keep its notes")
   expect tab.is_visible("Removed Sound. Last month's 1 note will count under no heading.")
-  expect kept(tab) == ["Nowhere: Hiss"] and not tab.is_visible("Try a sample month")
+  expect saved_last_month(tab) == ["Nowhere: Hiss"] and not tab.is_visible("Try a sample month")
   choose_from_menu(tab, "Save a copy")
   expect tab.downloads()[0].text().contains("Hiss")
 
@@ -102,9 +100,9 @@ test "closing asks again if another tab has made the question untrue" {
   })
 
   tab.click("Close this month")
-  expect kept(tab).size == 6 and question(tab).contains("will go, with its 6 notes.")
+  expect saved_last_month(tab).size == 6 and question(tab).contains("will go, with its 6 notes.")
   tab.click("Close this month")
-  expect kept(tab) == ["Screen: Flickers"]
+  expect saved_last_month(tab) == ["Screen: Flickers"]
 }
 
 test "a month that two tabs close at once is closed once" {
@@ -116,7 +114,7 @@ test "a month that two tabs close at once is closed once" {
   other.type("Title", "February")
   tab.click("Close this month")
   expect tab.is_visible("Another tab has already cleared this month's notes.")
-  expect kept(tab).size == 6 and saved_work(tab).title == "February"
+  expect saved_last_month(tab).size == 6 and saved_work(tab).title == "February"
 }
 
 test "forgetting asks again if another tab has closed a newer month" {
@@ -129,5 +127,5 @@ test "forgetting asks again if another tab has closed a newer month" {
 
   tab.click("Forget")
   tab.click("Cancel")
-  expect kept(tab) == ["Sound: Buzz"]
+  expect saved_last_month(tab) == ["Sound: Buzz"]
 }

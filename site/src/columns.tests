@@ -1,7 +1,7 @@
 // Choosing which column of a pasted spreadsheet has the notes.
 import random
 import test_tabs { BrowserTab, css, open_tab, role }
-import ./helpers { open_with, save_unheard, saved_work }
+import ./helpers { open_with, save_unheard, saved_texts }
 import ./state/desk { Work }
 
 with test_tabs
@@ -204,7 +204,7 @@ test "any column of any spreadsheet can be taken, and gives just its own cells" 
     cells = rows[if has_titles { 1 } else { 0 }..].map(row => row[chosen])
     (notes, blanks) = (cells.filter(cell => cell != ""), cells.count(cell => cell == ""))
 
-    before = saved_work(tab).outline.notes.map((_, note) => note.text)
+    before = saved_texts(tab)
     tab.click("Paste notes")
     tab.paste("Call notes", rows.map(row => row.join("\t")).join("\n"))
     tab.type("A note is", "Each spreadsheet row")
@@ -223,6 +223,6 @@ test "any column of any spreadsheet can be taken, and gives just its own cells" 
       tab.click("Add {notes.size.with_noun("note", "notes")}")
     }
 
-    expect saved_work(tab).outline.notes.map((_, note) => note.text) == before + notes
+    expect saved_texts(tab) == before + notes
   }
 }

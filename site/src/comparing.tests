@@ -2,8 +2,9 @@
 import csv
 import test_tabs { BrowserTab, css, open_tab }
 import ./helpers {
-  add_heading, change_heading, choose_from_menu, close_month, give_name, heading, note, open_copy,
-  open_february, open_january, open_saved, paste_more, paste_one_more, report_text, save_heard,
+  add_heading, change_heading, choose_from_menu, close_month, follow, give_name, heading,
+  last_months, note, open_copy, open_february, open_january, open_saved, paste_more, paste_one_more,
+  report_lines, report_text, save_heard,
 }
 import ./rules/corpus { Corpus }
 import ./rules/helpers as building
@@ -34,14 +35,6 @@ const february_report = """
       update: 2 notes (Power 1, Screen 1), last month 2, no change
 
   """
-
-// Reads the report, and goes back to sorting.
-fn report_lines(tab: BrowserTab) -> List<Text> {
-  tab.click("Report")
-  lines = report_text(tab).lines().map(line => Text(line.trim())).filter(line => line != "")
-  tab.click("Sort")
-  lines
-}
 
 test "the screen, the printout, the clipboard and the download compare the months" {
   tab = open_january()
@@ -153,7 +146,7 @@ test "a new heading is compared once it has one of last month's notes" {
   expect report_lines(tab)[6..8] == [screen, "2.1 Cracks: 0 (0%), new heading"]
   tab.click(heading("Screen"))
   tab.click("Last month's notes 2")
-  tab.drag(css(".kept .said", text: "Cracked glass"), heading("Cracks"))
+  tab.drag(last_months("Cracked glass"), heading("Cracks"))
   expect report_lines(tab)[6..8] == [screen, "2.1 Cracks: 0 (0%), last month 1, down 1"]
   tab.click("Undo")
   expect report_lines(tab)[6..8] == [screen, "2.1 Cracks: 0 (0%), new heading"]
@@ -179,11 +172,7 @@ test "only the latest month with sorted notes is compared" {
 
 test "a theme that's followed today is compared with all of last month, wherever that is" {
   tab = open_february()
-  for phrase in ["glass", "parcels"] {
-    tab.type("A theme of your own", phrase)
-    tab.click("Follow")
-  }
-
+  for phrase in ["glass", "parcels"] { follow(tab, phrase) }
   change_heading(tab, "Orders", "Remove, but keep its notes")
   expect report_lines(tab).reversed()[..2]
     == ["parcels: 0 notes, last month 1, down 1", "glass: 0 notes, last month 1, down 1"]

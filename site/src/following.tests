@@ -1,6 +1,8 @@
 // Following themes, and what the report counts for them.
 import test_tabs { BrowserTab, css }
-import ./helpers { close_month, open_saved, paste_one_more, report_text, save_unheard, saved_work }
+import ./helpers {
+  close_month, follow, open_saved, paste_one_more, report_lines, save_unheard, saved_work,
+}
 import ./rules/helpers as building
 import ./rules/outline { Outline }
 import ./state/desk { Work }
@@ -11,11 +13,6 @@ fn open_screen(texts: [Text], themes: [Text]) -> BrowserTab {
   var outline = Outline()
   building.file_under(edit outline, building.add_heading(edit outline, "Screen"), texts)
   open_saved(Work { outline, themes: copy themes })
-}
-
-fn follow(tab: BrowserTab, phrase: Str) {
-  tab.type("A theme of your own", phrase)
-  tab.click("Follow")
 }
 
 test "typing a theme that's followed already keeps the old one, and says so" {
@@ -38,12 +35,10 @@ test "dropping a theme leaves one that's taken for the same" {
   expect saved_work(tab).themes == ["crack", "glass"] and tab.count(css(".theme")) == 2
 }
 
-fn reported(tab: BrowserTab) -> List<Text> {
-  tab.click("Report")
-  text = report_text(tab)
-  tab.click("Sort")
-  themes = text.cut_text("already counted above\n").1 else panic("the report has themes")
-  themes.lines().map(line => Text(line.trim()))
+fn theme_lines(tab: BrowserTab) -> List<Text> {
+  lines = report_lines(tab)
+  at = lines.find("Across the branches, and already counted above") else panic("there are themes")
+  lines[at + 1..]
 }
 
 test "a theme with a + or a % is its own theme, and counts only notes with that sign" {
@@ -55,7 +50,7 @@ test "a theme with a + or a % is its own theme, and counts only notes with that 
     [],
   )
   for phrase in ["S24", "S24+", "80%"] { follow(tab, phrase) }
-  expect reported(tab)
+  expect theme_lines(tab)
     == ["S24: 3 notes (Screen 3)", "S24+: 1 note (Screen 1)", "80%: 1 note (Screen 1)"]
 
   paste_one_more(tab, "Ｓ２４＋の画面")
@@ -63,11 +58,11 @@ test "a theme with a + or a % is its own theme, and counts only notes with that 
   tab.press("enter")
   follow(tab, "s24")
   expect tab.is_visible("You already follow “S24”.")
-  expect reported(tab)
+  expect theme_lines(tab)
     == ["S24: 4 notes (Screen 4)", "S24+: 2 notes (Screen 2)", "80%: 1 note (Screen 1)"]
 
   tab.click("Report on S24+")
-  expect reported(tab) == ["S24: 4 notes (Screen 4)", "80%: 1 note (Screen 1)"]
+  expect theme_lines(tab) == ["S24: 4 notes (Screen 4)", "80%: 1 note (Screen 1)"]
 }
 
 test "a theme counts its word with -ing or -ed, in both months and in work that was saved before" {
@@ -78,7 +73,7 @@ test "a theme counts its word with -ing or -ed, in both months and in work that 
     ],
     ["bleed", "bleeding", "die", "use"],
   )
-  expect reported(tab) == [
+  expect theme_lines(tab) == [
     "bleed: 2 notes (Screen 2)",
     "bleeding: 2 notes (Screen 2)",
     "die: 2 notes (Screen 2)",
@@ -87,7 +82,7 @@ test "a theme counts its word with -ing or -ed, in both months and in work that 
 
   tab.click("Report on bleeding")
   close_month(tab)
-  expect reported(tab) == [
+  expect theme_lines(tab) == [
     "bleed: 0 notes, last month 2, down 2",
     "die: 0 notes, last month 2, down 2",
     "use: 0 notes, last month 1, down 1",

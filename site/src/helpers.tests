@@ -4,10 +4,16 @@ import ./rules/helpers as building
 import ./rules/outline { Outline }
 import ./state/desk { Work }
 
-// Opens the page in a wide window, and pastes some notes.
-pub fn open_with(notes: [Text]) -> BrowserTab {
-  tab = open_tab("/")
+// Opens the page with room for every pane. The usual browser is that of `open_tab`.
+pub fn open_wide(browser: Str = "tab") -> BrowserTab {
+  tab = open_tab("/", browser: browser)
   tab.resize(1360, 900)
+  tab
+}
+
+// Opens the page, and pastes some notes.
+pub fn open_with(notes: [Text]) -> BrowserTab {
+  tab = open_wide()
   tab.type("Call notes", notes.join("\n"))
   tab.click("Add {notes.size.with_noun("note", "notes")}")
   tab
@@ -23,16 +29,20 @@ pub fn paste_more(tab: BrowserTab, texts: [Text]) {
 
 // Opens the page on work that was saved earlier.
 pub fn open_saved(work: Work) -> BrowserTab {
-  tab = open_tab("/")
-  tab.resize(1360, 900)
+  tab = open_wide()
   tab.store(:unsent, "work", json.encode(work))
   tab.reload()
   tab
 }
 
+pub fn open_report(work: Work) -> BrowserTab {
+  tab = open_saved(work)
+  tab.click("Report")
+  tab
+}
+
 pub fn open_sample() -> BrowserTab {
-  tab = open_tab("/")
-  tab.resize(1360, 900)
+  tab = open_wide()
   tab.click("Try a sample month")
   tab
 }
@@ -51,6 +61,14 @@ pub fn open_february() -> BrowserTab {
 pub fn saved_work(tab: BrowserTab) -> Work {
   saved = tab.stored(:unsent, "work") else panic("the work is saved")
   json.try_decode<Work>(saved) else panic("the saved work can be read")
+}
+
+pub fn saved_texts(tab: BrowserTab) -> List<Text> {
+  saved_work(tab).outline.notes.map((_, it) => it.text)
+}
+
+pub fn saved_last_month(tab: BrowserTab) -> List<Text> {
+  building.last_month_of(saved_work(tab).outline)
 }
 
 // Saves work as another tab would.
@@ -83,6 +101,19 @@ pub fn report_text(tab: BrowserTab) -> Text {
   tab.downloads().last()?.text() else panic("the report is downloaded")
 }
 
+// Reads the report's lines without their indents or the gaps, and goes back to sorting.
+pub fn report_lines(tab: BrowserTab) -> List<Text> {
+  tab.click("Report")
+  lines = report_text(tab).lines().map(line => Text(line.trim())).filter(line => line != "")
+  tab.click("Sort")
+  lines
+}
+
+pub fn follow(tab: BrowserTab, phrase: Str) {
+  tab.type("A theme of your own", phrase)
+  tab.click("Follow")
+}
+
 pub fn open_copy(tab: BrowserTab, text: Str) {
   tab.add_file("copy.json", "application/json", text.bytes)
   tab.click("More")
@@ -94,6 +125,8 @@ pub fn heading(title: Str) -> Text { css(".outline .title", text: title) }
 pub fn note(text: Str) -> Text { css(".pile .said", text: text) }
 
 pub fn placed(text: Str) -> Text { css(".placed .said", text: text) }
+
+pub fn last_months(text: Str) -> Text { css(".kept .said", text: text) }
 
 pub fn give_name(tab: BrowserTab, title: Str) {
   tab.type("Name", title)

@@ -1,5 +1,5 @@
 import test_tabs { css, role }
-import ./helpers { counted, open_sample }
+import ./helpers { counted, follow, open_sample }
 
 with test_tabs
 
@@ -49,11 +49,7 @@ test "a phrase of one's own is followed once, however it's spelled" {
   tab = open_sample()
   tab.type("A theme of your own", "?!")
   expect tab.is_disabled("Follow")
-  for phrase in ["Earbud", "earbuds "] {
-    tab.type("A theme of your own", phrase)
-    tab.click("Follow")
-  }
-
+  for phrase in ["Earbud", "earbuds "] { follow(tab, phrase) }
   expect tab.texts(css(".theme header p")).has("“Earbud” is in 3 sorted notes across 3 branches")
   expect tab.count(css(".theme")) == 3
   tab.click("Report on Earbud")

@@ -1,6 +1,6 @@
 // Pasting lines that quotation marks would join into one spreadsheet row.
 import test_tabs { BrowserTab, css, open_tab }
-import ./helpers { saved_work }
+import ./helpers { saved_texts }
 
 with test_tabs
 
@@ -26,10 +26,6 @@ fn open_form(lines: [Text]) -> BrowserTab {
   tab = open_tab("/")
   tab.paste("Call notes", lines.join("\n"))
   tab
-}
-
-fn saved_texts(tab: BrowserTab) -> List<Text> {
-  saved_work(tab).outline.notes.map((_, note) => note.text)
 }
 
 fn awaits_answer(tab: BrowserTab) -> Bool {

@@ -1,8 +1,8 @@
 import json
 import test_tabs { open_tab }
 import ./helpers {
-  add_heading, choose_from_menu, counted, open_copy, open_sample, open_saved, paste_one_more,
-  report_text, save_heard, saved_work,
+  add_heading, choose_from_menu, close_month, counted, follow, open_copy, open_sample, open_saved,
+  open_wide, paste_one_more, report_text, save_heard, saved_work,
 }
 import ./rules/helpers as building
 import ./rules/outline { NoteId, Outline }
@@ -14,11 +14,9 @@ with test_tabs
 
 test "a saved copy brings back the work in another browser" {
   tab = open_sample()
-  tab.click("More")
-  tab.click("Save a copy")
+  choose_from_menu(tab, "Save a copy")
 
-  other = open_tab("/", browser: "home")
-  other.resize(1360, 900)
+  other = open_wide(browser: "home")
   open_copy(other, tab.downloads()[0].text())
   expect counted(other) == counted(tab) and other.is_visible("47 of 110 sorted")
 }
@@ -30,8 +28,7 @@ test "a saved copy brings back the themes, the title and the report's options" {
   building.file_under(edit outline, battery, ["Flat since the update"])
   building.file_under(edit outline, screen, ["Dim since the update"])
   tab = open_saved(Work { outline })
-  tab.type("A theme of your own", "update")
-  tab.click("Follow")
+  follow(tab, "update")
   tab.click("Report")
   tab.type("Title", "January")
   tab.type("Quotations for each heading", "1")
@@ -39,8 +36,7 @@ test "a saved copy brings back the themes, the title and the report's options" {
   tab.click("Show subheadings")
   choose_from_menu(tab, "Save a copy")
 
-  other = open_tab("/", browser: "home")
-  other.resize(1360, 900)
+  other = open_wide(browser: "home")
   open_copy(other, tab.downloads()[0].text())
   other.click("Report")
   expect other.value("Title") == "January" and other.value("Quotations for each heading") == "1"
@@ -112,14 +108,11 @@ test "a copy only replaces the work if that's confirmed" {
 
 test "the next month keeps the headings, and starting over keeps nothing until Undo" {
   tab = open_sample()
-  tab.click("More")
-  tab.click("Start the next month")
-  tab.click("Close this month")
+  close_month(tab)
   expect counted(tab)[..2] == ["Battery 0", "Drains quickly 0"]
   expect tab.is_visible("Paste this month's notes to begin.")
 
-  tab.click("More")
-  tab.click("Start over")
+  choose_from_menu(tab, "Start over")
   tab.click("Erase")
   expect tab.is_visible("Try a sample month")
   tab.click("Undo")
@@ -128,8 +121,7 @@ test "the next month keeps the headings, and starting over keeps nothing until U
 }
 
 test "a copy whose ids were edited to be huge doesn't use up the ids for good" {
-  tab = open_tab("/")
-  tab.resize(1360, 900)
+  tab = open_wide()
   (last, next) = (Int.max_value() - 1, Int.max_value())
   notes = `[[1,{"text":"A"}],[LAST,{"text":"B","home":LAST}]]`
   headings = `[[1,{"title":"One","depth":0}],[LAST,{"title":"Two","depth":1,"parent":1}]]`

@@ -1,6 +1,7 @@
 import test_tabs { BrowserTab, css, role }
 import ./helpers {
-  add_heading, counted, give_name, heading, note, open_saved, open_with, placed, saved_work,
+  add_heading, counted, give_name, heading, note, open_saved, open_with, paste_one_more, placed,
+  saved_work,
 }
 import ./rules/helpers as building
 import ./rules/outline { Outline }
@@ -118,9 +119,7 @@ test "only the notes that a search found are selected and deleted" {
 test "a note that's pasted after an Undo doesn't inherit the undone note's tick" {
   tab = open_with(["Flat"])
   for text in ["Dim", "Loud"] {
-    tab.click("Paste notes")
-    tab.type("Call notes", text)
-    tab.click("Add 1 note")
+    paste_one_more(tab, text)
     expect not tab.is_checked("Select: {text}")
     tab.click("Select: {text}")
     tab.click("Undo")

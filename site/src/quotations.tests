@@ -1,6 +1,6 @@
 // No claim says what a view draws, so these read each quotation back from wherever it ends up.
-import test_tabs { BrowserTab, css, open_tab }
-import ./helpers { add_heading, heading, open_saved }
+import test_tabs { BrowserTab, css }
+import ./helpers { add_heading, heading, open_report, open_wide }
 import ./rules/helpers as building
 import ./rules/outline { Outline }
 import ./rules/report { Options }
@@ -23,7 +23,7 @@ const awkward: List<Text> = [
 ]
 
 // Each note has a heading of its own, inside the one before.
-fn open_report(texts: [Text], hides_contacts: Bool = true) -> BrowserTab {
+fn quoting(texts: [Text], hides_contacts: Bool = true) -> Work {
   var outline = Outline(), parent = building.add_chain(edit outline, 0)
   for text in texts {
     home = building.add_heading(edit outline, "Heading", parent: parent)
@@ -31,9 +31,7 @@ fn open_report(texts: [Text], hides_contacts: Bool = true) -> BrowserTab {
     parent = home
   }
 
-  tab = open_saved(Work { outline, options: Options { hides_contacts } })
-  tab.click("Report")
-  tab
+  Work { outline, options: Options { hides_contacts } }
 }
 
 fn quotation(position: Int) -> Text { css(".line:nth-of-type({position + 1}) blockquote") }
@@ -45,7 +43,7 @@ fn drawn(tab: BrowserTab) -> List<Text> {
 
 test "the screen and the printout have each quotation exactly" {
   (hides_contacts, texts) = each((false, awkward[..]), (true, awkward[1..]))
-  tab = open_report(texts, hides_contacts: hides_contacts)
+  tab = open_report(quoting(texts, hides_contacts: hides_contacts))
   tab.set_printing(each(false, true))
   expect drawn(tab) == texts
 
@@ -56,7 +54,7 @@ test "the screen and the printout have each quotation exactly" {
 
 test "the copy and the download have each quotation exactly" {
   (hides_contacts, texts) = each((false, awkward[..]), (true, awkward[1..]))
-  tab = open_report(texts, hides_contacts: hides_contacts)
+  tab = open_report(quoting(texts, hides_contacts: hides_contacts))
   tab.click("Copy as text")
   tab.click("Download the report")
   copied = tab.copied() else ""
@@ -65,7 +63,12 @@ test "the copy and the download have each quotation exactly" {
 }
 
 test "a quotation's line breaks show, and a long one isn't cut short" {
-  tab = open_report(["One", "One\ntwo\n\nfour", "Words and words. ".repeat(200), "x".repeat(500)])
+  tab = open_report(quoting([
+    "One",
+    "One\ntwo\n\nfour",
+    "Words and words. ".repeat(200),
+    "x".repeat(500),
+  ]))
   tab.set_printing(each(false, true))
   heights = tab.bounding_boxes(css("blockquote")).map(box => box.height)
   expect heights[1].is_near(4.0 * heights[0], 1.0)
@@ -78,8 +81,7 @@ test "a pasted note reaches the report with only the space around it dropped" {
     ("Each paragraph", "\n  {said} \n\n"),
     ("Each spreadsheet row", "17\t\"{said.replace("\"", "\"\"")}\"\n"),
   )
-  tab = open_tab("/")
-  tab.resize(1360, 900)
+  tab = open_wide()
   tab.paste("Call notes", pasted)
   tab.type("A note is", layout)
   if layout == "Each spreadsheet row" { tab.click("Keep these lines together") }

@@ -1,17 +1,14 @@
 // Last month's notes in a heading's pane, and moving them.
 import test_tabs { BrowserTab, css, open_tab }
 import ./helpers {
-  change_heading, close_month, counted, give_name, heading, open_february, open_saved, saved_work,
+  change_heading, close_month, counted, give_name, heading, last_months, open_february, open_saved,
+  saved_last_month, saved_work,
 }
 import ./rules/helpers as building
 import ./samples/samples { Sample }
 import ./state/desk { Work }
 
 with test_tabs
-
-fn all_kept(tab: BrowserTab) -> List<Text> { building.last_month_of(saved_work(tab).outline) }
-
-fn kept(text: Str) -> Text { css(".kept .said", text: text) }
 
 fn unfold(tab: BrowserTab, title: Str) {
   tab.click(heading(title))
@@ -33,7 +30,7 @@ test "a pane lists its branch's notes from last month apart, folded away, and wi
 
 test "several are moved from the keyboard, in one step" {
   tab = open_february()
-  (before, counts) = (all_kept(tab), counted(tab))
+  (before, counts) = (saved_last_month(tab), counted(tab))
   tab.click(heading("Power"))
   tab.press_in(css(".fold"), "enter")
   tab.press_in("Select last month's: Flat by noon", "space")
@@ -41,11 +38,11 @@ test "several are moved from the keyboard, in one step" {
   tab.press("m")
   tab.type("Heading", "Orders")
   tab.press("enter")
-  expect all_kept(tab)[..3]
+  expect saved_last_month(tab)[..3]
     == ["Orders: Flat by noon", "Power › Battery: Flat since the update", "Orders: Won't charge"]
-  expect all_kept(tab)[3..] == before[3..] and counted(tab) == counts
+  expect saved_last_month(tab)[3..] == before[3..] and counted(tab) == counts
   tab.press("ctrl+z")
-  expect all_kept(tab) == before and tab.is_disabled("Undo")
+  expect saved_last_month(tab) == before and tab.is_disabled("Undo")
 }
 
 test "notes of both months are dragged together to start a heading" {
@@ -53,12 +50,13 @@ test "notes of both months are dragged together to start a heading" {
   unfold(tab, "Screen")
   tab.click("Select: Flickers since the update")
   tab.click("Select last month's: Dim since the update")
-  tab.drag(kept("Dim since the update"), css(".new-heading"))
+  tab.drag(last_months("Dim since the update"), css(".new-heading"))
   expect tab.texts(css("dialog q")) == ["Dim since the update"]
   give_name(tab, "Updates")
-  expect all_kept(tab)[3] == "Updates: Dim since the update" and counted(tab).last() == "Updates 1"
+  expect saved_last_month(tab)[3] == "Updates: Dim since the update"
+    and counted(tab).last() == "Updates 1"
   tab.click("Undo")
-  expect all_kept(tab)[3] == "Screen: Dim since the update" and tab.is_disabled("Undo")
+  expect saved_last_month(tab)[3] == "Screen: Dim since the update" and tab.is_disabled("Undo")
 }
 
 test "none can be unsorted or deleted, alone or with this month's, or moved by putting it back" {
@@ -76,8 +74,8 @@ test "none can be unsorted or deleted, alone or with this month's, or moved by p
     tab.click("Move to…")
     expect not tab.is_visible("Back to be sorted")
     tab.press("escape")
-    tab.drag(kept("Flat by noon"), css(".pile .empty"))
-    tab.drag(kept("Flat by noon"), css(".opened h2"))
+    tab.drag(last_months("Flat by noon"), css(".pile .empty"))
+    tab.drag(last_months("Flat by noon"), css(".opened h2"))
     expect tab.is_disabled("Undo")
   }
 }
@@ -96,10 +94,10 @@ test "a move that was begun before another tab closed the month leaves last mont
   tab.click(heading("Charging"))
   tab.click("Move: Loose port")
   close_month(open_tab("/"))
-  before = all_kept(tab)
+  before = saved_last_month(tab)
   tab.type("Heading", "Orders")
   tab.press("enter")
-  expect all_kept(tab) == before and before.has("Power › Charging: Loose port")
+  expect saved_last_month(tab) == before and before.has("Power › Charging: Loose port")
 }
 
 test "a split and accepted suggestions move none of them" {
@@ -114,5 +112,5 @@ test "a split and accepted suggestions move none of them" {
   tab.click("Move 12 notes")
   tab.click(css(".pile header .primary"))
   expect saved_work(tab).outline.notes != outline.notes
-  expect all_kept(tab) == building.last_month_of(outline)
+  expect saved_last_month(tab) == building.last_month_of(outline)
 }

@@ -2,7 +2,7 @@
 import random { Rng }
 import test_tabs { BrowserTab, css, open_tab, role }
 import ./helpers {
-  change_unheard, counted, open_saved, open_with, save_heard, save_unheard, saved_work,
+  change_unheard, counted, open_saved, open_with, save_heard, save_unheard, saved_texts, saved_work,
 }
 import ./rules/helpers as building
 import ./rules/outline { Note, Outline }
@@ -25,10 +25,6 @@ fn open_three() -> BrowserTab {
 fn paste(tab: BrowserTab, lines: [Text]) {
   tab.click("Paste notes")
   tab.paste("Call notes", lines.join("\n"))
-}
-
-fn saved_texts(tab: BrowserTab) -> List<Text> {
-  saved_work(tab).outline.notes.map((_, note) => note.text)
 }
 
 fn awaits_answer(tab: BrowserTab) -> Bool {

@@ -1,5 +1,5 @@
 import test_tabs { css }
-import ./helpers { close_month, counted, heading, open_saved }
+import ./helpers { close_month, counted, heading, open_report, open_saved }
 import ./rules/helpers as building
 import ./samples/samples { Sample }
 import ./state/desk { Work }
@@ -44,8 +44,7 @@ test "a busy month with a starred callback for each sorted note quotes none of t
     work.outline.set_starred(callback, true)
   }
 
-  tab = open_saved(work)
-  tab.click("Report")
+  tab = open_report(work)
   expect tab.is_visible("470 sorted notes have contact details.")
   quotes = tab.texts(css("blockquote"))
   expect quotes.size >= 16 and not quotes.any(quote => quote.contains("07700"))

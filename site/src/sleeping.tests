@@ -1,8 +1,8 @@
 // Each way to change the work, tried in a tab that hasn't heard of another tab's latest changes.
 import test_tabs { BrowserTab, css }
 import ./helpers {
-  add_heading, change_heading, choose_from_menu, give_name, heading, note, open_sample,
-  save_unheard, saved_work,
+  add_heading, change_heading, choose_from_menu, close_month, give_name, heading, note, open_sample,
+  paste_one_more, save_unheard, saved_work,
 }
 import ./rules/helpers as building
 import ./rules/report { QuoteCount }
@@ -31,11 +31,7 @@ type Control =
 
 fn use_control(tab: BrowserTab, control: Control) {
   match control {
-    :paste => {
-      tab.click("Paste notes")
-      tab.type("Call notes", "Mine")
-      tab.click("Add 1 note")
-    }
+    :paste => paste_one_more(tab, "Mine")
     :accept => tab.click("Put under Orders › Refunds: When will the refund reach her card?")
     :drag => tab.drag(note("Is there a manual in Spanish?"), heading("Sound"))
     :star => {
@@ -67,10 +63,7 @@ fn use_control(tab: BrowserTab, control: Control) {
     :quotations => tab.type("Quotations for each heading", "5")
     :largest_first => tab.click("Largest first")
     :subheadings => tab.click("Show subheadings")
-    :next_month => {
-      choose_from_menu(tab, "Start the next month")
-      tab.click("Close this month")
-    }
+    :next_month => close_month(tab)
     :compare => {
       tab.click("Report")
       tab.click("Compare with last month")

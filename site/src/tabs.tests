@@ -1,8 +1,9 @@
 // Several tabs that share one month's work.
 import test_tabs { BrowserTab, css, open_tab }
 import ./helpers {
-  add_heading, change_heading, change_unheard, choose_from_menu, counted, give_name, heading, note,
-  open_copy, open_sample, open_with, paste_one_more, placed, save_unheard, saved_work,
+  add_heading, change_heading, change_unheard, choose_from_menu, close_month, counted, give_name,
+  heading, note, open_copy, open_sample, open_wide, open_with, paste_one_more, placed, save_unheard,
+  saved_work,
 }
 import ./rules/outline { NoteId }
 import ./rules/tree { HeadingId }
@@ -61,8 +62,7 @@ test "a step in a tab that was asleep is undone without the other tab's" {
 test "a split that's being gone over leaves a note that another tab moves meanwhile" {
   tab = open_sample()
   tab.click("Review the split of Screen")
-  other = open_tab("/")
-  other.resize(1360, 900)
+  other = open_wide()
   other.click(heading("Screen"))
   other.drag(placed("Ghost touches open apps and type by themselves."), heading("Sound"))
   tab.click("Move 12 notes")
@@ -83,8 +83,7 @@ test "steps that couldn't be saved aren't lost when the tab looks for another's 
 test "the next month, in a tab that was asleep, keeps a heading that another tab has added" {
   tab = open_two()
   change_unheard(tab, outline => { _ = outline.add_heading("Sound", none) })
-  choose_from_menu(tab, "Start the next month")
-  tab.click("Close this month")
+  close_month(tab)
   expect counted(tab) == ["Safety 0", "Battery 0", "Sound 0"]
 }
 

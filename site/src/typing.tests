@@ -1,5 +1,6 @@
 // What's typed into the page is kept, wherever the focus is.
 import test_tabs { BrowserTab, css, open_tab }
+import ./helpers { open_with }
 
 with test_tabs
 
@@ -39,9 +40,7 @@ test "each field that holds work has every key after a reload, in the middle of 
 }
 
 test "a title is undone as one step, and so is each later change to it" {
-  tab = open_tab("/")
-  tab.type("Call notes", "Flat")
-  tab.click("Add 1 note")
+  tab = open_with(["Flat"])
   tab.click("Report")
   for keys in [["j", "a", "n"], ["u", "a", "r"]] {
     tab.press_in("Title", "end")

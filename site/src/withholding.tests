@@ -2,7 +2,7 @@
 import csv
 import test_tabs { BrowserTab, css, open_tab }
 import ./helpers {
-  add_heading, choose_from_menu, close_month, heading, note, open_copy, open_saved, paste_more,
+  add_heading, choose_from_menu, close_month, heading, note, open_copy, open_report, paste_more,
   report_text,
 }
 import ./rules/helpers as building
@@ -15,11 +15,7 @@ const box = "Keep contact details out"
 const with_phone = "Flat by noon, call 07700 900123"
 const two_have_them = "2 sorted notes have contact details."
 
-fn open_report(outline: Outline) -> BrowserTab {
-  tab = open_saved(Work { outline, themes: ["noon"] })
-  tab.click("Report")
-  tab
-}
+fn with_theme(outline: Outline) -> Work { Work { outline, themes: ["noon"] } }
 
 fn beside_box(tab: BrowserTab) -> List<Text> { tab.texts(css("aside .contacts")) }
 
@@ -58,7 +54,7 @@ fn report_quoting(first: Str, second: Str) -> Text {
 }
 
 test "the box is ticked at first, and a heading's other notes are quoted" {
-  tab = open_report(building.callbacks())
+  tab = open_report(with_theme(building.callbacks()))
   expect tab.is_checked(box) and beside_box(tab) == [two_have_them]
   quotes = quoted(tab)
   expect quotes[..2].sorted() == ["Drains overnight", "Flat after an hour"]
@@ -70,7 +66,7 @@ test "the box is ticked at first, and a heading's other notes are quoted" {
 }
 
 test "unticked, the report quotes contact details as it always did, until one Undo" {
-  tab = open_report(building.callbacks())
+  tab = open_report(with_theme(building.callbacks()))
   ticked = quoted(tab)
   tab.click(box)
   expect quoted(tab) == [with_phone, "Flat after an hour", "Cracked glass", "Dim outdoors"]
@@ -89,7 +85,7 @@ test "brackets, dashes, full-width forms and long order numbers are all kept out
     "ｊｏ＠ｅｘａｍｐｌｅ．ｃｏｍに返信",
     "Order 1234567890",
   ])
-  tab = open_report(outline)
+  tab = open_report(with_theme(outline))
   expect tab.texts(css(".line header")) == ["1 Battery 9 82%", "2 Screen 2 18%"]
   expect beside_box(tab) == ["7 sorted notes have contact details."]
   tab.type("Quotations for each heading", each("2", "5"))
@@ -107,14 +103,14 @@ test "shorter numbers, dates and a lone @ are quoted" {
   ]
   building.file_under(edit outline, building.add_heading(edit outline, "One"), texts[..2])
   building.file_under(edit outline, building.add_heading(edit outline, "Another"), texts[2..])
-  tab = open_report(outline)
+  tab = open_report(with_theme(outline))
   expect quoted(tab)[4..].sorted() == texts.sorted() and beside_box(tab) == [two_have_them]
 }
 
 test "the spreadsheet and the sorting screen have every note in full" {
   outline = building.callbacks()
   texts = outline.notes.map((_, it) => it.text)
-  tab = open_report(outline)
+  tab = open_report(with_theme(outline))
   tab.click("Download the notes")
   expect csv.rows(tab.downloads()[0].text(), ',')[1..].map(row => row[0]) == texts
   tab.click("Sort")
@@ -132,7 +128,7 @@ fn delete_placed(tab: BrowserTab, text: Str) {
 }
 
 test "the number beside the box follows the sorted notes, and isn't there if none has any" {
-  tab = open_report(building.callbacks())
+  tab = open_report(with_theme(building.callbacks()))
   delete_placed(tab, "Flat by noon, mail jo@example.com")
   expect beside_box(tab) == ["1 sorted note has contact details."]
   delete_placed(tab, with_phone)
@@ -143,7 +139,7 @@ test "each call is counted beside the box once, whatever it has and whether or n
   var outline = building.callbacks()
   inner = building.add_heading(edit outline, "Drains", parent: building.titled(outline, "Battery"))
   building.file_under(edit outline, inner, [with_phone, "07700 900123 or jo@example.com"])
-  tab = open_report(outline)
+  tab = open_report(with_theme(outline))
   tab.type("Quotations for each heading", "0")
   expect beside_box(tab) == ["4 sorted notes have contact details."]
 }
@@ -151,15 +147,14 @@ test "each call is counted beside the box once, whatever it has and whether or n
 test "the title, the headings and the themes are reported as they were typed" {
   var outline = building.callbacks()
   outline.rename_heading(building.titled(outline, "Screen"), "Part 1234567890")
-  tab = open_saved(Work { outline, title: "From desk@example.com", themes: ["07700 900123"] })
-  tab.click("Report")
+  tab = open_report(Work { outline, title: "From desk@example.com", themes: ["07700 900123"] })
   lines = report_text(tab).lines().map(line => Text(line.trim()))
   expect lines[0] == "From desk@example.com" and lines.has("2 Part 1234567890: 2 (33%)")
   expect lines.last() == "07700 900123: 1 note (Battery 1)"
 }
 
 test "the box outlasts a reload, reaches other tabs and travels in a copy" {
-  tab = open_report(building.callbacks())
+  tab = open_report(with_theme(building.callbacks()))
   beside = open_tab("/")
   beside.click("Report")
   tab.click(box)
@@ -183,7 +178,7 @@ const old_work = `{"outline":{"tree":{"headings":[[1,{"title":"Sound","depth":0}
   + `"has_subheadings":true,"is_comparing":true}}`
 
 test "the box is ticked for work or a copy that was saved before it was there" {
-  tab = open_report(building.callbacks())
+  tab = open_report(with_theme(building.callbacks()))
   tab.click(box)
   if each(true, false) {
     open_copy(tab, "\{\"what_customers_said\":{old_work}}")
@@ -200,7 +195,7 @@ test "the box is ticked for work or a copy that was saved before it was there" {
 test "the box keeps its setting when a month closes, and alters no comparison" {
   set_time_limit(120s)
   is_ticked = each(true, false)
-  tab = open_report(building.callbacks())
+  tab = open_report(with_theme(building.callbacks()))
   if not is_ticked { tab.click(box) }
   close_month(tab)
   tab.click("Report")
