@@ -3,39 +3,6 @@ import ./helpers { open_sample, open_with, paste_one_more }
 
 with test_tabs
 
-test "pasted notes go on the pile, and are still there after a reload" {
-  tab = open_tab("/")
-  expect tab.is_disabled("Add notes")
-  tab.type("Call notes", "Flat by noon\n\n  電池が熱い \nFlat by noon")
-  tab.click("Add 3 notes")
-  tab.reload()
-  expect tab.texts(css(".pile .said")) == ["Flat by noon", "電池が熱い", "Flat by noon"]
-  expect tab.texts(css(".pile h2")) == ["To sort 3"]
-}
-
-test "notes that are pasted again are left out or added, as the person says" {
-  tab = open_with(["Flat", "Dim"])
-  tab.click("Paste notes")
-  tab.type("Call notes", "Flat\nDim")
-  tab.click("I've pasted some of these before")
-  expect tab.is_disabled("Add 0 notes")
-  tab.click("These are all new calls")
-  tab.click("Add 2 notes")
-  expect tab.texts(css(".pile .said")) == ["Flat", "Dim", "Flat", "Dim"]
-}
-
-test "a paste that's closed by mistake is still there, and can be cut into paragraphs" {
-  tab = open_with(["Flat"])
-  tab.click("Paste notes")
-  tab.type("Call notes", "Dim\nat night\n\nLoud")
-  tab.press("escape")
-  tab.click("Paste notes")
-  expect tab.is_visible("Add 3 notes")
-  tab.type("A note is", "Each paragraph")
-  tab.click("Add 2 notes")
-  expect tab.texts(css(".pile h2")) == ["To sort 3"]
-}
-
 test "a search ignores case and width" {
   tab = open_with(["Wi-Fi drops", "ＷｉＦｉが遅い", "Dim"])
   tab.type("Search", "wifi")

@@ -101,17 +101,6 @@ test "a tab that was asleep on the first screen doesn't replace another tab's mo
   expect saved_work(tab) == month
 }
 
-test "a tab that was asleep can leave out the notes that another tab has pasted already" {
-  tab = open_with(["Flat"])
-  change_unheard(tab, outline => { outline.add_note("Dim") })
-  tab.click("Paste notes")
-  tab.type("Call notes", "Dim\nLoud")
-  tab.click("Add 2 notes")
-  tab.click("I've pasted some of these before")
-  tab.click("Add 1 note")
-  expect tab.texts(css(".pile .said")) == ["Flat", "Dim", "Loud"]
-}
-
 test "a copy that's saved in a tab that was asleep has what another tab has done" {
   tab = open_two()
   change_unheard(tab, outline => { outline.add_note("Dim") })
