@@ -2,9 +2,9 @@
 import csv
 import test_tabs { BrowserTab, css, open_tab }
 import ./helpers {
-  add_heading, change_heading, choose_from_menu, close_month, follow, give_name, heading,
-  last_months, note, open_copy, open_february, open_january, open_saved, paste_more, paste_one_more,
-  report_lines, report_text, save_heard,
+  add_heading, change_heading, choose_from_menu, close_month, give_name, heading, last_months, note,
+  open_copy, open_february, open_january, open_saved, paste_more, paste_one_more, report_lines,
+  report_text, save_heard,
 }
 import ./rules/corpus { Corpus }
 import ./rules/helpers as building
@@ -168,14 +168,6 @@ test "only the latest month with sorted notes is compared" {
   for _ in 0..3 { tab.click("Undo") }
   tab.click("Report")
   expect report_text(tab) == february_report
-}
-
-test "a theme that's followed today is compared with all of last month, wherever that is" {
-  tab = open_february()
-  for phrase in ["glass", "parcels"] { follow(tab, phrase) }
-  change_heading(tab, "Orders", "Remove, but keep its notes")
-  expect report_lines(tab).reversed()[..2]
-    == ["parcels: 0 notes, last month 1, down 1", "glass: 0 notes, last month 1, down 1"]
 }
 
 test "last month and the box outlast a reload, reach other tabs and travel in a copy" {

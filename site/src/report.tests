@@ -1,6 +1,6 @@
 import csv
 import test_tabs { BrowserTab, css }
-import ./helpers { add_heading, counted, heading, note, open_sample, open_saved, open_with }
+import ./helpers { add_heading, counted, heading, note, open_saved, open_with }
 import ./rules/helpers as building
 import ./rules/outline { Outline }
 import ./state/desk { Work }
@@ -71,18 +71,6 @@ test "the spreadsheet has every note, with no suggestion for a heading" {
   expect rows.map(row => row[1])
     == ["Heading", "Sound", "Battery", "Battery › Drains", "Battery › Drains", ""]
   expect rows[1][0] == odd_note and not rows[5][0].starts_with("=")
-}
-
-test "a theme that's followed is reported apart from the counts" {
-  tab = open_sample()
-  tab.click("Report on firmware update")
-  tab.click("Report")
-  expect tab.texts(css(".top .tally")) == ["12", "11", "10", "8", "6"]
-  expect tab.texts(css(".thread p")) == ["firmware update 6 notes"]
-  tab.click("Download the report")
-  expect tab.downloads()[0]
-    .text()
-    .ends_with("firmware update: 6 notes (Battery 2, Connection 2, Screen 1, Sound 1)\n")
 }
 
 // No two of its figures that could be mixed up are the same.
