@@ -16,7 +16,7 @@ import ./state/desk { Work }
 
 with test_tabs
 
-const box = "Compare with last month"
+const compare_box = "Compare with last month"
 
 const february_report = """
   What customers said
@@ -44,7 +44,7 @@ test "the screen, the printout, the clipboard and the download compare the month
   tab.click("Report")
   tab.type("Quotations for each heading", "0")
   tab.click("Copy as text")
-  expect tab.is_checked(box) and tab.copied() == february_report
+  expect tab.is_checked(compare_box) and tab.copied() == february_report
   expect report_text(tab) == february_report
 
   for is_printing in [false, true] {
@@ -76,13 +76,15 @@ test "last month is never quoted or downloaded, and unticked it leaves no trace"
   expect csv.rows(tab.downloads()[0].text(), ',')[1..].map(row => row[0])
     == building.february_notes.map(entry => entry.1)
 
-  tab.click(box)
+  tab.click(compare_box)
   tab.click("Copy as text")
   (text, screen) = (tab.copied(), tab.texts(css(".paper")))
   choose_from_menu(tab, "Forget last month")
   tab.click("Forget")
   tab.click("Copy as text")
-  expect tab.copied() == text and tab.texts(css(".paper")) == screen and not tab.is_visible(box)
+  expect tab.copied() == text
+    and tab.texts(css(".paper")) == screen
+    and not tab.is_visible(compare_box)
 }
 
 // The page's ideas, and this month's part of its report.
@@ -177,8 +179,8 @@ test "last month and the box outlast a reload, reach other tabs and travel in a 
   beside.click("Report")
   add_heading(tab, "Cracks", under: "Screen")
   tab.click("Report")
-  tab.click(box)
-  expect not beside.is_checked(box)
+  tab.click(compare_box)
+  expect not beside.is_checked(compare_box)
   tab.reload()
   choose_from_menu(tab, "Save a copy")
 
@@ -188,17 +190,17 @@ test "last month and the box outlast a reload, reach other tabs and travel in a 
   open_copy(other, tab.downloads()[0].text())
   other.click("Open")
   other.click("Report")
-  expect not other.is_checked(box)
+  expect not other.is_checked(compare_box)
   screen = "2 Screen: 1 (20%), last month 2, down 1\n"
   for ticking in [other, beside] {
-    ticking.click(box)
+    ticking.click(compare_box)
     expect report_text(ticking)
       == february_report.replace(screen, "{screen}    2.1 Cracks: 0 (0%), new heading\n")
   }
 }
 
-// This is just what the page wrote before it kept last month.
-const old_work = `{"outline":{"tree":{"headings":[[1,{"title":"Sound","depth":0}],`
+// An older version of the page saved this, with no place for a last month.
+const work_of_one_month = `{"outline":{"tree":{"headings":[[1,{"title":"Sound","depth":0}],`
   + `[2,{"title":"Hiss","parent":1,"depth":1}]],"order":[1,2],"next_id":3},`
   + `"notes":[[1,{"text":"Hiss in the rain","home":2,"is_starred":false}],`
   + `[2,{"text":"Too quiet","is_starred":false}]],"next_id":3},"themes":["rain"],"title":"May",`
@@ -207,10 +209,10 @@ const old_work = `{"outline":{"tree":{"headings":[[1,{"title":"Sound","depth":0}
 test "work or a copy that was saved before there was a last month opens whole, and without one" {
   tab = open_february()
   if each(true, false) {
-    open_copy(tab, "\{\"what_customers_said\":{old_work}}")
+    open_copy(tab, "\{\"what_customers_said\":{work_of_one_month}}")
     tab.click("Open")
   } else {
-    tab.store(:unsent, "work", old_work)
+    tab.store(:unsent, "work", work_of_one_month)
     tab.reload()
   }
 
@@ -224,17 +226,17 @@ test "work or a copy that was saved before there was a last month opens whole, a
     "rain: 1 note (Sound 1)",
   ]
   tab.click("Report")
-  expect not tab.is_visible(box)
+  expect not tab.is_visible(compare_box)
   close_month(tab)
   tab.click("Report")
-  expect tab.is_checked(box) and tab.is_visible("Last month: 1 note sorted.")
+  expect tab.is_checked(compare_box) and tab.is_visible("Last month: 1 note sorted.")
 }
 
 test "the box keeps its setting from month to month, and is ticked when it comes back" {
   is_forgotten = each(true, false)
   tab = open_february()
   tab.click("Report")
-  tab.click(box)
+  tab.click(compare_box)
   if is_forgotten {
     choose_from_menu(tab, "Forget last month")
     tab.click("Forget")
@@ -242,5 +244,5 @@ test "the box keeps its setting from month to month, and is ticked when it comes
 
   close_month(tab)
   tab.click("Report")
-  expect tab.is_checked(box) == is_forgotten
+  expect tab.is_checked(compare_box) == is_forgotten
 }

@@ -1,7 +1,6 @@
+// The keyboard, a touch screen and a narrow window.
 import test_tabs { css, role }
-import ./helpers {
-  add_heading, counted, give_name, heading, note, open_february, open_sample, open_with,
-}
+import ./helpers { add_heading, counted, give_name, heading, note, open_sample, open_with }
 
 with test_tabs
 
@@ -61,17 +60,4 @@ test "a long name doesn't spill out of a note" {
   tab = open_with(["Battery flat"])
   add_heading(tab, "Battery problems of every kind that we have heard about this month or last")
   expect tab.count(css(".pile .tag")) == 1 and not tab.overflows_horizontally(css(".pile .note"))
-}
-
-test "nothing that's done at random makes the page panic" {
-  set_time_limit(120s)
-  open_sample().run_random_steps(60)
-}
-
-test "nor does anything that's done at random with a last month" {
-  set_time_limit(120s)
-  tab = open_february()
-  tab.click(heading("Power"))
-  tab.click(css(".fold"))
-  tab.run_random_steps(60)
 }

@@ -1,3 +1,4 @@
+// Making, nesting and removing headings, and their counts in the outline.
 import test_tabs { css, role }
 import ./helpers {
   add_heading, change_heading, counted, give_name, heading, open_sample, open_with,

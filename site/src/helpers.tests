@@ -1,3 +1,4 @@
+// The steps that the page's tests share. rules/helpers.tests builds the outlines that they open.
 import json
 import test_tabs { BrowserTab, css, open_tab }
 import ./rules/helpers as building

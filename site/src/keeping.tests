@@ -1,8 +1,9 @@
+// Keeping the work: saving it in the browser, copies, Undo and starting over.
 import json
-import test_tabs { open_tab }
+import test_tabs { BrowserTab, css, open_tab }
 import ./helpers {
   add_heading, choose_from_menu, close_month, counted, follow, open_copy, open_sample, open_saved,
-  open_wide, paste_one_more, report_text, save_heard, saved_work,
+  open_wide, open_with, paste_one_more, report_text, save_heard, saved_work,
 }
 import ./rules/helpers as building
 import ./rules/outline { NoteId, Outline }
@@ -132,4 +133,79 @@ test "a copy whose ids were edited to be huge doesn't use up the ids for good" {
   paste_one_more(tab, "C")
   add_heading(tab, "Three")
   expect tab.is_visible("1 of 3 sorted") and counted(tab) == ["One 1", "Two 1", "Three 0"]
+}
+
+test "Undo takes back a step, but never another tab's work" {
+  tab = open_sample()
+  tab.click("Undo")
+  expect tab.is_visible("Paste this month's notes")
+  tab.click("Redo")
+  expect tab.texts(css(".pile h2")) == ["To sort 63"]
+
+  tab.click("Select all")
+  paste_one_more(open_tab("/"), "One more")
+  expect tab.texts(css(".pile h2")) == ["To sort 64"] and tab.is_disabled("Undo")
+  expect tab.count(css(".selection")) == 0
+}
+
+test "work goes on when the browser's storage is full" {
+  tab = open_tab("/")
+  tab.set_storage_full(true)
+  tab.type("Call notes", "Flat")
+  tab.click("Add 1 note")
+  expect tab.texts(css(".pile .said")) == ["Flat"]
+  expect tab.has_text(css("body"), "saved")
+}
+
+// What's typed into the page is kept, wherever the focus is.
+
+table Field   | label: Str {
+  first_notes | "Call notes"
+  more_notes  | "Call notes"
+  title       | "Title"
+}
+
+fn go_to(tab: BrowserTab, field: Field) {
+  match field {
+    :first_notes => {}
+    :more_notes => tab.click("Paste notes")
+    :title => tab.click("Report")
+  }
+}
+
+test "each field that holds work has every key after a reload, in the middle of typing" {
+  set_time_limit(120s)
+  var lost = List<Field>()
+  for field in Field.all {
+    tab = open_tab("/", browser: field.name)
+    if field != :first_notes {
+      tab.type("Call notes", "Flat")
+      tab.click("Add 1 note")
+    }
+
+    go_to(tab, field)
+    tab.focus(field.label)
+    for key in ["a", "space", "b", "space"] { tab.press(key) }
+    tab.reload()
+    go_to(tab, field)
+    if tab.value(field.label) != "a b " { lost.push(field) }
+  }
+
+  expect lost == []
+}
+
+test "a title is undone as one step, and so is each later change to it" {
+  tab = open_with(["Flat"])
+  tab.click("Report")
+  for keys in [["j", "a", "n"], ["u", "a", "r"]] {
+    tab.press_in("Title", "end")
+    for key in keys { tab.press(key) }
+    tab.press("tab")
+  }
+
+  expect tab.texts(css(".paper h1")) == ["januar"]
+  tab.click("Undo")
+  expect tab.value("Title") == "jan"
+  tab.click("Undo")
+  expect tab.value("Title") == "" and tab.texts(css(".paper h1")) == ["What customers said"]
 }

@@ -1,3 +1,4 @@
+// Sorting by hand: searching, selecting, dragging and "Move to".
 import test_tabs { BrowserTab, css, role }
 import ./helpers {
   add_heading, counted, give_name, heading, note, open_saved, open_with, paste_one_more, placed,
@@ -201,4 +202,18 @@ test "part of a name lists the headings in the outline's order" {
   tab.type("Heading", "Charging")
   tab.press("enter")
   expect counted(tab) == ["Not charging 0", "Charging 1"]
+}
+
+test "a search ignores case and width" {
+  tab = open_with(["Wi-Fi drops", "ＷｉＦｉが遅い", "Dim"])
+  tab.type("Search", "wifi")
+  expect tab.texts(css(".pile .said")) == ["Wi-Fi drops", "ＷｉＦｉが遅い"]
+  tab.type("Search", "loud")
+  expect tab.is_visible("No note to sort matches.")
+}
+
+test "a search ignores the wide space that a Japanese keyboard types" {
+  tab = open_with(["電池が熱い", "画面が暗い"])
+  tab.type("Search", "電池\u{3000}")
+  expect tab.texts(css(".pile .said")) == ["電池が熱い"]
 }

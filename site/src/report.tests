@@ -1,3 +1,4 @@
+// The report's figures, options and exports.
 import csv
 import test_tabs { BrowserTab, css }
 import ./helpers { add_heading, counted, heading, note, open_saved, open_with }

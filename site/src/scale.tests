@@ -1,3 +1,4 @@
+// Months of over a thousand notes.
 import test_tabs { css }
 import ./helpers { close_month, counted, heading, open_report, open_saved }
 import ./rules/helpers as building

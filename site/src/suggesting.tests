@@ -1,3 +1,4 @@
+// The homes that are suggested, and accepting them.
 import test_tabs { BrowserTab, css }
 import ./helpers {
   add_heading, change_unheard, counted, heading, note, open_sample, open_saved, open_with,
@@ -211,7 +212,7 @@ test "notes that share only an ending with a heading's name aren't strong for it
   expect strong_notes(tab) == ["Billing error"] and offers(tab) == ["Billing"]
 }
 
-test "nor is a note that shares only one kanji with it" {
+test "a note that shares only one kanji with a heading's name isn't strong for it" {
   var outline = Outline()
   _ = building.add_heading(edit outline, "発熱")
   building.file_under(edit outline, building.add_heading(edit outline, "画面"), ["画面が割れた"])

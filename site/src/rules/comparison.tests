@@ -19,7 +19,7 @@ type Step =
 
 type Steps = List<Step> where it.size <= 40
 
-// A slow model, from the ticket's words. It knows a heading by its title, and "" is none.
+// A slow model of the rules in README.md. It knows a heading by its title, and "" is none.
 data Call { home: Text, has_theme: Bool }
 
 data Model {

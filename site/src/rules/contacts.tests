@@ -66,7 +66,7 @@ test "each ASCII character, and its full-width form, plays just the part that it
   }
 }
 
-// A slow model, from the ticket's words, for text that has only the pieces below.
+// A slow model of the rule in README.md, for text that has only the pieces below.
 fn slowly_has_details(text: Str) -> Bool {
   var plain = text.replace("７", "7").replace("＠", "@").replace("ｊ", "j")
   for separator in ["-", "ー", ".", "(", "）"] { plain = plain.replace(separator, " ") }

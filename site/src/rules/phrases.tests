@@ -80,8 +80,8 @@ fn written(tokens: [Token]) -> Text {
   tokens.map(it => "{it.term.text}{it.sign.text}{it.after.text}").join("")
 }
 
-// The ticket's rule for one word of a theme. Other punctuation is all alike, and a sign passes for
-// it.
+// A slow model for one word of a theme. Its sign has to be in the note too. Other punctuation is
+// all alike, and a sign passes for it.
 fn stands_for(sought: Token, found: Token, is_last: Bool) -> Bool {
   if sought.term != found.term { return false }
   if sought.sign != :unsigned { return sought.sign.meaning == found.sign.meaning }

@@ -11,7 +11,7 @@ import ./state/desk { Work }
 
 with test_tabs
 
-const box = "Keep contact details out"
+const contacts_box = "Keep contact details out"
 const with_phone = "Flat by noon, call 07700 900123"
 const two_have_them = "2 sorted notes have contact details."
 
@@ -55,7 +55,7 @@ fn report_quoting(first: Str, second: Str) -> Text {
 
 test "the box is ticked at first, and a heading's other notes are quoted" {
   tab = open_report(with_theme(building.callbacks()))
-  expect tab.is_checked(box) and beside_box(tab) == [two_have_them]
+  expect tab.is_checked(contacts_box) and beside_box(tab) == [two_have_them]
   quotes = quoted(tab)
   expect quotes[..2].sorted() == ["Drains overnight", "Flat after an hour"]
   expect report_text(tab) == report_quoting(quotes[0], quotes[1])
@@ -65,15 +65,15 @@ test "the box is ticked at first, and a heading's other notes are quoted" {
   expect not tab.is_visible(two_have_them)
 }
 
-test "unticked, the report quotes contact details as it always did, until one Undo" {
+test "unticked, the report quotes contact details, until one Undo" {
   tab = open_report(with_theme(building.callbacks()))
   ticked = quoted(tab)
-  tab.click(box)
+  tab.click(contacts_box)
   expect quoted(tab) == [with_phone, "Flat after an hour", "Cracked glass", "Dim outdoors"]
   expect report_text(tab) == report_quoting(with_phone, "Flat after an hour")
   expect beside_box(tab) == [two_have_them]
   tab.click("Undo")
-  expect tab.is_checked(box) and quoted(tab) == ticked
+  expect tab.is_checked(contacts_box) and quoted(tab) == ticked
 }
 
 test "brackets, dashes, full-width forms and long order numbers are all kept out, and counted" {
@@ -132,7 +132,7 @@ test "the number beside the box follows the sorted notes, and isn't there if non
   delete_placed(tab, "Flat by noon, mail jo@example.com")
   expect beside_box(tab) == ["1 sorted note has contact details."]
   delete_placed(tab, with_phone)
-  expect beside_box(tab) == [] and tab.is_checked(box)
+  expect beside_box(tab) == [] and tab.is_checked(contacts_box)
 }
 
 test "each call is counted beside the box once, whatever it has and whether or not it's quoted" {
@@ -157,7 +157,7 @@ test "the box outlasts a reload, reaches other tabs and travels in a copy" {
   tab = open_report(with_theme(building.callbacks()))
   beside = open_tab("/")
   beside.click("Report")
-  tab.click(box)
+  tab.click(contacts_box)
   tab.reload()
   tab.click("Report")
   choose_from_menu(tab, "Save a copy")
@@ -166,40 +166,41 @@ test "the box outlasts a reload, reaches other tabs and travels in a copy" {
   open_copy(other, tab.downloads()[0].text())
   other.click("Report")
   for shown in [tab, beside, other] {
-    expect not shown.is_checked(box) and shown.texts(css("blockquote"))[0] == with_phone
+    expect not shown.is_checked(contacts_box) and shown.texts(css("blockquote"))[0] == with_phone
   }
 }
 
-// This is just what the page wrote before it had the box.
-const old_work = `{"outline":{"tree":{"headings":[[1,{"title":"Sound","depth":0}]],"order":[1],`
-  + `"next_id":2},"notes":[[1,{"text":"Hiss, call 07700 900123","home":1,"is_starred":true}],`
-  + `[2,{"text":"Too quiet","home":1,"is_starred":false}]],"kept_notes":[],"old_headings":[],`
-  + `"next_id":3},"themes":[],"title":"","options":{"quotes_each":2,"is_largest_first":true,`
-  + `"has_subheadings":true,"is_comparing":true}}`
+// An older version of the page saved this, with no setting for the box.
+const work_without_box =
+  `{"outline":{"tree":{"headings":[[1,{"title":"Sound","depth":0}]],"order":[1],`
+    + `"next_id":2},"notes":[[1,{"text":"Hiss, call 07700 900123","home":1,"is_starred":true}],`
+    + `[2,{"text":"Too quiet","home":1,"is_starred":false}]],"kept_notes":[],"old_headings":[],`
+    + `"next_id":3},"themes":[],"title":"","options":{"quotes_each":2,"is_largest_first":true,`
+    + `"has_subheadings":true,"is_comparing":true}}`
 
 test "the box is ticked for work or a copy that was saved before it was there" {
   tab = open_report(with_theme(building.callbacks()))
-  tab.click(box)
+  tab.click(contacts_box)
   if each(true, false) {
-    open_copy(tab, "\{\"what_customers_said\":{old_work}}")
+    open_copy(tab, "\{\"what_customers_said\":{work_without_box}}")
     tab.click("Open")
   } else {
-    tab.store(:unsent, "work", old_work)
+    tab.store(:unsent, "work", work_without_box)
     tab.reload()
   }
 
   tab.click("Report")
-  expect tab.is_checked(box) and quoted(tab) == ["Too quiet"]
+  expect tab.is_checked(contacts_box) and quoted(tab) == ["Too quiet"]
 }
 
 test "the box keeps its setting when a month closes, and alters no comparison" {
   set_time_limit(120s)
   is_ticked = each(true, false)
   tab = open_report(with_theme(building.callbacks()))
-  if not is_ticked { tab.click(box) }
+  if not is_ticked { tab.click(contacts_box) }
   close_month(tab)
   tab.click("Report")
-  expect tab.is_checked(box) == is_ticked and beside_box(tab) == []
+  expect tab.is_checked(contacts_box) == is_ticked and beside_box(tab) == []
   expect report_text(tab).lines().has("1 Battery: 0 (0%), last month 4, down 4")
 
   tab.click("Sort")
