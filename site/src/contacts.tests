@@ -107,6 +107,34 @@ test "shorter numbers, dates and a lone @ are quoted" {
   expect quoted(tab)[4..].sorted() == texts.sorted() and beside_box(tab) == [two_have_them]
 }
 
+test "a date with a time is taken for a phone number, unless it has slashes" {
+  var outline = Outline()
+  building.file_under(edit outline, building.add_heading(edit outline, "Battery"), [
+    "2027-01-04 09:15 Flat by noon",
+    "2027/01/05 10:32 Hot",
+  ])
+  tab = open_report(Work { outline })
+  expect quoted(tab) == ["2027/01/05 10:32 Hot"]
+  expect beside_box(tab) == ["1 sorted note has contact details."]
+}
+
+test "with subheadings off, a whole branch's contact details are kept out, even a starred note's" {
+  var outline = Outline()
+  battery = building.add_heading(edit outline, "Battery")
+  drains = building.add_heading(edit outline, "Drains", parent: battery)
+  building.file_under(edit outline, battery, ["Swollen, mail jo@example.com"])
+  building.file_under(edit outline, drains, ["Drains overnight", with_phone])
+  building.star(edit outline, with_phone)
+  tab = open_report(Work { outline })
+  tab.click("Show subheadings")
+  expect tab.is_checked(contacts_box) and quoted(tab) == ["Drains overnight"]
+  expect tab.texts(css(".line header")) == ["1 Battery 3 100%"]
+  expect report_text(tab).lines()[3..] == ["1 Battery: 3 (100%)", "    “Drains overnight”"]
+
+  tab.click(contacts_box)
+  expect quoted(tab).first() == with_phone
+}
+
 test "the spreadsheet and the sorting screen have every note in full" {
   outline = building.callbacks()
   texts = outline.notes.map((_, it) => it.text)

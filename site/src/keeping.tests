@@ -2,8 +2,8 @@
 import json
 import test_tabs { BrowserTab, css, open_tab }
 import ./helpers {
-  add_heading, choose_from_menu, close_month, counted, follow, open_copy, open_sample, open_saved,
-  open_wide, open_with, paste_one_more, report_text, save_heard, saved_work,
+  add_heading, choose_from_menu, close_month, counted, follow, heading, open_copy, open_sample,
+  open_saved, open_wide, open_with, paste_one_more, report_text, save_heard, saved_work,
 }
 import ./rules/helpers as building
 import ./rules/outline { NoteId, Outline }
@@ -146,6 +146,21 @@ test "Undo takes back a step, but never another tab's work" {
   paste_one_more(open_tab("/"), "One more")
   expect tab.texts(css(".pile h2")) == ["To sort 64"] and tab.is_disabled("Undo")
   expect tab.count(css(".selection")) == 0
+}
+
+test "Undo goes back just 100 steps" {
+  set_time_limit(120s)
+  var outline = Outline()
+  building.file_under(edit outline, building.add_heading(edit outline, "Screen"), ["Dim"])
+  tab = open_saved(Work { outline })
+  tab.click(heading("Screen"))
+  for _ in 0..101 { tab.click("Quote: Dim") }
+  for _ in 0..100 {
+    expect tab.is_enabled("Undo")
+    tab.click("Undo")
+  }
+
+  expect tab.is_disabled("Undo") and tab.attribute("Quote: Dim", "aria-pressed") == "true"
 }
 
 test "work goes on when the browser's storage is full" {

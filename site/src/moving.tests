@@ -56,6 +56,22 @@ test "a selection is dragged together, and undone together" {
   expect counted(tab) == ["Battery 0", "Drains 0"]
 }
 
+test "a ticked note that's out of sight is dragged with the rest of the selection" {
+  var outline = Outline()
+  building.file_under(edit outline, building.add_heading(edit outline, "Screen"), ["Dim"])
+  _ = building.add_heading(edit outline, "Refunds")
+  for text in ["Refund late", "Refund short", "Slow"] { outline.add_note(text) }
+  tab = open_saved(Work { outline })
+  tab.click(heading("Screen"))
+  tab.click("Select: Dim")
+  tab.click(heading("Refunds"))
+  tab.type("Search", "refund")
+  tab.click("Select these")
+  expect tab.is_visible("3 selected") and not tab.is_visible("Dim")
+  tab.drag(note("Refund late"), heading("Refunds"))
+  expect counted(tab) == ["Screen 0", "Refunds 3"]
+}
+
 test "a note that isn't selected is dragged alone" {
   tab = open_three()
   tab.click("Select: Dim")

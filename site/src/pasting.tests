@@ -521,6 +521,32 @@ test "the answer about repeats isn't kept for other text, or once the form has b
   expect awaits_answer(tab, all_new, pasted_before)
 }
 
+test "a reload keeps the text, and forgets the titles and both answers" {
+  rows: List<Text> = [
+    "Agent\tNote",
+    "Aiko\t\"Never again",
+    "Cara\tCracked her 13\"",
+    "Dev\tLate parcel",
+  ]
+  choices = [apart, titles_box, pasted_before]
+  tab = open_with(["Late parcel"])
+  paste(tab, rows)
+  for choice in choices { tab.click(choice) }
+  expect tab.is_enabled("Add 2 notes")
+
+  tab.reload()
+  tab.click("Paste notes")
+  expect tab.value("Call notes") == rows.join("\n") and awaits_answer(tab, together, apart)
+  expect tab.count(css("dialog input:checked")) == 0
+  for choice in choices {
+    expect not tab.is_checked(choice)
+    tab.click(choice)
+  }
+
+  tab.click("Add 2 notes")
+  expect saved_texts(tab) == ["Late parcel", `"Never again`, `Cracked her 13"`]
+}
+
 // With so few wordings, calls often have the same one.
 fn draw_calls(edit rng: Rng) -> List<Text> {
   List.filled_by(rng.between(1, 5), _ => Text(["Flat", "Dim", "Loud"][rng.below(3)]))

@@ -2,10 +2,11 @@
 import test_tabs { BrowserTab, css }
 import ./helpers {
   change_heading, close_month, counted, follow, open_february, open_sample, open_saved,
-  paste_one_more, report_lines, save_unheard, saved_work,
+  paste_one_more, report_lines, save_heard, save_unheard, saved_work,
 }
 import ./rules/helpers as building
 import ./rules/outline { Outline }
+import ./rules/tree { Title }
 import ./state/desk { Work }
 
 with test_tabs
@@ -53,6 +54,43 @@ test "a theme's band is to scale, and its notes can be read with their homes" {
     "Sound",
   ]
   expect tab.count(css("{firmware} mark")) == 12
+}
+
+test "the words that are highlighted for a theme are whole, with their endings" {
+  tab = open_screen(["Backlight bleeding at the top", "Bleeds in one corner", "Dim"], [])
+  follow(tab, "bleed")
+  tab.click("Read them")
+  expect tab.texts(css(".theme mark")) == ["bleeding", "Bleeds"]
+}
+
+const three_branches: List<(Title, List<Text>)> = [
+  ("Battery", ["flat", "hot", "swollen", "drains", "dead"]),
+  ("Screen", ["dim", "cracked", "flicker", "lines", "dark"]),
+  ("Sound", ["buzz", "hiss", "quiet", "mute", "crackle"]),
+]
+
+// In each branch, the first `count` notes end with "firmware update".
+fn with_updates(count: Size) -> Work {
+  var outline = Outline()
+  for (title, texts) in three_branches {
+    home = building.add_heading(edit outline, title)
+    updated = texts[..count].map(text => "{text} firmware update")
+    building.file_under(edit outline, home, updated + texts[count..])
+  }
+
+  Work { outline }
+}
+
+test "a phrase in over a third of the sorted notes isn't proposed, but can be followed" {
+  tab = open_saved(with_updates(1))
+  expect tab.texts(css(".theme header p"))
+    == ["“firmware update” is in 3 sorted notes across 3 branches"]
+
+  save_heard(tab, with_updates(2))
+  expect tab.is_visible("15 of 15 sorted") and tab.count(css(".theme")) == 0
+  follow(tab, "firmware update")
+  expect tab.texts(css(".theme header p"))
+    == ["“firmware update” is in 6 sorted notes across 3 branches"]
 }
 
 // Following and dropping.
@@ -156,4 +194,18 @@ test "a theme that's followed today is compared with all of last month, wherever
   change_heading(tab, "Orders", "Remove, but keep its notes")
   expect report_lines(tab).reversed()[..2]
     == ["parcels: 0 notes, last month 1, down 1", "glass: 0 notes, last month 1, down 1"]
+}
+
+test "closing a month keeps a theme's sign for the comparison, and erases the title until Undo" {
+  tab = open_screen(["Galaxy S24+ cracked", "Galaxy S24 dim"], [])
+  for phrase in ["S24", "S24+"] { follow(tab, phrase) }
+  tab.click("Report")
+  tab.type("Title", "January")
+  close_month(tab)
+  expect report_lines(tab).first() == "What customers said"
+  expect theme_lines(tab)
+    == ["S24: 0 notes, last month 2, down 2", "S24+: 0 notes, last month 1, down 1"]
+
+  tab.click("Undo")
+  expect report_lines(tab).first() == "January"
 }
