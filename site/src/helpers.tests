@@ -127,7 +127,7 @@ pub fn note(text: Str) -> Text { css(".pile .said", text: text) }
 
 pub fn placed(text: Str) -> Text { css(".placed .said", text: text) }
 
-pub fn last_months(text: Str) -> Text { css(".kept .said", text: text) }
+pub fn last_months(text: Str) -> Text { css(".last-month .said", text: text) }
 
 pub fn give_name(tab: BrowserTab, title: Str) {
   tab.type("Name", title)

@@ -144,14 +144,14 @@ fn unfold(tab: BrowserTab, title: Str) {
 test "a pane lists its branch's notes from last month apart, folded away, and with no stars" {
   tab = open_february()
   tab.click(heading("Power"))
-  expect tab.texts(css(".opened h2")) == ["Power 4"] and tab.count(css(".kept .note")) == 0
+  expect tab.texts(css(".opened h2")) == ["Power 4"] and tab.count(css(".last-month .note")) == 0
   tab.click("Last month's notes 3")
-  expect tab.texts(css(".kept .note"))
+  expect tab.texts(css(".last-month .note"))
     == ["Flat by noon Battery", "Flat since the update Battery", "Won't charge Charging"]
-  expect tab.count(css(".kept .star")) == 0 and tab.count(css(".placed .star")) == 4
+  expect tab.count(css(".last-month .star")) == 0 and tab.count(css(".placed .star")) == 4
 
   tab.click(heading("Orders"))
-  expect tab.is_visible("Last month's notes 1") and tab.count(css(".kept .note")) == 0
+  expect tab.is_visible("Last month's notes 1") and tab.count(css(".last-month .note")) == 0
 }
 
 test "several of last month's notes are moved from the keyboard, in one step" {
@@ -340,9 +340,9 @@ test "only a branch that has some of last month's notes says that its words incl
     building.add_heading(edit outline, "Swelling", parent: building.titled(outline, "Battery"))
   building.file_under(edit outline, swelling, ["Back is bulging"])
   tab = open_saved(Work { outline })
-  for (title, has_kept) in [("Power", true), ("Swelling", false), ("Battery", true)] {
+  for (title, has_last_month) in [("Power", true), ("Swelling", false), ("Battery", true)] {
     tab.click(heading(title))
-    expect tab.count(css(".vocabulary li")) > 0 and tab.is_visible(both_months) == has_kept
+    expect tab.count(css(".vocabulary li")) > 0 and tab.is_visible(both_months) == has_last_month
   }
 }
 

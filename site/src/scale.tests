@@ -82,9 +82,9 @@ test "a busy month is sorted and compared with a last month of over a thousand n
   tab = open_saved(work)
   tab.click(heading("Orders"))
   tab.click("Last month's notes 710")
-  expect tab.count(css(".kept .note")) < 100
+  expect tab.count(css(".last-month .note")) < 100
   for _ in 0..5 {
-    tab.drag(css(".kept li:nth-child(1 of .note) .said"), heading("Sound"))
+    tab.drag(css(".last-month li:nth-child(1 of .note) .said"), heading("Sound"))
     tab.drag(css(".pile li:nth-child(1 of .note) .said"), heading("Refunds"))
   }
 

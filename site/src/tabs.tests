@@ -174,7 +174,7 @@ type Control =
   | subheadings
   | next_month
   | compare
-  | move_kept
+  | move_last_month
   | forget
 
 fn use_control(tab: BrowserTab, control: Control) {
@@ -216,11 +216,11 @@ fn use_control(tab: BrowserTab, control: Control) {
       tab.click("Report")
       tab.click("Compare with last month")
     }
-    :move_kept => {
+    :move_last_month => {
       tab.click("Sort")
       tab.click(heading("Sound"))
       tab.click(css(".fold"))
-      tab.drag(css(".kept li:nth-child(1 of .note) .said"), heading("Screen"))
+      tab.drag(css(".last-month li:nth-child(1 of .note) .said"), heading("Screen"))
     }
     :forget => {
       choose_from_menu(tab, "Forget last month")
@@ -249,7 +249,7 @@ test "a control changes only what it's for, and keeps the rest as another tab le
     now = saved_work(tab)
     expect now != theirs
     (options, their_options) = (now.options, theirs.options)
-    kept = [
+    still_theirs = [
       now.outline.tree.has(their_heading),
       now.themes.has("T{round}"),
       now.outline.notes.has(their_note) or control == :next_month,
@@ -259,9 +259,9 @@ test "a control changes only what it's for, and keeps the rest as another tab le
       options.has_subheadings == their_options.has_subheadings or control == :subheadings,
       options.is_comparing == their_options.is_comparing or control == :compare,
       now.outline.last_month() == theirs.outline.last_month()
-        or control is :next_month | :move_kept | :forget,
+        or control is :next_month | :move_last_month | :forget,
     ]
-    if kept.has(false) { lost.push(control.name) }
+    if still_theirs.has(false) { lost.push(control.name) }
   }
 
   expect lost == []

@@ -2,27 +2,28 @@
 import ./counts
 import ./outline { NoteId, Outline }
 
-// `older` are the notes of the last month that's there now.
-pub data Closing { kept: Int, dropped: Int, older: List<NoteId> }
+// `sorted` and `unsorted` count this month's notes. `last_month` are those that the sorted would
+// replace.
+pub data Closing { sorted: Int, unsorted: Int, last_month: List<NoteId> }
 
 pub fn Closing.of(outline: Outline) -> Closing {
-  claim result.kept == outline.notes.values().count(note => note.home is not none)
-  claim result.dropped == outline.notes.values().count(note => note.home is none)
+  claim result.sorted == outline.notes.values().count(note => note.home is not none)
+  claim result.unsorted == outline.notes.values().count(note => note.home is none)
 
-  kept = counts.sorted_count(outline)
-  Closing { kept, dropped: outline.notes.size - kept, older: outline.last_month().keys() }
+  sorted = counts.sorted_count(outline)
+  Closing { sorted, unsorted: outline.notes.size - sorted, last_month: outline.last_month().keys() }
 }
 
 pub fn Closing.detail(self) -> Text {
-  kept = @kept.with_noun("sorted note is", "sorted notes are")
-  dropped = @dropped.with_noun("unsorted note is", "unsorted notes are")
-  warning = if @older.is_empty() {
+  sorted = @sorted.with_noun("sorted note is", "sorted notes are")
+  unsorted = @unsorted.with_noun("unsorted note is", "unsorted notes are")
+  warning = if @last_month.is_empty() {
     ""
-  } else if @kept == 0 {
+  } else if @sorted == 0 {
     " The last month that you have stays as it is."
   } else {
-    " Only one month is kept, so the older month will go, with its {@older.size.with_noun("note", "notes")}."
+    " Only one month is kept, so the older month will go, with its {@last_month.size.with_noun("note", "notes")}."
   }
 
-  "{kept} kept as last month, and {dropped} dropped.{warning} Your headings and themes stay."
+  "{sorted} kept as last month, and {unsorted} dropped.{warning} Your headings and themes stay."
 }

@@ -1,6 +1,6 @@
 // Last month's figures, to set beside this month's. They're kept apart from the report's lines, so
 // they can't alter those.
-import ./outline { KeptNote, Outline }
+import ./outline { LastMonthNote, Outline }
 import ./phrases { PhraseBook }
 import ./tree { HeadingId, Tree, is_below, is_under, one_branch_has }
 
@@ -13,12 +13,12 @@ pub data Comparison {
   themes: Map<Text, Int>,
 }
 
-spec fn is_kept_in(tree: Tree, note: KeptNote, heading: HeadingId) -> Bool {
+spec fn is_kept_in(tree: Tree, note: LastMonthNote, heading: HeadingId) -> Bool {
   note.home is some(home) and is_under(tree, home, heading)
 }
 
 // How many of last month's notes are under a heading, as the outline stands now.
-spec fn kept_size(outline: Outline, heading: HeadingId) -> Int {
+spec fn last_month_size(outline: Outline, heading: HeadingId) -> Int {
   outline.last_month().values().count(note => is_kept_in(outline.tree, note, heading))
 }
 
@@ -29,8 +29,8 @@ pub fn compare(outline: Outline, book: PhraseBook, followed: [Text]) -> Comparis
   // A heading is only called new if it is, and that never hides any of last month's notes.
   claim every id, _ in outline.tree.headings {
     result.branches.get(id)
-      == if outline.is_old(id) or kept_size(outline, id) > 0 {
-        some(kept_size(outline, id))
+      == if outline.was_there_last_month(id) or last_month_size(outline, id) > 0 {
+        some(last_month_size(outline, id))
       } else {
         none
       }
@@ -42,22 +42,22 @@ pub fn compare(outline: Outline, book: PhraseBook, followed: [Text]) -> Comparis
       == notes.count(note => book.mentions(note.text, phrases.key_of(phrase)))
   }
 
-  kept = outline.last_month().values()
+  last_month = outline.last_month().values()
   var branches = Map<HeadingId, Int>()
   for id, _ in outline.tree.headings {
-    size = kept.count(note => note.home is some(home) and outline.tree.is_within(home, id))
-    if size > 0 or outline.is_old(id) { branches[id] = size }
+    size = last_month.count(note => note.home is some(home) and outline.tree.is_within(home, id))
+    if size > 0 or outline.was_there_last_month(id) { branches[id] = size }
   }
 
   Comparison {
-    total: kept.size,
-    homeless: kept.count(note => note.home is none),
+    total: last_month.size,
+    homeless: last_month.count(note => note.home is none),
     branches,
-    themes: Map.of(followed, phrase => (phrase, mention_count(kept, book, phrase))),
+    themes: Map.of(followed, phrase => (phrase, mention_count(last_month, book, phrase))),
   }
 }
 
-fn mention_count(notes: [KeptNote], book: PhraseBook, phrase: Str) -> Int {
+fn mention_count(notes: [LastMonthNote], book: PhraseBook, phrase: Str) -> Int {
   claim result == notes.count(note => book.mentions(note.text, phrases.key_of(phrase)))
 
   sought = phrases.key_of(phrase)
@@ -69,8 +69,9 @@ fn mention_count(notes: [KeptNote], book: PhraseBook, phrase: Str) -> Int {
 pub proof fn last_month_adds_up(outline: Outline, place: HeadingId?) {
   spec notes = outline.last_month().values()
   spec own = notes.count(note => note.home == place)
-  spec below = outline.tree.children(place).sum(child => kept_size(outline, child))
-  claim own + below == if place is some(heading) { kept_size(outline, heading) } else { notes.size }
+  spec below = outline.tree.children(place).sum(child => last_month_size(outline, child))
+  claim own + below
+    == if place is some(heading) { last_month_size(outline, heading) } else { notes.size }
 
   tree = outline.tree
   children = tree.children(place)
@@ -86,11 +87,11 @@ pub proof fn last_month_adds_up(outline: Outline, place: HeadingId?) {
     children,
     (note, child) => Int(is_kept_in(tree, note, child)),
     note => Int(is_below(tree, note.home, place)),
-    child => kept_size(outline, child),
+    child => last_month_size(outline, child),
   )
 }
 
-proof fn one_child_keeps(tree: Tree, note: KeptNote, place: HeadingId?) {
+proof fn one_child_keeps(tree: Tree, note: LastMonthNote, place: HeadingId?) {
   require tree.has_place(note.home)
   claim tree.children(place).sum(child => Int(is_kept_in(tree, note, child)))
     == Int(is_below(tree, note.home, place))

@@ -12,7 +12,7 @@ type Step =
   | remove_heading(u8)
   | sort(heading: u8, has_theme: Bool)
   | leave_unsorted
-  | move_kept(note: u8, heading: u8)
+  | move_last_month(note: u8, heading: u8)
   | close
   | forget
   | open_copy
@@ -80,7 +80,7 @@ fn take_step(edit outline: Outline, edit model: Model, step: Step, fresh: Title)
       outline.add_note("Update")
       model.now.push(Call { home: "", has_theme: true })
     }
-    :move_kept(number, other) => {
+    :move_last_month(number, other) => {
       (at, home) = (Int(number) % max(model.last.size, 1), model.pick(other))
       id = outline.last_month().keys().get(at) else return
       outline.move_kept([id], place_of(outline, home) else return)

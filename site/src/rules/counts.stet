@@ -33,15 +33,16 @@ pub fn notes_in_branch(outline: Outline, heading: HeadingId) -> List<NoteId> {
 }
 
 // Last month's notes in a heading's branch, as the outline stands now.
-pub fn kept_in_branch(outline: Outline, heading: HeadingId) -> List<NoteId> {
+pub fn last_month_in_branch(outline: Outline, heading: HeadingId) -> List<NoteId> {
   claim every id: NoteId {
     result.has(id)
       == (outline.last_month().get(id)?.home is some(home)
         and is_under(outline.tree, home, heading))
   }
 
-  kept = outline.last_month()
-  kept.keys().filter(id => kept[id].home is some(home) and outline.tree.is_within(home, heading))
+  last_month = outline.last_month()
+  last_month.keys()
+    .filter(id => last_month[id].home is some(home) and outline.tree.is_within(home, heading))
 }
 
 // The notes that are under any heading.

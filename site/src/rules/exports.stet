@@ -16,7 +16,7 @@ pub fn summary(outline: Outline) -> Text {
 
 fn opening(title: Str, outline: Outline, comparison: Comparison?) -> Text {
   claim result == match comparison {
-    some(last) => "{title}\n{summary(outline)}\n{last.summary()}\n"
+    some(figures) => "{title}\n{summary(outline)}\n{figures.summary()}\n"
     none => "{title}\n{summary(outline)}\n"
   }
 

@@ -93,7 +93,7 @@ pub fn contents(outline: Outline) -> (List<(Text, Bool)>, List<(Text, Text?, Boo
   tree = outline.tree
   (
     (tree.below(none) + tree.headings.keys().sorted()).map(
-      id => (tree.path(id), outline.is_old(id))
+      id => (tree.path(id), outline.was_there_last_month(id))
     ),
     outline.notes.map(
       (_, note) => (note.text, note.home.map(id => tree.path(id)), note.is_starred)

@@ -9,30 +9,33 @@ pub type NoteId = distinct Int
 pub data Note { text: Text, home: HeadingId? = none, is_starred: Bool = false }
 
 // One of last month's notes. It only lacks a home if its top heading has since been removed.
-pub data KeptNote { text: Text, home: HeadingId? }
+pub data LastMonthNote { text: Text, home: HeadingId? }
 
-// `kept_notes` are last month's, and `old_headings` are those that were there when it closed.
+// `notes` are this month's, as they are in any name that doesn't say last month. The
+// `last_month_headings` are those that were there when it closed.
 pub type Outline {
   pub readonly tree: Tree = Tree(),
   pub readonly notes: Map<NoteId, Note> = Map(),
-  kept_notes: Map<NoteId, KeptNote> = Map(),
-  old_headings: List<HeadingId> = [],
+  last_month_notes: Map<NoteId, LastMonthNote> = Map(),
+  last_month_headings: List<HeadingId> = [],
   next_id: Int = 1,
 }
   // No note is ever lost under a heading that has gone.
   claim every _, note in @notes { @tree.has_place(note.home) }
   claim every id, _ in @notes { Int(id) < @next_id }
-  claim every _, note in @kept_notes { @tree.has_place(note.home) }
-  // No note is in both months, and no heading that's yet to be made is an old one.
-  claim every id, _ in @kept_notes { Int(id) < @next_id and not @notes.has(id) }
-  claim every id in @old_headings { @tree.has_used(id) }
+  claim every _, note in @last_month_notes { @tree.has_place(note.home) }
+  // No note is in both months, and no heading that's yet to be made was there last month.
+  claim every id, _ in @last_month_notes { Int(id) < @next_id and not @notes.has(id) }
+  claim every id in @last_month_headings { @tree.has_used(id) }
   // A new note or heading never gets an id that has been used.
   claim every method {
     @keeps_ids_of(old self)
       and every id, _ in @notes { (old @notes).has(id) or not (old self).has_used(id) }
   }
   claim every method {
-    every id, _ in @kept_notes { (old @kept_notes).has(id) or not (old self).has_used(id) }
+    every id, _ in @last_month_notes {
+      (old @last_month_notes).has(id) or not (old self).has_used(id)
+    }
   }
   claim every method {
     every id, _ in @tree.headings { (old @tree).has(id) or not (old @tree).has_used(id) }
@@ -71,16 +74,21 @@ pub type Outline {
   }
   // No rearranging changes last month's total or its words, or which headings are new.
   claim every method except [close_month, forget_last_month] {
-    @kept_notes.values().map(note => note.text) == (old @kept_notes).values().map(note => note.text)
-      and @old_headings == old @old_headings
+    @last_month_notes.values().map(note => note.text)
+        == (old @last_month_notes).values().map(note => note.text)
+      and @last_month_headings == old @last_month_headings
   }
   // Nor does a split, a suggestion or anything else that's done to this month move one of its
   // notes.
   claim every method except [close_month, forget_last_month, move_kept, remove_heading] {
-    identical(@kept_notes, old @kept_notes)
+    identical(@last_month_notes, old @last_month_notes)
   }
 
-pub Outline is Json
+// Saved work and copies have these names for the two fields.
+pub Outline is Json {
+  last_month_notes as "kept_notes"
+  last_month_headings as "old_headings"
+}
 
 pub fn Outline.new() -> Outline { Outline {} }
 
@@ -89,12 +97,12 @@ pub fn Outline.home(self, id: NoteId) -> HeadingId? { (try @notes.get(id)).home 
 pub fn Outline.text(self, id: NoteId) -> Text { @notes.get(id)?.text else "" }
 
 // Other modules can only read last month through this, so a `never uses` can rule it out.
-pub fn Outline.last_month(self) -> read Map<NoteId, KeptNote> { @kept_notes }
+pub fn Outline.last_month(self) -> read Map<NoteId, LastMonthNote> { @last_month_notes }
 
 pub fn Outline.has_last_month(self) -> Bool { not @last_month().is_empty() }
 
 // Whether a heading was there when last month closed.
-pub fn Outline.is_old(self, id: HeadingId) -> Bool { @old_headings.has(id) }
+pub fn Outline.was_there_last_month(self, id: HeadingId) -> Bool { @last_month_headings.has(id) }
 
 // Whether an id has been given out, even to a note that has since gone.
 pub fn Outline.has_used(self, id: NoteId) -> Bool { Int(id) < @next_id }
@@ -105,8 +113,8 @@ pub fn Outline.keeps_ids_of(self, earlier: Outline) -> Bool {
   @next_id >= earlier.next_id
     and @tree.keeps_ids_of(earlier.tree)
     and @notes.all((id, note) => not earlier.notes.has(id) or earlier.text(id) == note.text)
-    and @kept_notes.all(
-      (id, note) => (earlier.kept_notes.get(id)?.text else note.text) == note.text
+    and @last_month_notes.all(
+      (id, note) => (earlier.last_month_notes.get(id)?.text else note.text) == note.text
     )
 }
 
@@ -159,13 +167,13 @@ pub fn Outline.place(edit self, ids: [NoteId], home: HeadingId?) {
 // A move by hand of last month's notes, which can only go to another heading.
 pub fn Outline.move_kept(edit self, ids: [NoteId], home: HeadingId) {
   claim identical(@notes, old @notes) and identical(@tree, old @tree)
-  claim every id, note in old @kept_notes {
-    @kept_notes.get(id)
-      == if ids.has(id) and @tree.has(home) { KeptNote { ..note, home } } else { note }
+  claim every id, note in old @last_month_notes {
+    @last_month_notes.get(id)
+      == if ids.has(id) and @tree.has(home) { LastMonthNote { ..note, home } } else { note }
   }
 
   if not @tree.has(home) { return }
-  for id, edit note in @kept_notes {
+  for id, edit note in @last_month_notes {
     if ids.has(id) { note.home = home }
   }
 }
@@ -253,10 +261,10 @@ pub fn Outline.remove_heading(edit self, removed: HeadingId) {
       }
   }
 
-  claim every id, note in old @kept_notes {
-    @kept_notes.get(id)
+  claim every id, note in old @last_month_notes {
+    @last_month_notes.get(id)
       == if note.home == removed {
-        KeptNote { ..note, home: (old @tree).parent(removed) }
+        LastMonthNote { ..note, home: (old @tree).parent(removed) }
       } else {
         note
       }
@@ -276,7 +284,7 @@ pub fn Outline.remove_heading(edit self, removed: HeadingId) {
     if note.home == removed { note.home = parent }
   }
 
-  for _, edit note in @kept_notes {
+  for _, edit note in @last_month_notes {
     if note.home == removed { note.home = parent }
   }
 
@@ -288,10 +296,12 @@ pub fn Outline.close_month(edit self) {
   spec was_sorted = (old @notes).values().filter(note => note.home is not none)
   claim @notes.is_empty() and identical(@tree, old @tree)
   claim if was_sorted.is_empty() {
-    identical(@kept_notes, old @kept_notes) and @old_headings == old @old_headings
+    identical(@last_month_notes, old @last_month_notes)
+      and @last_month_headings == old @last_month_headings
   } else {
-    @kept_notes.values() == was_sorted.map(note => KeptNote { text: note.text, home: note.home })
-      and every id: HeadingId { @is_old(id) == @tree.has(id) }
+    @last_month_notes.values()
+        == was_sorted.map(note => LastMonthNote { text: note.text, home: note.home })
+      and every id: HeadingId { @was_there_last_month(id) == @tree.has(id) }
   }
 
   sorted = @notes.values().filter(note => note.home is not none)
@@ -299,16 +309,17 @@ pub fn Outline.close_month(edit self) {
   if sorted.is_empty() { return }
 
   // They get new ids, so nothing that was meant for this month's notes can reach them.
-  @kept_notes = numbered_from(@next_id, sorted.map(it => KeptNote { text: it.text, home: it.home }))
+  @last_month_notes =
+    numbered_from(@next_id, sorted.map(it => LastMonthNote { text: it.text, home: it.home }))
   @next_id += sorted.size
-  @old_headings = @tree.headings.keys()
+  @last_month_headings = @tree.headings.keys()
 }
 
-fn numbered_from(first: Int, notes: [KeptNote]) -> Map<NoteId, KeptNote> {
+fn numbered_from(first: Int, notes: [LastMonthNote]) -> Map<NoteId, LastMonthNote> {
   claim result.values() == notes
   claim every id, _ in result { first <= Int(id) < first + notes.size }
 
-  var numbered = Map<NoteId, KeptNote>()
+  var numbered = Map<NoteId, LastMonthNote>()
   for i, note in notes { numbered[NoteId(first + i)] = note }
   numbered
 }
@@ -317,8 +328,8 @@ pub fn Outline.forget_last_month(edit self) {
   claim not @has_last_month()
   claim identical(@notes, old @notes) and identical(@tree, old @tree)
 
-  @kept_notes = Map()
-  @old_headings = []
+  @last_month_notes = Map()
+  @last_month_headings = []
 }
 
 // Makes sure that no later note or heading gets an id that `other` has used.
@@ -333,17 +344,17 @@ pub fn Outline.retire_ids_of(edit self, other: Outline) {
 // The same outline, with ids that `other` has never used.
 pub fn Outline.renumbered_past(self, other: Outline) -> Outline {
   claim result.notes.values().map(note => note.text) == @notes.values().map(note => note.text)
-  claim result.kept_notes.values().map(note => note.text)
-    == @kept_notes.values().map(note => note.text)
+  claim result.last_month_notes.values().map(note => note.text)
+    == @last_month_notes.values().map(note => note.text)
   claim result.keeps_ids_of(other)
-  claim result.next_id == other.next_id + @notes.size + @kept_notes.size
+  claim result.next_id == other.next_id + @notes.size + @last_month_notes.size
   claim result.tree.next_id == other.tree.next_id + @tree.headings.size
   claim every id, _ in result.notes { not other.has_used(id) }
   claim every id, _ in @tree.headings {
-    result.is_old(@tree.id_past(id, other.tree)) == @is_old(id)
+    result.was_there_last_month(@tree.id_past(id, other.tree)) == @was_there_last_month(id)
   }
 
-  claim every id, _ in result.kept_notes { not other.has_used(id) }
+  claim every id, _ in result.last_month_notes { not other.has_used(id) }
   claim every id, _ in result.tree.headings { not other.tree.has_used(id) }
 
   tree = @tree.renumbered_past(other.tree)
@@ -358,17 +369,17 @@ pub fn Outline.renumbered_past(self, other: Outline) -> Outline {
     notes[NoteId(other.next_id + i)] = Note { ..note, home }
   }
 
-  kept = @kept_notes.values().map(note => {
-    KeptNote { ..note, home: note.home.map(id => @tree.id_past(id, other.tree)) }
+  last_month = @last_month_notes.values().map(note => {
+    LastMonthNote { ..note, home: note.home.map(id => @tree.id_past(id, other.tree)) }
   })
 
   Outline {
     tree,
     notes,
-    kept_notes: numbered_from(other.next_id + @notes.size, kept),
-    old_headings: @old_headings
+    last_month_notes: numbered_from(other.next_id + @notes.size, last_month),
+    last_month_headings: @last_month_headings
       .filter(id => @tree.has(id))
       .map(id => @tree.id_past(id, other.tree)),
-    next_id: other.next_id + @notes.size + kept.size,
+    next_id: other.next_id + @notes.size + last_month.size,
   }
 }

@@ -89,11 +89,12 @@ test "closing a month keeps its sorted notes, unless it has none" {
   before = contents(outline)
   outline.add_note("Hiss")
   outline.close_month()
-  expect contents(outline) == before and not outline.is_old(sound)
+  expect contents(outline) == before and not outline.was_there_last_month(sound)
 
   file_under(edit outline, sound, ["Hiss", "Hiss"])
   outline.close_month()
-  expect last_month_of(outline) == ["Sound: Hiss", "Sound: Hiss"] and outline.is_old(sound)
+  expect last_month_of(outline) == ["Sound: Hiss", "Sound: Hiss"]
+    and outline.was_there_last_month(sound)
   outline.forget_last_month()
   expect not outline.has_last_month()
 }
@@ -125,4 +126,13 @@ test "last month, and which headings are new, outlast saving and renumbering" {
   expect json.try_decode<Outline>(json.encode(outline)) == outline
   other = each(Outline(), Sample.english.outline(), rearranged())
   expect contents(outline.renumbered_past(other)) == contents(outline)
+}
+
+test "last month is saved and read under the names that people's work already has" {
+  saved = `{"tree":{"headings":[[1,{"title":"Sound","depth":0}],[2,{"title":"Screen","depth":0}]],`
+    + `"order":[1,2],"next_id":3},"notes":[],"kept_notes":[[2,{"text":"Hiss","home":1}]],`
+    + `"old_headings":[1],"next_id":3}`
+  outline = json.try_decode<Outline>(saved) else panic("it can be read")
+  expect last_month_of(outline) == ["Sound: Hiss"] and json.encode(outline) == saved
+  expect outline.tree.below(none).map(id => outline.was_there_last_month(id)) == [true, false]
 }

@@ -22,18 +22,18 @@ pub fn lessons(outline: Outline) -> List<Lesson> {
             .map(note => note.text)
   }
 
-  kept = outline.last_month().values()
+  last_month = outline.last_month().values()
   outline.tree.headings.keys().map(heading => Lesson {
     heading,
     name: name_to_learn(outline.tree, heading),
     branch_names: branch_names(outline.tree, heading),
-    texts: kept.filter(note => note.home == heading).map(note => note.text)
+    texts: last_month.filter(note => note.home == heading).map(note => note.text)
       + outline.notes.values().filter(note => note.home == heading).map(note => note.text),
   })
 }
 
 // The texts of last month that still teach. One under no heading doesn't even say what's rare.
-pub fn last_months_examples(outline: Outline) -> List<Text> {
+pub fn last_month_examples(outline: Outline) -> List<Text> {
   claim every text: Text {
     result.has(text)
       == any note in outline.last_month().values() { note.text == text and note.home is not none }

@@ -44,7 +44,7 @@ fn target_at(found: Element?) -> Target? {
   if @origin is some(start) and start.contains(element) { return none }
   if element.closest(".new-heading") is not none { return :new_heading }
   if element.closest(".pile") is not none {
-    return if @held.any(id => notes.is_kept(id)) { none } else { :pile }
+    return if @held.any(id => notes.is_last_months(id)) { none } else { :pile }
   }
 
   // The whole of a row takes a drop, and so does the pane of the heading that's open.

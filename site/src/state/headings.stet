@@ -62,8 +62,8 @@ pub fn remove(id: HeadingId) {
   parent = @tree.parent(id)
   held = desk.outline.notes_at(id).size
   place = if parent is some(above) { "up to {@tree.title(above)}" } else { "back to be sorted" }
-  kept = desk.outline.last_month().count((_, note) => note.home == id)
-  kept_place = if parent is some(above) { @tree.title(above) } else { "no heading" }
+  last_month_count = desk.outline.last_month().count((_, note) => note.home == id)
+  last_month_place = if parent is some(above) { @tree.title(above) } else { "no heading" }
   desk.change(work => work.outline.remove_heading(id))
 
   var message = "Removed {title}."
@@ -71,8 +71,10 @@ pub fn remove(id: HeadingId) {
     message.add(" Its {held.with_noun("note", "notes")} went {place}.")
   }
 
-  if kept > 0 {
-    message.add(" Last month's {kept.with_noun("note", "notes")} will count under {kept_place}.")
+  if last_month_count > 0 {
+    message.add(
+      " Last month's {last_month_count.with_noun("note", "notes")} will count under {last_month_place}."
+    )
   }
 
   toasts.show(message)

@@ -11,15 +11,15 @@ import ./notes
 
 // Moving a note doesn't change these, so it doesn't rebuild the corpus either.
 live texts = desk.outline.notes.map((_, note) => note.text)
-live kept_texts = desk.outline.last_month().map((_, note) => note.text)
-live examples = suggest.last_months_examples(desk.outline)
+live last_month_texts = desk.outline.last_month().map((_, note) => note.text)
+live last_month_examples = suggest.last_month_examples(desk.outline)
 
 // Quotations and splits go by this month's words alone, and only suggestions by last month's too.
 pub live corpus = Corpus(@texts)
-live corpus_of_both = if @examples.is_empty() { @corpus } else { Corpus(@examples + @texts) }
+live corpus_of_both = if @last_month_examples.is_empty() { @corpus } else { Corpus(@last_month_examples + @texts) }
 
 // A book only saves working out phrases again, so what it holds alters no answer.
-pub live book = PhraseBook(@kept_texts + @texts)
+pub live book = PhraseBook(@last_month_texts + @texts)
 pub live suggestions = suggest.suggest(desk.outline, @corpus_of_both)
 
 // For each heading, the notes that are suggested for somewhere in its branch.

@@ -9,12 +9,13 @@ var ticked = List<NoteId>()
 // The notes that the "Move to" dialog is open for.
 pub var moving: List<NoteId>? = none
 
-pub live selected = @ticked.filter(id => desk.outline.notes.has(id) or kept_home(id) is not none)
+pub live selected =
+  @ticked.filter(id => desk.outline.notes.has(id) or last_month_home(id) is not none)
 
 // Whether a note is last month's.
-pub fn is_kept(id: NoteId) -> Bool { desk.outline.last_month().has(id) }
+pub fn is_last_months(id: NoteId) -> Bool { desk.outline.last_month().has(id) }
 
-pub fn kept_home(id: NoteId) -> HeadingId? { desk.outline.last_month().get(id)?.home }
+pub fn last_month_home(id: NoteId) -> HeadingId? { desk.outline.last_month().get(id)?.home }
 
 pub fn text(id: NoteId) -> Text {
   desk.outline.last_month().get(id)?.text else desk.outline.text(id)

@@ -2,7 +2,7 @@
 import browser
 import unicode
 import widgets/toasts
-import ../rules/comparison
+import ../rules/comparison { compare }
 import ../rules/exports
 import ../rules/report { Options }
 import ./desk
@@ -16,13 +16,13 @@ live own_title = Text(unicode.trim(desk.work.title))
 pub live title = if @own_title.is_blank() { Text(usual_title) } else { @own_title }
 pub live lines = report.lines(desk.outline, learning.corpus, @options)
 
-pub live last_month = if @options.is_comparing and desk.outline.has_last_month() {
-  some(comparison.compare(desk.outline, learning.book, desk.work.themes))
+pub live comparison = if @options.is_comparing and desk.outline.has_last_month() {
+  some(compare(desk.outline, learning.book, desk.work.themes))
 } else {
   none
 }
 
-live text = exports.as_text(@title, desk.outline, @lines, ideas.followed_themes, @last_month)
+live text = exports.as_text(@title, desk.outline, @lines, ideas.followed_themes, @comparison)
 
 pub fn set_title(title: Str, joins_last_step: Bool) {
   desk.change(work => work.title = title, joins_last_step: joins_last_step)

@@ -11,7 +11,7 @@ pub view Card(id: NoteId, clues: [Word] = [], tint: Int? = none, children: view(
   var uid = page.uuid()
 
   live text = notes.text(id)
-  live month = if notes.is_kept(id) { " last month's" } else { "" }
+  live month = if notes.is_last_months(id) { " last month's" } else { "" }
   live is_selected = notes.selected.has(id)
   live is_starred = desk.outline.notes.get(id)?.is_starred else false
   live is_held = carrying.held.has(id)
@@ -82,13 +82,15 @@ pub view Carried() {
 pub view SelectionBar() {
   if notes.selected.is_empty() { return }
 
-  kept = notes.selected.count(id => notes.is_kept(id))
+  last_month_count = notes.selected.count(id => notes.is_last_months(id))
 
   <div class="selection row" role="group" aria-label="Selected notes">
     <strong>"{notes.selected.size} selected"</strong>
-    if kept > 0 { <small class="muted">"{kept} from last month"</small> }
+    if last_month_count > 0 {
+      <small class="muted">"{last_month_count} from last month"</small>
+    }
     <button class="primary" on.click={notes.ask_where(notes.selected)}>"Move to…"</button>
-    if kept == 0 {
+    if last_month_count == 0 {
       <button class="ghost" on.click={notes.delete(notes.selected)}>"Delete"</button>
     }
     <button class="ghost icon" aria-label="Select none" on.click={notes.clear_selection()}>

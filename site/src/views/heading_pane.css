@@ -23,4 +23,4 @@ h2 { color: var(--tint); overflow-wrap: anywhere; }
   font: inherit;
 }
 
-.kept { --slip: var(--desk); }
+.last-month { --slip: var(--desk); }

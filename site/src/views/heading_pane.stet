@@ -15,7 +15,7 @@ import ./suggested_card { SuggestedCard }
 // One heading, with the notes in its branch.
 pub view HeadingPane(id: HeadingId) {
   live held = counts.notes_in_branch(desk.outline, id)
-  live kept = counts.kept_in_branch(desk.outline, id)
+  live last_month = counts.last_month_in_branch(desk.outline, id)
   live vocabulary = learning.learned_by(id, 8)
 
   <section class="pane opened tint-{headings.tint(id)}" aria-label="Open heading">
@@ -39,13 +39,13 @@ pub view HeadingPane(id: HeadingId) {
             <li class="tag">"{tally.phrase.label} " <small>"×{tally.uses}"</small></li>
           }
         </ul>
-        if not @kept.is_empty() {
+        if not @last_month.is_empty() {
           <small class="muted both-months">
             "These words and their counts include last month."
           </small>
         }
       }
-      <LastMonth branch={id} kept={@kept}/>
+      <LastMonth branch={id} ids={@last_month}/>
       <h3>"Placed here"</h3>
       <ul class="cards placed">
         for note in @held key note row_height 50 { <PlacedCard id={note} shown_under={id}/> }
@@ -58,26 +58,26 @@ pub view HeadingPane(id: HeadingId) {
   </section>
 }
 
-view LastMonth(branch: HeadingId, kept: List<NoteId>) {
+view LastMonth(branch: HeadingId, ids: List<NoteId>) {
   var is_open = false
 
-  if kept.is_empty() { return }
+  if ids.is_empty() { return }
 
   <h3>
     <button class="plain fold" aria-expanded={@is_open} on.click={@is_open = not @is_open}>
       <Icon name={if @is_open { icons.chevron_down } else { icons.chevron_right }}/>
-      "Last month's notes " <span class="count">{kept.size}</span>
+      "Last month's notes " <span class="count">{ids.size}</span>
     </button>
   </h3>
   if @is_open {
-    <ul class="cards kept">
-      for id in kept key id row_height 50 { <PlacedCard id={id} shown_under={branch}/> }
+    <ul class="cards last-month">
+      for id in ids key id row_height 50 { <PlacedCard id={id} shown_under={branch}/> }
     </ul>
   }
 }
 
 view PlacedCard(id: NoteId, shown_under: HeadingId) {
-  home = desk.outline.home(id) else notes.kept_home(id) else return
+  home = desk.outline.home(id) else notes.last_month_home(id) else return
 
   <Card id={id}>
     if home != shown_under { <small class="muted">{headings.tree.title(home)}</small> }

@@ -58,7 +58,7 @@ fn choices_for(typed: Str, ids: [NoteId]) -> List<Choice> {
   }
 
   can_unsort =
-    ids.any(id => desk.outline.home(id) is not none) and not ids.any(id => notes.is_kept(id))
+    ids.any(id => desk.outline.home(id) is not none) and not ids.any(id => notes.is_last_months(id))
   if typed == "" and can_unsort { choices.push(:pile) }
   choices
 }

@@ -106,7 +106,7 @@ view Sheet() {
   <article class="paper">
     <h1>{reporting.title}</h1>
     <p class="summary">{exports.summary(desk.outline)}</p>
-    if reporting.last_month is some(last) { <p class="summary">{last.summary()}</p> }
+    if reporting.comparison is some(figures) { <p class="summary">{figures.summary()}</p> }
     if @whole == 0 {
       <p class="empty">"Put some notes under headings, and the report will write itself."</p>
     }
@@ -116,7 +116,7 @@ view Sheet() {
       for theme in ideas.followed_themes {
         <section class="thread">
           <p><strong>{theme.phrase}</strong> " " {theme.notes().size.with_noun("note", "notes")}</p>
-          if reporting.last_month?.themes.get(theme.phrase) is some(last) {
+          if reporting.comparison?.themes.get(theme.phrase) is some(last) {
             <Compared last={last} now={theme.notes().size}/>
           }
           <Strands theme={theme}/>
@@ -140,8 +140,8 @@ view ReportLine(line: Line, whole: Int) {
       <b class="tally">{line.count}</b>
       <span class="share">{report.percent(line.count, whole)}</span>
     </header>
-    if reporting.last_month is some(last) {
-      <Compared last={last.branches.get(line.heading)} now={line.count}/>
+    if reporting.comparison is some(figures) {
+      <Compared last={figures.branches.get(line.heading)} now={line.count}/>
     }
     if 0 < line.own < line.count { <p class="own">"{line.own} of these under no subheading"</p> }
     for i, quote in line.quotes key i { <blockquote class="said">{quote}</blockquote> }
