@@ -31,8 +31,6 @@ import ./views/workspace { Workspace }
 // controls that are for it, so no suggestion's button can reach one, and nor can a task.
 claim never uses Outline.place except [carrying.put_down, MoveDialog, NameDialog, Sample.outline]
 claim never uses Outline.place except [notes.place, headings.add, Sample.outline]
-claim never uses Outline.move_kept except [carrying.put_down, MoveDialog, NameDialog]
-claim never uses Outline.move_kept except [notes.place, headings.add]
 claim never uses Outline.split_off except [SplitDialog]
 claim never uses Outline.move_heading except [OutlinePane, heading_pane.HeadingMenu]
 claim never uses Outline.remove_heading except [heading_pane.HeadingMenu]

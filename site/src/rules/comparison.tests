@@ -83,8 +83,10 @@ fn take_step(edit outline: Outline, edit model: Model, step: Step, fresh: Title)
     :move_last_month(number, other) => {
       (at, home) = (Int(number) % max(model.last.size, 1), model.pick(other))
       id = outline.last_month().keys().get(at) else return
-      outline.move_kept([id], place_of(outline, home) else return)
-      model.last[at].home = home
+      outline.place([id], place_of(outline, home))
+
+      // It can't go back to be sorted.
+      if home != "" { model.last[at].home = home }
     }
     :close => {
       outline.close_month()

@@ -78,9 +78,8 @@ pub type Outline {
         == (old @last_month_notes).values().map(note => note.text)
       and @last_month_headings == old @last_month_headings
   }
-  // Nor does a split, a suggestion or anything else that's done to this month move one of its
-  // notes.
-  claim every method except [close_month, forget_last_month, move_kept, remove_heading] {
+  // Nor does a split or a suggestion move one of last month's notes.
+  claim every method except [close_month, forget_last_month, place, remove_heading] {
     identical(@last_month_notes, old @last_month_notes)
   }
 
@@ -151,28 +150,36 @@ pub fn Outline.set_starred(edit self, id: NoteId, is_starred: Bool) {
   if edit @notes.get(id) is some(note) { note.is_starred = is_starred }
 }
 
-// A move by hand. With no heading, the notes go back to be sorted.
+// A move by hand, of notes of either month. With no heading, this month's go back to be sorted, and
+// last month's stay where they are.
 pub fn Outline.place(edit self, ids: [NoteId], home: HeadingId?) {
   claim every id, note in old @notes {
     @notes.get(id)
       == if ids.has(id) and @tree.has_place(home) { Note { ..note, home } } else { note }
   }
 
+  claim every id, note in old @last_month_notes {
+    @last_month_notes.get(id)
+      == if ids.has(id) and home is some(heading) and @tree.has(heading) {
+        LastMonthNote { ..note, home }
+      } else {
+        note
+      }
+  }
+
+  // Moving one month's notes leaves the other month, and the headings, just as they were.
+  claim identical(@tree, old @tree)
+  claim if every id in ids { not (old @notes).has(id) } { identical(@notes, old @notes) }
+  claim if home is none or every id in ids { not (old @last_month_notes).has(id) } {
+    identical(@last_month_notes, old @last_month_notes)
+  }
+
   if not @tree.has_place(home) { return }
   for id, edit note in @notes {
     if ids.has(id) { note.home = home }
   }
-}
 
-// A move by hand of last month's notes, which can only go to another heading.
-pub fn Outline.move_kept(edit self, ids: [NoteId], home: HeadingId) {
-  claim identical(@notes, old @notes) and identical(@tree, old @tree)
-  claim every id, note in old @last_month_notes {
-    @last_month_notes.get(id)
-      == if ids.has(id) and @tree.has(home) { LastMonthNote { ..note, home } } else { note }
-  }
-
-  if not @tree.has(home) { return }
+  if home is none { return }
   for id, edit note in @last_month_notes {
     if ids.has(id) { note.home = home }
   }

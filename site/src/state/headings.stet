@@ -39,10 +39,7 @@ pub fn add(title: Title, parent: HeadingId?, first_notes: [NoteId]) {
   var added: HeadingId? = none
   desk.change(work => {
     added = work.outline.add_heading(title, parent)
-    if added is some(id) {
-      work.outline.place(first_notes, id)
-      work.outline.move_kept(first_notes, id)
-    }
+    if added is some(id) { work.outline.place(first_notes, id) }
   })
 
   notes.deselect(first_notes)

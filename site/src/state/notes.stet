@@ -41,11 +41,7 @@ pub fn with_selection(id: NoteId) -> List<NoteId> {
 pub fn ask_where(ids: List<NoteId>?) { @moving = ids }
 
 pub fn place(ids: [NoteId], home: HeadingId?) {
-  desk.change(work => {
-    work.outline.place(ids, home)
-    if home is some(heading) { work.outline.move_kept(ids, heading) }
-  })
-
+  desk.change(work => work.outline.place(ids, home))
   deselect(ids)
 }
 
