@@ -1,8 +1,9 @@
 // Last month's figures, to set beside this month's. They're kept apart from the report's lines, so
 // they can't alter those.
+import ./counts
 import ./outline { LastMonthNote, Outline }
 import ./phrases { PhraseBook }
-import ./tree { HeadingId, Tree, is_below, is_under, one_branch_has }
+import ./tree { HeadingId, is_in_branch }
 
 // `homeless` is how many of the `total` are under headings since removed. `branches` has no figure
 // for a new heading.
@@ -13,13 +14,9 @@ pub data Comparison {
   themes: Map<Text, Int>,
 }
 
-spec fn is_kept_in(tree: Tree, note: LastMonthNote, heading: HeadingId) -> Bool {
-  note.home is some(home) and is_under(tree, home, heading)
-}
-
 // How many of last month's notes are under a heading, as the outline stands now.
 spec fn last_month_size(outline: Outline, heading: HeadingId) -> Int {
-  outline.last_month().values().count(note => is_kept_in(outline.tree, note, heading))
+  outline.last_month().values().count(note => is_in_branch(outline.tree, note.home, heading))
 }
 
 pub fn compare(outline: Outline, book: PhraseBook, followed: [Text]) -> Comparison {
@@ -45,7 +42,7 @@ pub fn compare(outline: Outline, book: PhraseBook, followed: [Text]) -> Comparis
   last_month = outline.last_month().values()
   var branches = Map<HeadingId, Int>()
   for id, _ in outline.tree.headings {
-    size = last_month.count(note => note.home is some(home) and outline.tree.is_within(home, id))
+    size = last_month.count(note => outline.tree.holds(id, note.home))
     if size > 0 or outline.was_there_last_month(id) { branches[id] = size }
   }
 
@@ -73,30 +70,7 @@ pub proof fn last_month_adds_up(outline: Outline, place: HeadingId?) {
   claim own + below
     == if place is some(heading) { last_month_size(outline, heading) } else { notes.size }
 
-  tree = outline.tree
-  children = tree.children(place)
-  prove every note in notes {
-    children.sum(child => Int(is_kept_in(tree, note, child)))
-      == Int(is_below(tree, note.home, place))
-  } by {
-    one_child_keeps(tree, note, place)
-  }
-
-  sum_by_rows_or_columns(
-    notes,
-    children,
-    (note, child) => Int(is_kept_in(tree, note, child)),
-    note => Int(is_below(tree, note.home, place)),
-    child => last_month_size(outline, child),
-  )
-}
-
-proof fn one_child_keeps(tree: Tree, note: LastMonthNote, place: HeadingId?) {
-  require tree.has_place(note.home)
-  claim tree.children(place).sum(child => Int(is_kept_in(tree, note, child)))
-    == Int(is_below(tree, note.home, place))
-
-  if note.home is some(home) { one_branch_has(tree, home, place) }
+  counts.branches_add_up(outline.tree, notes, note => note.home, place)
 }
 
 pub fn Comparison.summary(self) -> Text {

@@ -2,10 +2,10 @@
 import json { Json }
 import ./contacts
 import ./corpus { Corpus }
-import ./counts { branch_size, is_in_branch }
+import ./counts { branch_size }
 import ./outline { Note, Outline }
 import ./quotes
-import ./tree { HeadingId, Tree, is_below, is_listed_once, is_under, one_branch_has }
+import ./tree { HeadingId, Tree, is_below, is_in_branch, is_listed_once, is_under, one_branch_has }
 
 pub type QuoteCount = Int where 0 <= it <= 5
 
@@ -36,14 +36,14 @@ spec fn is_faithful(outline: Outline, line: Line) -> Bool {
     and line.count == branch_size(outline, line.heading)
     and every quote in line.quotes {
       any note in outline.notes.values() {
-        note.text == quote and is_in_branch(outline.tree, note, line.heading)
+        note.text == quote and is_in_branch(outline.tree, note.home, line.heading)
       }
     }
 }
 
 // Whether a note is in a heading's branch, and under none of the lines below that heading's.
 spec fn is_own(tree: Tree, note: Note, heading: HeadingId, has_subheadings: Bool) -> Bool {
-  if has_subheadings { note.home == heading } else { is_in_branch(tree, note, heading) }
+  if has_subheadings { note.home == heading } else { is_in_branch(tree, note.home, heading) }
 }
 
 // A line accounts for the notes that no line below it does, and quotes as many of them as it may.
@@ -164,7 +164,7 @@ fn line_for(
 // A note is quoted on the lowest line that it's under, so none is quoted twice.
 fn own_notes(outline: Outline, heading: HeadingId, has_subheadings: Bool) -> List<Note> {
   claim every note in result {
-    outline.notes.values().has(note) and is_in_branch(outline.tree, note, heading)
+    outline.notes.values().has(note) and is_in_branch(outline.tree, note.home, heading)
   }
 
   claim result.size
@@ -175,8 +175,7 @@ fn own_notes(outline: Outline, heading: HeadingId, has_subheadings: Bool) -> Lis
     }
 
   outline.notes.values().filter(note => {
-    note.home is some(home)
-      and if has_subheadings { home == heading } else { outline.tree.is_within(home, heading) }
+    if has_subheadings { note.home == heading } else { outline.tree.holds(heading, note.home) }
   })
 }
 

@@ -2,7 +2,7 @@
 // moves a note, or changes a heading's count.
 import ./outline { NoteId, Outline }
 import ./phrases { PhraseBook }
-import ./tree { HeadingId, is_under }
+import ./tree { HeadingId, is_in_branch }
 
 const most_proposed = 4
 
@@ -33,10 +33,6 @@ fn mentioning(outline: Outline, book: PhraseBook, phrase: Str) -> List<NoteId> {
   outline.notes.keys().filter(id => book.mentions(outline.notes[id].text, sought))
 }
 
-spec fn is_held(outline: Outline, id: NoteId, branch: HeadingId) -> Bool {
-  outline.home(id) is some(home) and is_under(outline.tree, home, branch)
-}
-
 pub fn trace(outline: Outline, book: PhraseBook, phrase: Str) -> Theme {
   spec sought = mentioning(outline, book, phrase)
   claim result.phrase == phrase
@@ -45,12 +41,14 @@ pub fn trace(outline: Outline, book: PhraseBook, phrase: Str) -> Theme {
   // A strand has just the notes in its branch that have the phrase.
   claim every strand in result.strands {
     outline.tree.parent(strand.top) is none
-      and strand.notes == sought.filter(id => is_held(outline, id, strand.top))
+      and strand.notes
+        == sought.filter(id => is_in_branch(outline.tree, outline.home(id), strand.top))
   }
 
   // Each placed note that has the phrase is counted once, and no unsorted one is.
   claim every id in sought {
-    outline.home(id) is none or any strand in result.strands { is_held(outline, id, strand.top) }
+    outline.home(id) is none
+      or any strand in result.strands { is_in_branch(outline.tree, outline.home(id), strand.top) }
   }
 
   claim result.strands.sum(strand => strand.notes.size)
@@ -64,7 +62,7 @@ pub fn trace(outline: Outline, book: PhraseBook, phrase: Str) -> Theme {
     }
 
     invariant every top, notes in by_top {
-      notes == ids[..i].filter(it => is_held(outline, it, top))
+      notes == ids[..i].filter(it => is_in_branch(outline.tree, outline.home(it), top))
     }
 
     invariant by_top.values().sum(notes => notes.size)
@@ -84,11 +82,14 @@ pub fn trace(outline: Outline, book: PhraseBook, phrase: Str) -> Theme {
 
   ranked = strands.sorted_by(strand => -strand.notes.size)
   prove every id in ids {
-    outline.home(id) is none or any strand in ranked { is_held(outline, id, strand.top) }
+    outline.home(id) is none
+      or any strand in ranked { is_in_branch(outline.tree, outline.home(id), strand.top) }
   } by {
     if outline.home(id) is some(home) {
       top = outline.tree.top(home)
-      prove by_top.has(top) and by_top[top].has(id) and is_held(outline, id, top)
+      prove by_top.has(top)
+        and by_top[top].has(id)
+        and is_in_branch(outline.tree, outline.home(id), top)
       prove any strand in ranked { strand.top == top }
     }
   }
@@ -139,7 +140,7 @@ fn is_distinctive(phrase: phrases.Phrase) -> Bool { phrase.is_pair or phrase.key
 fn scattered(outline: Outline, book: PhraseBook) -> List<phrases.Phrase> {
   placed = outline.notes.values().filter(note => note.home is not none)
   by_branch = outline.tree.children(none).map(top => {
-    inside = placed.filter(note => note.home is some(home) and outline.tree.is_within(home, top))
+    inside = placed.filter(note => outline.tree.holds(top, note.home))
     book.tally(inside.map(note => note.text))
   })
 

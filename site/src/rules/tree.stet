@@ -62,6 +62,11 @@ pub spec fn is_under(tree: Tree, inner: HeadingId, outer: HeadingId) -> Bool {
   inner == outer or (tree.parent(inner) is some(parent) and is_under(tree, parent, outer))
 }
 
+// Whether a note with this home, of either month, is under a heading, directly or further down.
+pub spec fn is_in_branch(tree: Tree, home: HeadingId?, branch: HeadingId) -> Bool {
+  home is some(inner) and is_under(tree, inner, branch)
+}
+
 // Whether `home` is a heading that's strictly below `place`.
 pub spec fn is_below(tree: Tree, home: HeadingId?, place: HeadingId?) -> Bool {
   inner = home else return false
@@ -85,6 +90,13 @@ pub fn Tree.is_within(self, inner: HeadingId, outer: HeadingId) -> Bool {
   claim result == is_under(self, inner, outer)
 
   inner == outer or (@parent(inner) is some(parent) and @is_within(parent, outer))
+}
+
+// Whether a heading's branch has the notes with this home. No branch has those with none.
+pub fn Tree.holds(self, branch: HeadingId, home: HeadingId?) -> Bool {
+  claim result == is_in_branch(self, home, branch)
+
+  home is some(inner) and @is_within(inner, branch)
 }
 
 // The heading at the top of this one's branch.

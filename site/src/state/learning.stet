@@ -16,7 +16,12 @@ live last_month_examples = suggest.last_month_examples(desk.outline)
 
 // Quotations and splits go by this month's words alone, and only suggestions by last month's too.
 pub live corpus = Corpus(@texts)
-live corpus_of_both = if @last_month_examples.is_empty() { @corpus } else { Corpus(@last_month_examples + @texts) }
+
+live corpus_of_both = if @last_month_examples.is_empty() {
+  @corpus
+} else {
+  Corpus(@last_month_examples + @texts)
+}
 
 // A book only saves working out phrases again, so what it holds alters no answer.
 pub live book = PhraseBook(@last_month_texts + @texts)
@@ -27,7 +32,7 @@ pub live waiting = Map.of(headings.tree.headings.keys(), id => (id, suggested_fo
 
 fn suggested_for(branch: HeadingId) -> List<NoteId> {
   @suggestions.filter_map((id, suggestion) => {
-    if headings.tree.is_within(try suggestion.home, branch) { some(id) } else { none }
+    if headings.tree.holds(branch, suggestion.home) { some(id) } else { none }
   })
 }
 
@@ -41,10 +46,10 @@ pub fn vocabulary(ids: [NoteId], most: Size) -> List<phrases.Tally> {
 // The phrases that set a branch's notes apart from the other placed notes, in both months.
 pub fn learned_by(branch: HeadingId, most: Size) -> List<phrases.Tally> {
   var inside = List<Text>(), others = List<Text>()
-  for (text, place) in desk.outline.last_month().map((_, note) => (note.text, note.home))
+  for (text, home) in desk.outline.last_month().map((_, note) => (note.text, note.home))
       + desk.outline.notes.map((_, note) => (note.text, note.home)) {
-    home = place else continue
-    if headings.tree.is_within(home, branch) { inside.push(text) } else { others.push(text) }
+    if home is none { continue }
+    if headings.tree.holds(branch, home) { inside.push(text) } else { others.push(text) }
   }
 
   @book.telling(inside, others, most)
