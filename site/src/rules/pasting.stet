@@ -18,25 +18,19 @@ pub table Joining | label: Str {
 // spreadsheet's do.
 pub fn guess_layout(pasted: Str) -> Layout {
   rows = filled_rows(pasted, :together)
-  is_table = rows.all(row => row.size == rows[0].size)
-  if is_table and notes_in(pasted, :rows, joining: :together) != notes_in(pasted, :lines) {
-    :rows
-  } else {
-    :lines
-  }
+  if not rows.all(row => row.size == rows[0].size) { return :lines }
+  columns = columns_of(rows, false)
+  as_rows = notes_in(pasted, :rows, column: columns.get(wordiest(columns)))
+  if as_rows == notes_in(pasted, :lines) { :lines } else { :rows }
 }
 
-// Of rows, this takes the column that the form starts at.
-pub fn notes_in(pasted: Str, layout: Layout, joining: Joining? = none) -> List<Text> {
-  text = with_plain_line_breaks(pasted)
-  notes_among(match layout {
-    :lines => text.lines().map(line => Text(line))
-    :paragraphs => paragraphs(text)
-    :rows => {
-      columns = columns_in(pasted, false, joining)
-      if wordiest(columns) is some(at) { columns[at].cells } else { [] }
-    }
-  })
+// Rows only make notes of the `column` that's chosen, so they make none until there is one.
+pub fn notes_in(pasted: Str, layout: Layout, column: read Column? = none) -> List<Text> {
+  match layout {
+    :lines => notes_among(with_plain_line_breaks(pasted).lines().map(line => Text(line)))
+    :paragraphs => notes_among(paragraphs(with_plain_line_breaks(pasted)))
+    :rows => column?.notes() else []
+  }
 }
 
 fn notes_among(pieces: [Text]) -> List<Text> {
@@ -80,17 +74,23 @@ pub fn joins_in(pasted: Str) -> List<Text> {
     .map(row => row.typed)
 }
 
-pub fn columns_in(pasted: Str, has_titles: Bool, joining: Joining?) -> List<Column> {
+// The columns of the pasted rows, or none if that needs an answer about joined lines first.
+pub fn columns_in(pasted: Str, has_titles: Bool, joining: Joining?) -> List<Column>? {
   // No cell has more than one line, unless the person has said that they belong together.
-  claim joining == Joining.together or every column in result {
-    every cell in column.cells { not cell.has('\n') }
+  claim if result is some(columns) and joining != Joining.together {
+    every column in columns {
+      every cell in column.cells { not cell.has('\n') }
+    }
   }
 
   // Nor are lines parted unasked. Until there's an answer, there's nothing to add.
-  claim if joining is none and not joins_in(pasted).is_empty() { result.is_empty() }
+  claim (result is none) == (joining is none and not joins_in(pasted).is_empty())
 
-  if joining is none and not joins_in(pasted).is_empty() { return [] }
-  var rows = filled_rows(pasted, joining else :apart)
+  if joining is none and not joins_in(pasted).is_empty() { return none }
+  columns_of(filled_rows(pasted, joining else :apart), has_titles)
+}
+
+fn columns_of(take rows: List<List<Text>>, has_titles: Bool) -> List<Column> {
   width = rows.map(row => row.size).max() else 0
   titles: List<Text> = if has_titles and not rows.is_empty() { rows.remove(0) } else { [] }
   List.filled_by(width, at => {
@@ -102,12 +102,15 @@ pub fn columns_in(pasted: Str, has_titles: Bool, joining: Joining?) -> List<Colu
   })
 }
 
-// The other columns are likelier to be dates, names and ticket numbers.
-pub fn wordiest(columns: [Column]) -> Int? {
-  List.filled_by(columns.size, at => Int(at)).max_by(at => {
+// The column that the form starts at. The others are likelier to be dates, names and ticket
+// numbers.
+pub fn wordiest(columns: [Column]) -> Int {
+  best = List.filled_by(columns.size, at => Int(at)).max_by(at => {
     cells = columns[at].cells
     (cells.sum(wordiness), cells.sum(cell => cell.size))
   })
+
+  best else 0
 }
 
 // A wide letter, such as a kanji, says more than a Latin one.

@@ -1,30 +1,43 @@
+// What the form adds if it's left at the column that it starts at.
+fn form_notes(pasted: Str, layout: Layout, joining: Joining? = none) -> List<Text> {
+  columns = columns_in(pasted, false, joining) else []
+  notes_in(pasted, layout, column: columns.get(wordiest(columns)))
+}
+
+fn answered(pasted: Str, has_titles: Bool, joining: Joining) -> List<Column> {
+  columns_in(pasted, has_titles, joining) else panic("there's an answer")
+}
+
 expect notes_in(" Flat \r\n\r\n\u{3000}\n電池  切れ\rDim", :lines) == ["Flat", "電池  切れ", "Dim"]
 expect notes_in("Flat\nby noon\n \n\nDim\n", :paragraphs) == ["Flat\nby noon", "Dim"]
 expect notes_in("Flat\n\u{200b}\n\u{feff} \u{200d}\nDim", :lines) == ["Flat", "Dim"]
-expect notes_in("", :lines) == [] and notes_in("\n", :rows) == []
+expect notes_in("", :lines) == [] and form_notes("\n", :rows) == []
 
 test "a spreadsheet's notes are in its wordiest column" {
   pasted = "2027-01-04 09:15\t\"Said \"\"no\"\",\ntwice\"\tAl\n2027-01-05 10:30\tDim\tBo\n"
   expect guess_layout(pasted) == :rows
-  expect notes_in(pasted, :rows, joining: :together) == ["Said \"no\",\ntwice", "Dim"]
+  expect form_notes(pasted, :rows, joining: :together) == ["Said \"no\",\ntwice", "Dim"]
 }
 
-expect notes_in("1\t\"No\" she said\n2\tDim\n3", :rows) == ["\"No\" she said", "Dim"]
+expect form_notes("1\t\"No\" she said\n2\tDim\n3", :rows) == ["\"No\" she said", "Dim"]
 expect guess_layout("\tFlat, dim\nLoud") == :lines
+
+// Having no columns isn't the same as waiting to be told what they are.
+expect columns_in(" \n", false, none) == some([]) and columns_in("\"a\nb\"", false, none) is none
 
 test "a note is never blank, and a line is never reworded" (
   pasted: Text,
   layout: Layout,
   joining: Joining,
 ) {
-  for note in notes_in(pasted, layout, joining: joining) {
+  for note in form_notes(pasted, layout, joining: joining) {
     expect not note.is_blank()
     if layout == :lines { expect pasted.contains(note) }
   }
 }
 
 fn as_guessed(pasted: Str) -> List<Text> {
-  notes_in(pasted, guess_layout(pasted), joining: :together)
+  form_notes(pasted, guess_layout(pasted), joining: :together)
 }
 
 // A spreadsheet only puts quotation marks round a cell that has a line break or a tab.
@@ -72,7 +85,7 @@ test "a spreadsheet's notes come back exactly" (calls: Calls, columns: Columns, 
 
   pasted = rows.join("").replace("\n", if is_windows { "\r\n" } else { "\n" })
   notes = calls.map(call => spelled(call.said))
-  expect notes_in(pasted, :rows, joining: :together) == notes and as_guessed(pasted) == notes
+  expect form_notes(pasted, :rows, joining: :together) == notes and as_guessed(pasted) == notes
 }
 
 test "plain lines come back exactly, though some have tabs" (calls: Calls) {
@@ -89,7 +102,7 @@ test "every column comes back exactly, under its title" (sheet: Sheet, has_title
   pasted = written.map(row => row.map(cell => as_cell(cell)).join("\t")).join("\n")
   rows = written.filter(row => row.any(cell => cell != ""))
 
-  columns = columns_in(pasted, has_titles, :together)
+  columns = answered(pasted, has_titles, :together)
   expect columns.size == (rows.map(row => row.size).max() else 0)
   for at, column in columns {
     var cells = rows.map(row => Text(row.get(at) else ""))
@@ -118,7 +131,7 @@ type Strays = List<Stray> where it.size <= 8
 test "kept apart, each line is a row, and its stray marks are as typed" (strays: Strays) {
   said = strays.map(stray => Text(stray.text))
   pasted = said.map(text => "Aiko\t{text}\tLogged\n").join("")
-  expect columns_in(pasted, false, :apart).map(column => column.cells)
+  expect answered(pasted, false, :apart).map(column => column.cells)
     == if said.is_empty() {
       []
     } else {

@@ -32,16 +32,16 @@ pub live answer = @choices.answer
 pub live joins = if @layout == :rows { pasting.joins_in(@pasted) } else { List<Text>() }
 
 pub live columns = if @layout == :rows {
-  pasting.columns_in(@pasted, @has_titles, @joining)
+  pasting.columns_in(@pasted, @has_titles, @joining) else []
 } else {
   List<Column>()
 }
 
-pub live column_at = @choices.column else pasting.wordiest(@columns) else 0
+pub live column_at = @choices.column else pasting.wordiest(@columns)
 live column = @columns.get(@column_at)
 pub live blank_count = @column?.blank_count() else 0
 
-pub live found = @column?.notes() else pasting.notes_in(@pasted, @layout, joining: @joining)
+pub live found = pasting.notes_in(@pasted, @layout, column: @column)
 pub live repeat_count = @found.size - repeats.unmatched(@found, @there).size
 pub live to_add = repeats.notes_to_add(@found, @there, @answer)
 
@@ -63,8 +63,8 @@ pub fn set_pasted(text: Str) {
 // While an answer is awaited there are no columns, so it's too soon to say that one has gone.
 fn forget_lost_column() {
   at = @choices.column else return
-  if @joining is none and not pasting.joins_in(@pasted).is_empty() { return }
-  if at >= pasting.columns_in(@pasted, false, @joining).size { @choices.column = none }
+  offered = pasting.columns_in(@pasted, false, @joining) else return
+  if at >= offered.size { @choices.column = none }
 }
 
 pub fn set_layout(layout: Layout) { @choices.layout = layout }
