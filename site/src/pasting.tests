@@ -6,7 +6,7 @@ import ./helpers {
 }
 import ./rules/helpers as building
 import ./rules/outline { Note, Outline }
-import ./rules/repeats { Answer }
+import ./rules/repeats { Repeating }
 import ./state/desk { Work }
 
 with test_tabs
@@ -570,7 +570,8 @@ test "any paste adds just the calls that the answer says, and leaves the notes t
   var rng = random.new(1)
   tab = open_three_calls()
   for round in 0..30 {
-    (outline, calls, answer) = (draw_month(edit rng), draw_calls(edit rng), Answer.all[round % 2])
+    (outline, calls, answer) =
+      (draw_month(edit rng), draw_calls(edit rng), Repeating.all[round % 2])
     there = outline.notes.values()
     save_heard(tab, Work { outline })
     paste(tab, calls)

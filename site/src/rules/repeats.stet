@@ -1,9 +1,10 @@
 // Words can't tell a new call from a repeated paste, so the person says which it is.
 import ./outline { Note, Outline }
 
-pub table Answer | label: Str {
-  all_new        | "These are all new calls"
-  pasted_before  | "I've pasted some of these before"
+// The answer to the form's question about repeats.
+pub table Repeating | label: Str {
+  all_new           | "These are all new calls"
+  pasted_before     | "I've pasted some of these before"
 }
 
 spec fn times(texts: [Text], text: Text) -> Int { texts.count(other => other == text) }
@@ -16,11 +17,11 @@ spec fn beyond(pasted: [Text], there: [Text]) -> [Text] {
 }
 
 // What a paste adds to the notes that are `there`, or none if that needs an answer first.
-pub fn notes_to_add(pasted: [Text], there: [Text], answer: Answer?) -> List<Text>? {
-  claim (result is none) == (answer is none and pasted.any(text => there.has(text)))
+pub fn notes_to_add(pasted: [Text], there: [Text], repeating: Repeating?) -> List<Text>? {
+  claim (result is none) == (repeating is none and pasted.any(text => there.has(text)))
 
   // Nothing is left out unasked.
-  claim if result is some(added) and answer != Answer.pasted_before { added == pasted }
+  claim if result is some(added) and repeating != Repeating.pasted_before { added == pasted }
 
   // No call is lost: all that's left out is made up for by notes that are there.
   claim if result is some(added) {
@@ -30,20 +31,20 @@ pub fn notes_to_add(pasted: [Text], there: [Text], answer: Answer?) -> List<Text
   }
 
   // Nor is a call that was pasted before counted twice.
-  claim if result is some(added) and answer == Answer.pasted_before {
+  claim if result is some(added) and repeating == Repeating.pasted_before {
     every text: Text {
       times(added, text) == max(0, times(pasted, text) - times(there, text))
     }
   }
 
   // It's the earliest with each text that are left out, and the rest keep their order.
-  claim if result is some(added) and answer == Answer.pasted_before {
+  claim if result is some(added) and repeating == Repeating.pasted_before {
     added == beyond(pasted, there)
   }
 
-  if answer == Answer.all_new { return some(copy pasted) }
+  if repeating == Repeating.all_new { return some(copy pasted) }
   added = unmatched(pasted, there)
-  if answer is none and added.size < pasted.size { none } else { added }
+  if repeating is none and added.size < pasted.size { none } else { added }
 }
 
 // Each note that's there is matched with the first pasted one that has its text and no match yet.
@@ -76,9 +77,9 @@ pub fn unmatched(pasted: [Text], there: [Text]) -> List<Text> {
 
 pub fn texts_in(outline: Outline) -> List<Text> { outline.notes.values().map(note => note.text) }
 
-pub fn add_pasted(edit outline: Outline, pasted: [Text], answer: Answer?) {
+pub fn add_pasted(edit outline: Outline, pasted: [Text], repeating: Repeating?) {
   spec there = (old outline).notes.values()
-  spec added = notes_to_add(pasted, there.map(note => note.text), answer) else []
+  spec added = notes_to_add(pasted, there.map(note => note.text), repeating) else []
   claim outline.notes.values() == there + added.map(text => Note { text })
 
   // No note that's there is moved, rewritten or removed.
@@ -86,7 +87,7 @@ pub fn add_pasted(edit outline: Outline, pasted: [Text], answer: Answer?) {
   claim identical(outline.tree, (old outline).tree)
   claim identical(outline.last_month(), (old outline).last_month())
 
-  texts = notes_to_add(pasted, texts_in(outline), answer) else return
+  texts = notes_to_add(pasted, texts_in(outline), repeating) else return
   for at, text in texts {
     invariant outline.notes.values() == there + texts[..at].map(earlier => Note { text: earlier })
 

@@ -3,16 +3,17 @@
 import storage
 import widgets/toasts
 import ../rules/pasting { Column, Joining, Layout }
-import ../rules/repeats { Answer }
+import ../rules/repeats { Repeating }
 import ./desk
 
-// What the person has said about this paste, and no other.
+// What the person has said about this paste, and no other. `joining` and `repeating` are their
+// answers to the form's two questions.
 data Choices {
   layout: Layout? = none,
   joining: Joining? = none,
   has_titles: Bool = false,
   column: Int? = none,
-  answer: Answer? = none,
+  repeating: Repeating? = none,
 }
 
 var choices = Choices {}
@@ -26,7 +27,7 @@ pub live pasted = @draft.value
 pub live layout = @choices.layout else pasting.guess_layout(@pasted)
 pub live joining = @choices.joining
 pub live has_titles = @choices.has_titles
-pub live answer = @choices.answer
+pub live repeating = @choices.repeating
 
 // Only spreadsheet rows join lines, or have columns.
 pub live joins = if @layout == :rows { pasting.joins_in(@pasted) } else { List<Text>() }
@@ -43,7 +44,7 @@ pub live blank_count = @column?.blank_count() else 0
 
 pub live found = pasting.notes_in(@pasted, @layout, column: @column)
 pub live repeat_count = @found.size - repeats.unmatched(@found, @there).size
-pub live to_add = repeats.notes_to_add(@found, @there, @answer)
+pub live to_add = repeats.notes_to_add(@found, @there, @repeating)
 
 pub fn set_dialog(is_shown: Bool) {
   @shows_dialog = is_shown
@@ -54,7 +55,7 @@ pub fn set_pasted(text: Str) {
   @draft.set(text)
 
   // Other text may be another paste, so an answer only stands for the text that it was given for.
-  @choices.answer = none
+  @choices.repeating = none
   @choices.joining = none
   forget_lost_column()
   if text.is_blank() { @choices = Choices {} }
@@ -78,7 +79,7 @@ pub fn set_has_titles(has_titles: Bool) { @choices.has_titles = has_titles }
 
 pub fn set_column(at: Int) { @choices.column = at }
 
-pub fn set_answer(answer: Answer) { @choices.answer = answer }
+pub fn set_repeating(repeating: Repeating) { @choices.repeating = repeating }
 
 // Adds the notes that the form shows, unless another tab's changes have made that wrong.
 pub fn add() {
@@ -90,7 +91,7 @@ pub fn add() {
   }
 
   if shown.is_empty() { return }
-  desk.change(work => repeats.add_pasted(edit work.outline, @found, @answer))
+  desk.change(work => repeats.add_pasted(edit work.outline, @found, @repeating))
   set_pasted("")
   set_dialog(false)
   toasts.show("Added {shown.size.with_noun("note", "notes")}.")

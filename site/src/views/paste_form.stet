@@ -1,5 +1,5 @@
 import ../rules/pasting { Joining, Layout }
-import ../rules/repeats { Answer }
+import ../rules/repeats { Repeating }
 import ../state/adding
 
 // Takes a heap of text, and shows how it will be cut up before adding it.
@@ -118,16 +118,16 @@ view ColumnChoice() {
 view RepeatsQuestion() {
   <fieldset>
     <legend>"You already have notes with some of these words. Which is it?"</legend>
-    for answer in Answer.all {
+    for repeating in Repeating.all {
       <label>
         <input
           type="radio"
-          name="answer"
-          aria-describedby={if answer == :pasted_before { some("left-out") } else { none }}
-          checked={adding.answer == answer}
-          on.change={adding.set_answer(answer)}
+          name="repeating"
+          aria-describedby={if repeating == :pasted_before { some("left-out") } else { none }}
+          checked={adding.repeating == repeating}
+          on.change={adding.set_repeating(repeating)}
         />
-        {answer.label}
+        {repeating.label}
       </label>
     }
     <small id="left-out" class="left-out muted">
