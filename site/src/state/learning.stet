@@ -4,6 +4,7 @@ import ../rules/corpus { Corpus }
 import ../rules/outline { NoteId }
 import ../rules/phrases { PhraseBook }
 import ../rules/suggest { Kind }
+import ../rules/teaching
 import ../rules/tree { HeadingId }
 import ./desk
 import ./headings
@@ -12,7 +13,7 @@ import ./notes
 // Moving a note doesn't change these, so it doesn't rebuild the corpus either.
 live texts = desk.outline.notes.map((_, note) => note.text)
 live last_month_texts = desk.outline.last_month().map((_, note) => note.text)
-live last_month_examples = suggest.last_month_examples(desk.outline)
+live last_month_examples = teaching.last_month_examples(desk.outline)
 
 // Quotations and splits go by this month's words alone, and only suggestions by last month's too.
 pub live corpus = Corpus(@texts)
