@@ -4,16 +4,29 @@ import ./names { Name }
 import ./teaching { Lesson }
 import ./tree { HeadingId }
 
+// The name of a branch that a heading is in says less than its own name does.
 pub const branch_name_weight = 0.5
 
-// `share` is how much of the heading's center its own name is.
-pub data Names { own: Name, share: F64, of_branches: List<Name> }
+// What one heading has learned. Its `center` is the sum of its name's vector and its notes', scaled
+// to a length of 1. `name_share` is that scale, and so is how much the name counts for in it.
+pub data Learned { center: Vector, name: Name, name_share: F64, branch_names: List<Name> }
+
+fn Learned.new(corpus: Corpus, lesson: Lesson) -> Learned {
+  var center = corpus.sum([lesson.name] + lesson.texts)
+  name_share = if center.is_empty() { 0.0 } else { 1.0 / length_of(center) }
+  normalize(edit center)
+  Learned {
+    center,
+    name: Name(corpus, lesson.name),
+    name_share,
+    branch_names: lesson.branch_names.map(name => Name(corpus, name)),
+  }
+}
 
 // `examples` lists, for each character sequence, the placed notes that have it and its weight in
 // each.
 pub type Model {
-  pub readonly centers: Map<HeadingId, Vector> = Map(),
-  pub readonly names: Map<HeadingId, Names> = Map(),
+  pub readonly headings: Map<HeadingId, Learned> = Map(),
   examples: Map<Int, List<(Size, F64)>> = Map(),
   example_homes: List<HeadingId> = [],
 }
@@ -24,14 +37,13 @@ spec fn example_count(lessons: [Lesson], heading: HeadingId) -> Int {
 
 pub fn learn(corpus: Corpus, lessons: [Lesson]) -> Model {
   claim every heading: HeadingId {
-    result.centers.has(heading) == any lesson in lessons { lesson.heading == heading }
+    result.headings.has(heading) == any lesson in lessons { lesson.heading == heading }
   }
 
   // Each name is learned by its own heading, and each note becomes an example of its own.
-  claim every heading: HeadingId { result.names.has(heading) == result.centers.has(heading) }
-  claim every heading, learned in result.names {
+  claim every heading, learned in result.headings {
     any lesson in lessons {
-      lesson.heading == heading and identical(learned.own, Name(corpus, lesson.name))
+      lesson.heading == heading and identical(learned.name, Name(corpus, lesson.name))
     }
   }
 
@@ -45,15 +57,7 @@ pub fn learn(corpus: Corpus, lessons: [Lesson]) -> Model {
       model.example_homes.count(home => home == heading) == example_count(lessons[..done], heading)
     }
 
-    var center = corpus.sum([lesson.name] + lesson.texts)
-    model.names[lesson.heading] = Names {
-      own: Name(corpus, lesson.name),
-      share: if center.is_empty() { 0.0 } else { 1.0 / length_of(center) },
-      of_branches: lesson.branch_names.map(name => Name(corpus, name)),
-    }
-
-    normalize(edit center)
-    model.centers[lesson.heading] = center
+    model.headings[lesson.heading] = Learned(corpus, lesson)
     for added, text in lesson.texts {
       invariant every heading: HeadingId {
         model.example_homes.count(home => home == heading)
@@ -72,6 +76,7 @@ pub fn learn(corpus: Corpus, lessons: [Lesson]) -> Model {
   model
 }
 
+// For each heading, a vector's likeness to the nearest of its notes, unless that's 0.
 pub fn Model.nearest(self, vector: Vector) -> Map<HeadingId, F64> {
   var sums = List.filled(@example_homes.size, 0.0)
   for number, weight in vector {
@@ -88,9 +93,10 @@ pub fn Model.nearest(self, vector: Vector) -> Map<HeadingId, F64> {
   nearest
 }
 
-pub fn Model.vocabulary(self, heading: HeadingId) -> Vector {
-  var sum = copy @centers[heading]
-  for name in @names[heading].of_branches {
+// All that draws a note to a heading, for finding the note's words that did.
+pub fn Learned.vocabulary(self) -> Vector {
+  var sum = copy @center
+  for name in @branch_names {
     for number, weight in name.vector {
       sum.get_or_insert(number, 0.0) += branch_name_weight * weight
     }

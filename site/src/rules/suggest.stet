@@ -61,7 +61,12 @@ fn judge(model: Model, corpus: Corpus, tree: Tree, text: Str) -> Suggestion {
     else return Suggestion { home, rivals, is_strong: false, clues: [] }
 
   has_lead = home is not none or not rivals.is_empty()
-  clues = if has_lead { clues_in(corpus, vector, said, model.vocabulary(best)) } else { [] }
+  clues = if has_lead {
+    clues_in(corpus, vector, said, model.headings[best].vocabulary())
+  } else {
+    []
+  }
+
   Suggestion { home, rivals, is_strong: home is not none and score >= strong_score, clues }
 }
 

@@ -125,11 +125,13 @@ fn spaced_sequences(word: Str) -> List<Sequence> {
   windows(letters, 4, 1.0 / F64(max(letters.size - 3, 1)).sqrt())
 }
 
-pub fn windows(letters: [Char], length: Size, weight: F64) -> List<Sequence> {
+fn windows(letters: [Char], length: Size, weight: F64) -> List<Sequence> {
   List.filled_by(max(letters.size - length + 1, 0), start => {
-    Sequence { text: letters[start..start + length].map(c => "{c}").join(""), weight }
+    Sequence { text: text_of(letters[start..start + length]), weight }
   })
 }
+
+pub fn text_of(letters: [Char]) -> Text { letters.map(c => "{c}").join("") }
 
 // A stretch of a note, which may be one to highlight.
 pub data Stretch { text: Text, is_marked: Bool }
