@@ -1,8 +1,8 @@
 // Last month's figures, to set beside this month's. They're kept apart from the report's lines, so
 // they can't alter those.
 import ./counts
+import ./matching { Key, KeyBook }
 import ./outline { LastMonthNote, Outline }
-import ./phrases { PhraseBook }
 import ./tree { HeadingId, is_in_branch }
 
 // `homeless` is how many of the `total` are under headings since removed. `branches` has no figure
@@ -19,7 +19,7 @@ spec fn last_month_size(outline: Outline, heading: HeadingId) -> Int {
   outline.last_month().values().count(note => is_in_branch(outline.tree, note.home, heading))
 }
 
-pub fn compare(outline: Outline, book: PhraseBook, followed: [Text]) -> Comparison {
+pub fn compare(outline: Outline, keys: KeyBook, followed: [Text]) -> Comparison {
   spec notes = outline.last_month().values()
   claim result.total == notes.size and result.homeless == notes.count(note => note.home is none)
 
@@ -35,8 +35,7 @@ pub fn compare(outline: Outline, book: PhraseBook, followed: [Text]) -> Comparis
 
   // A theme counts every note that has its phrase, even one that's under no heading.
   claim every phrase in followed {
-    result.themes.get(phrase)
-      == notes.count(note => book.mentions(note.text, phrases.key_of(phrase)))
+    result.themes.get(phrase) == notes.count(note => keys.mentions(note.text, Key(phrase)))
   }
 
   last_month = outline.last_month().values()
@@ -50,15 +49,15 @@ pub fn compare(outline: Outline, book: PhraseBook, followed: [Text]) -> Comparis
     total: last_month.size,
     homeless: last_month.count(note => note.home is none),
     branches,
-    themes: Map.of(followed, phrase => (phrase, mention_count(last_month, book, phrase))),
+    themes: Map.of(followed, phrase => (phrase, mention_count(last_month, keys, phrase))),
   }
 }
 
-fn mention_count(notes: [LastMonthNote], book: PhraseBook, phrase: Str) -> Int {
-  claim result == notes.count(note => book.mentions(note.text, phrases.key_of(phrase)))
+fn mention_count(notes: [LastMonthNote], keys: KeyBook, phrase: Str) -> Int {
+  claim result == notes.count(note => keys.mentions(note.text, Key(phrase)))
 
-  sought = phrases.key_of(phrase)
-  notes.count(note => book.mentions(note.text, sought))
+  sought = Key(phrase)
+  notes.count(note => keys.mentions(note.text, sought))
 }
 
 // A reader who adds up last month's figures finds no note twice, and none missing. The total is the

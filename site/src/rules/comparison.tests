@@ -118,11 +118,11 @@ fn ending(last: Int, now: Int) -> Text {
 }
 
 fn text_of(outline: Outline, options: Options, is_comparing: Bool) -> List<Text> {
-  book = PhraseBook([])
+  keys = KeyBook([])
   lines = report.lines(outline, corpus_of(outline), options)
-  comparison = if is_comparing { some(compare(outline, book, ["update"])) } else { none }
+  comparison = if is_comparing { some(compare(outline, keys, ["update"])) } else { none }
   text =
-    exports.as_text("Report", outline, lines, [themes.trace(outline, book, "update")], comparison)
+    exports.as_text("Report", outline, lines, [themes.trace(outline, keys, "update")], comparison)
   text.lines().map(line => Text(line))
 }
 

@@ -1,6 +1,7 @@
 // Proposes new headings for one whose notes are about several things. A proposal changes nothing.
 import ./clusters
 import ./corpus { Corpus }
+import ./matching { Key }
 import ./outline { NoteId, Outline }
 import ./phrases { Phrase, PhraseBook }
 import ./tree { HeadingId }
@@ -29,8 +30,7 @@ pub fn propose(
 
   // A part isn't named for the heading that it's in, a heading that's there, or another part.
   tree = outline.tree
-  var taken =
-    (tree.lineage(heading) + tree.children(heading)).map(id => phrases.key_of(tree.title(id)))
+  var taken = (tree.lineage(heading) + tree.children(heading)).map(id => Key(tree.title(id)))
   var parts = List<Part>()
   texts = ids.map(id => outline.text(id))
   for group in clusters.find(corpus, texts, least_notes) {
@@ -45,7 +45,7 @@ pub fn propose(
 
 // A group is only worth proposing if it has a phrase that the other notes seldom use. Returns that,
 // and the members that it speaks for.
-fn named(book: PhraseBook, texts: [Text], group: [Size], taken: [Text]) -> (Phrase, List<Size>)? {
+fn named(book: PhraseBook, texts: [Text], group: [Size], taken: [Key]) -> (Phrase, List<Size>)? {
   members = Set.of(group)
   rest = List
     .filled_by(texts.size, at => Size(at))
@@ -53,13 +53,13 @@ fn named(book: PhraseBook, texts: [Text], group: [Size], taken: [Text]) -> (Phra
     .map(at => texts[at])
   for tally in book.telling(group.map(at => texts[at]), rest, 4) {
     sought = tally.phrase.key
-    if taken.any(title => title.contains(sought)) { continue }
-    if rest.count(text => book.mentions(text, sought)) * 4 > tally.uses { continue }
+    if taken.any(title => title.includes(sought)) { continue }
+    if rest.count(text => book.keys.mentions(text, sought)) * 4 > tally.uses { continue }
     if tally.uses * 3 >= group.size * 2 { return (tally.phrase, copy group) }
 
     // The group is loose, but enough of it shares the phrase to make a part without the others.
     if tally.uses >= max(least_core, group.size / 3) {
-      return (tally.phrase, group.filter(at => book.mentions(texts[at], sought)))
+      return (tally.phrase, group.filter(at => book.keys.mentions(texts[at], sought)))
     }
   }
 

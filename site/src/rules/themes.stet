@@ -1,5 +1,6 @@
 // A theme is a phrase that runs across branches, such as "firmware update". Following one never
 // moves a note, or changes a heading's count.
+import ./matching { Key, KeyBook }
 import ./outline { NoteId, Outline }
 import ./phrases { PhraseBook }
 import ./tree { HeadingId, is_in_branch }
@@ -19,22 +20,20 @@ pub fn Theme.notes(self) -> List<NoteId> {
 }
 
 // The notes that have a phrase, wherever they are.
-fn mentioning(outline: Outline, book: PhraseBook, phrase: Str) -> List<NoteId> {
+fn mentioning(outline: Outline, keys: KeyBook, phrase: Str) -> List<NoteId> {
   claim every id in result { outline.notes.has(id) }
-  claim every id, note in outline.notes {
-    result.has(id) == book.mentions(note.text, phrases.key_of(phrase))
-  }
+  claim every id, note in outline.notes { result.has(id) == keys.mentions(note.text, Key(phrase)) }
 
   claim every later in 0..result.size {
     every earlier in 0..later { result[earlier] != result[later] }
   }
 
-  sought = phrases.key_of(phrase)
-  outline.notes.keys().filter(id => book.mentions(outline.notes[id].text, sought))
+  sought = Key(phrase)
+  outline.notes.keys().filter(id => keys.mentions(outline.notes[id].text, sought))
 }
 
-pub fn trace(outline: Outline, book: PhraseBook, phrase: Str) -> Theme {
-  spec sought = mentioning(outline, book, phrase)
+pub fn trace(outline: Outline, keys: KeyBook, phrase: Str) -> Theme {
+  spec sought = mentioning(outline, keys, phrase)
   claim result.phrase == phrase
   claim never uses Outline.last_month
 
@@ -54,7 +53,7 @@ pub fn trace(outline: Outline, book: PhraseBook, phrase: Str) -> Theme {
   claim result.strands.sum(strand => strand.notes.size)
     == sought.count(id => outline.home(id) is not none)
 
-  ids = mentioning(outline, book, phrase)
+  ids = mentioning(outline, keys, phrase)
   var by_top = Map.of(outline.tree.children(none), top => (top, List<NoteId>()))
   for i, id in ids {
     invariant every top: HeadingId {
@@ -99,14 +98,14 @@ pub fn trace(outline: Outline, book: PhraseBook, phrase: Str) -> Theme {
 
 // If the phrase is taken for a theme that's followed already, that one is returned and stays.
 pub fn follow(edit followed: List<Text>, phrase: Str) -> Text? {
-  spec key = phrases.key_of(phrase)
-  claim (result is none) == (old followed).all(theme => phrases.key_of(theme) != key)
+  spec key = Key(phrase)
+  claim (result is none) == (old followed).all(theme => Key(theme) != key)
 
   // No theme is removed, respelled or moved.
   claim followed == if result is none { old followed + [Text(phrase)] } else { old followed }
 
-  sought = phrases.key_of(phrase)
-  if followed.first_where(theme => phrases.key_of(theme) == sought) is some(same) { return same }
+  sought = Key(phrase)
+  if followed.first_where(theme => Key(theme) == sought) is some(same) { return same }
   followed.push(phrase)
   none
 }
@@ -122,19 +121,19 @@ pub fn unfollow(edit followed: List<Text>, phrase: Str) {
 pub fn propose(outline: Outline, book: PhraseBook, followed: [Text]) -> List<Theme> {
   claim never uses Outline.last_month
 
-  var taken = followed.map(phrase => phrases.key_of(phrase)), found = List<Theme>()
+  var taken = followed.map(phrase => Key(phrase)), found = List<Theme>()
   for phrase in scattered(outline, book) {
     if found.size == most_proposed { break }
-    if taken.any(other => phrases.overlap(other, phrase.key)) { continue }
+    if taken.any(other => other.overlaps(phrase.key)) { continue }
     taken.push(phrase.key)
-    found.push(trace(outline, book, phrase.label))
+    found.push(trace(outline, book.keys, phrase.label))
   }
 
   found
 }
 
 // A pair of words seldom recurs by chance. Nor does one long word, such as アップデート.
-fn is_distinctive(phrase: phrases.Phrase) -> Bool { phrase.is_pair or phrase.key.size >= 12 }
+fn is_distinctive(phrase: phrases.Phrase) -> Bool { phrase.is_pair or phrase.key.is_long() }
 
 // The most scattered phrases come first.
 fn scattered(outline: Outline, book: PhraseBook) -> List<phrases.Phrase> {

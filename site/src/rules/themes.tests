@@ -19,12 +19,12 @@ test "a theme that's followed isn't proposed again, in whole or in part" {
 
 test "a theme is traced through the placed notes, by top branch" {
   outline = Sample.english.outline()
-  theme = trace(outline, book_of(outline), "firmware update")
+  theme = trace(outline, book_of(outline).keys, "firmware update")
   expect theme.strands.map(it => "{outline.tree.title(it.top)} {it.notes.size}")
     == ["Battery 2", "Connection 2", "Screen 1", "Sound 1"]
 
   // Only notes that are still to sort mention this.
-  expect trace(outline, book_of(outline), "password").strands == []
+  expect trace(outline, book_of(outline).keys, "password").strands == []
 }
 
 test "a note counts once toward a theme, however deep it is and however often it has the phrase" {
@@ -35,11 +35,11 @@ test "a note counts once toward a theme, however deep it is and however often it
   file_under(edit outline, deep, ["App crashes", "App crashes", "APP CRASHED", "It happens"])
   outline.add_note("App crash, not sorted yet")
 
-  theme = trace(outline, book_of(outline), "app crash")
+  theme = trace(outline, book_of(outline).keys, "app crash")
   expect theme.strands.map(it => "{outline.tree.title(it.top)} {it.notes.size}")
     == ["Other 3", "Shallow 1"]
   expect theme.notes().size == 4
-  expect trace(outline, book_of(outline), "?!").strands == []
+  expect trace(outline, book_of(outline).keys, "?!").strands == []
 }
 
 test "a theme counts its phrase in the plural, and however its hyphens and spaces were typed" {
@@ -53,6 +53,6 @@ test "a theme counts its phrase in the plural, and however its hyphens and space
   ])
 
   phrases_followed = ["battery", "setting", "Wi-Fi", "firmware update"]
-  expect phrases_followed.map(it => trace(outline, book_of(outline), it).notes().size)
+  expect phrases_followed.map(it => trace(outline, book_of(outline).keys, it).notes().size)
     == [1, 1, 2, 1]
 }

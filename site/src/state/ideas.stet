@@ -21,7 +21,7 @@ pub live proposed_splits = headings.tree.below(none).filter_map(heading => {
 pub live proposed_themes = themes.propose(desk.outline, learning.book, desk.work.themes)
 
 pub live followed_themes =
-  desk.work.themes.map(phrase => themes.trace(desk.outline, learning.book, phrase))
+  desk.work.themes.map(phrase => themes.trace(desk.outline, learning.book.keys, phrase))
 
 // They're in order of size, so following one doesn't move it from under the pointer.
 pub live all_themes =

@@ -17,7 +17,7 @@ pub live title = if @own_title.is_blank() { Text(usual_title) } else { @own_titl
 pub live lines = report.lines(desk.outline, learning.corpus, @options)
 
 pub live comparison = if @options.is_comparing and desk.outline.has_last_month() {
-  some(compare(desk.outline, learning.book, desk.work.themes))
+  some(compare(desk.outline, learning.book.keys, desk.work.themes))
 } else {
   none
 }

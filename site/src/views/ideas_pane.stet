@@ -1,6 +1,6 @@
 import icons { Icon }
 import unicode
-import ../rules/phrases
+import ../rules/matching { Key }
 import ../state/desk
 import ../state/headings
 import ../state/ideas { Split }
@@ -35,7 +35,7 @@ pub view IdeasPane() {
 view OwnTheme() {
   var phrase = ""
 
-  live has_words = phrases.key_of(@phrase) != ""
+  live has_words = Key(@phrase).has_words()
 
   fn follow() {
     if not @has_words { return }

@@ -1,5 +1,5 @@
 import icons { Icon }
-import ../rules/phrases
+import ../rules/matching
 import ../rules/themes { Theme }
 import ../state/desk
 import ../state/headings
@@ -34,7 +34,7 @@ pub view ThemeIdea(theme: Theme, is_followed: Bool) {
           home = desk.outline.home(id) else continue
           text = desk.outline.text(id)
           <div class="mention tint-{headings.tint(home)}">
-            <p class="said"><Marked text={text} marked={phrases.words_of(text, theme.phrase)}/></p>
+            <p class="said"><Marked text={text} marked={matching.words_of(text, theme.phrase)}/></p>
             <small>{headings.tree.path(home)}</small>
           </div>
         }
