@@ -62,8 +62,9 @@ fn has_phrase(note: Key, phrase: Key) -> Bool {
 
   // Only a note with a sign can have marks that will do, and yet aren't the same.
   if not (note.spelling.has('+') or note.spelling.has('%')) { return false }
-  for at in 0..note.spelling.size {
-    if starts_with_phrase(note.spelling.bytes[at..], phrase.spelling) { return true }
+  (found, sought) = (note.spelling.bytes, phrase.spelling.bytes)
+  for at, byte in found {
+    if sought.first() == byte and starts_with_phrase(found[at..], sought) { return true }
   }
 
   false
@@ -73,8 +74,7 @@ fn has_phrase(note: Key, phrase: Key) -> Bool {
 fn starts_with_phrase(note: [u8], phrase: [u8]) -> Bool {
   var note_rest = note, phrase_rest = phrase
   while not phrase_rest.is_empty() {
-    size = size_in_common(note_rest, phrase_rest)
-    if size == 0 { return false }
+    size = size_before_marks(note_rest, phrase_rest) else return false
     (found, note_next) = cut_marks(note_rest[size..])
     (sought, phrase_next) = cut_marks(phrase_rest[size..])
     if not will_do(found, sought, phrase_next.is_empty()) { return false }
@@ -85,14 +85,16 @@ fn starts_with_phrase(note: [u8], phrase: [u8]) -> Bool {
   true
 }
 
-// How far two spellings are alike, before either has a mark.
-fn size_in_common(a: [u8], b: [u8]) -> Size {
-  most = min(a.size, b.size)
-  for at in 0..most {
-    if a[at] != b[at] or mark_bytes.has(a[at]) { return at }
+// How far it is to the next marks in either, or to the phrase's end. It's none if they differ
+// first.
+fn size_before_marks(note: [u8], phrase: [u8]) -> Size? {
+  for at, sought in phrase {
+    found = try note.get(at)
+    if mark_bytes.has(found) or mark_bytes.has(sought) { return at }
+    if found != sought { return none }
   }
 
-  most
+  phrase.size
 }
 
 fn cut_marks(spelling: [u8]) -> (Marks, [u8]) {
