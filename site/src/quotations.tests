@@ -1,4 +1,4 @@
-// No claim says what a view draws, so these read each quotation back from wherever it ends up.
+// Exact quotations. No claim says what a view draws, so these read them back from the page.
 import test_tabs { BrowserTab, css }
 import ./helpers { add_heading, heading, open_report, open_wide }
 import ./rules/helpers as building
