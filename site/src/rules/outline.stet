@@ -11,8 +11,7 @@ pub data Note { text: Text, home: HeadingId? = none, is_starred: Bool = false }
 // One of last month's notes. It only lacks a home if its top heading has since been removed.
 pub data LastMonthNote { text: Text, home: HeadingId? }
 
-// `notes` are this month's, as they are in any name that doesn't say last month. The
-// `last_month_headings` are those that were there when it closed.
+// `notes` are this month's. `last_month_headings` are those that were there when last month closed.
 pub type Outline {
   pub readonly tree: Tree = Tree(),
   pub readonly notes: Map<NoteId, Note> = Map(),
